@@ -1,0 +1,2 @@
+# smudge
+Makes dirty copies of clean records, with an exact answer sheet of what was damaged.
