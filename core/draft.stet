@@ -1,0 +1,94 @@
+// A record that's being damaged. Only this module can change one, so the guarantees here hold for
+// every kind of mistake, however it's chosen.
+
+import ./edits { Edit, Mistake, Record, reverted, undone }
+
+pub type Draft {
+  pub readonly original: read Record,
+  pub readonly protected: read Set<Text>,
+  pub readonly record: Record,
+  pub readonly mistakes: List<Mistake>,
+}
+  claim identical(undone(SpecMap.of(@record), @mistakes), some(SpecMap.of(@original)))
+  claim every field in @protected { @record.get(field) == @original.get(field) }
+
+  // A field that differs from the original has an edit that started from its original value.
+  claim every field: Text {
+    @record.get(field) == @original.get(field)
+      or @original.get(field) is some(clean) and has_held(@mistakes, field, clean)
+  }
+
+  claim every mistake in @mistakes { is_real(mistake, @original, @record) }
+
+// Whether a mistake altered something, and every field that it altered is still damaged.
+pub spec fn is_real(mistake: Mistake, original: Record, dirty: Record) -> Bool {
+  mistake.edits.size > 0 and every change in mistake.edits {
+    change.before != change.after and dirty.get(change.field) != original.get(change.field)
+  }
+}
+
+pub fn Draft.new(original: read Record, protected: read Set<Text>) -> Draft {
+  Draft { original, protected, record: original, mistakes: [] }
+}
+
+// Gives a field a new value, and lists that as a mistake. Returns false, and does nothing, if the
+// field can't take that value.
+pub fn Draft.try_set(edit self, rule: Str, field: Str, value: Str) -> Bool {
+  claim result == (old self).can_set(field, value)
+  claim @mistakes.size == old @mistakes.size + Int(result)
+
+  if not @can_set(field, value) { return false }
+  change = Edit { field, before: @record[field], after: value }
+  spec earlier = SpecMap.of(@record)
+  apply(edit @record, change)
+  prove identical(reverted(SpecMap.of(@record), [change]), some(earlier))
+  @mistakes.push(Mistake { rule, edits: [change] })
+  prove identical(@mistakes[..@mistakes.size - 1], old @mistakes)
+  true
+}
+
+// Exchanges two fields' values, and lists that as one mistake. Returns false, and does nothing,
+// unless each field can take the other's value.
+pub fn Draft.try_swap(edit self, rule: Str, left: Str, right: Str) -> Bool {
+  claim @mistakes.size == old @mistakes.size + Int(result)
+
+  left_value = @record.get(left) else return false
+  right_value = @record.get(right) else return false
+  if not (@can_set(left, right_value) and @can_set(right, left_value)) { return false }
+  edits: List<Edit> = [
+    Edit { field: left, before: left_value, after: right_value },
+    Edit { field: right, before: right_value, after: left_value },
+  ]
+
+  spec earlier = SpecMap.of(@record)
+  apply(edit @record, edits[0])
+  prove identical(reverted(SpecMap.of(@record), edits[..1]), some(earlier))
+  apply(edit @record, edits[1])
+  prove identical(reverted(SpecMap.of(@record), edits), some(earlier))
+  @mistakes.push(Mistake { rule, edits })
+  prove identical(@mistakes[..@mistakes.size - 1], old @mistakes)
+  true
+}
+
+fn apply(edit record: Record, change: Edit) {
+  proved require record.get(change.field) == change.before
+
+  claim identical(
+    SpecMap.of(record).with_entry(change.field, change.before),
+    SpecMap.of(old record),
+  )
+
+  record[change.field] = change.after
+}
+
+// A field never goes back to a value that it has held, or two listed mistakes could cancel out.
+fn Draft.can_set(self, field: Str, value: Str) -> Bool {
+  current = @record.get(field) else return false
+  not @protected.has(field) and value != current and not has_held(@mistakes, field, value)
+}
+
+fn has_held(mistakes: [Mistake], field: Str, value: Str) -> Bool {
+  mistakes.any(mistake => {
+    mistake.edits.any(change => change.field == field and change.before == value)
+  })
+}
