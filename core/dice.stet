@@ -1,0 +1,60 @@
+// The caller's random numbers, and the choices that are made with them.
+
+import random
+
+// Where the random numbers come from.
+pub type Dice { source: Source }
+
+type Source = generator(random.Rng) | listed(Deque<u64>)
+
+// The numbers given to Dice.of_numbers ran out before the work was done.
+pub data OutOfNumbers {}
+
+pub OutOfNumbers is Shown {
+  fn text(self) -> Text { "the list of random numbers ran out" }
+}
+
+// Dice that never run out. A seed always gives the same numbers.
+pub fn Dice.seeded(seed: i128) -> Dice { Dice { source: :generator(random.new(seed)) } }
+
+// Dice that use these numbers in order, one for each choice. A choice among n things takes its
+// number modulo n, so 32-bit numbers do as well as 64-bit ones unless the weights are huge.
+pub fn Dice.of_numbers(numbers: [u64]) -> Dice {
+  var queue = Deque<u64>()
+  for number in numbers { queue.push_back(number) }
+  Dice { source: :listed(queue) }
+}
+
+// Returns a number from 0 to count - 1. It uses no random number if there's only one answer.
+pub fn Dice.below(edit self, count: Int) -> Int fails OutOfNumbers {
+  require count >= 1
+
+  claim if succeeds { 0 <= result < count }
+
+  if count == 1 { return 0 }
+  number = match edit @source {
+    :generator(rng) => rng.next()
+    :listed(queue) => queue.pop_front() else fail OutOfNumbers {}
+  }
+
+  Int(number % u64(count))
+}
+
+// Removes a random item from the pool and returns it, or returns none if the pool is empty.
+pub fn Dice.draw<T>(edit self, edit pool: List<T>) -> T? fails OutOfNumbers {
+  if pool.is_empty() { return none }
+  pool.swap_remove(@below(pool.size))
+}
+
+// Picks a position in proportion to its weight, or returns none if every weight is 0.
+pub fn Dice.weighted(edit self, weights: [u32]) -> Int? fails OutOfNumbers {
+  total = weights.sum(weight => Int(weight))
+  if total == 0 { return none }
+  var rest = @below(total)
+  for at, weight in weights {
+    if rest < weight { return at }
+    rest -= weight
+  }
+
+  panic("a number below the total falls within one of the weights")
+}

@@ -1,0 +1,23 @@
+test "listed numbers are used in order, until they run out" {
+  var dice = Dice.of_numbers([3, 14, 0xffff_ffff_ffff_ffff])
+  expect dice.below(10) == 3 and dice.below(10) == 4 and dice.below(10) == 5
+  expect dice.below(1) == 0
+  expect dice.below(2) fails OutOfNumbers {}
+}
+
+test "a seed gives its generator's numbers" (seed: Int) {
+  var dice = Dice.seeded(seed), rng = random.new(seed)
+  for _ in 0..5 { expect dice.below(1000) == Int(rng.next() % 1000) }
+}
+
+test "drawing empties the pool, and gives each item once" (seed: Int, items: List<u8>) {
+  var dice = Dice.seeded(seed), pool = items, drawn = List<u8>()
+  while dice.draw(edit pool) is some(item) { drawn.push(item) }
+  expect drawn.sorted() == items.sorted()
+}
+
+test "each position gets as many numbers as its weight" {
+  var dice = Dice.of_numbers([0, 1, 2, 3, 4])
+  for expected in [1, 1, 3, 3, 3] { expect dice.weighted([0, 2, 0, 3, 0]) == expected }
+  expect dice.weighted([0, 0]) is none and dice.weighted([]) is none
+}
