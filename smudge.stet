@@ -2,6 +2,7 @@
 
 pub module
 
+import ./core/confusions
 import ./core/dice
 import ./core/edits
 
@@ -9,6 +10,7 @@ pub type Record = edits.Record
 pub type Edit = edits.Edit
 pub type Mistake = edits.Mistake
 pub type Mismatch = edits.Mismatch
+pub type Confusions = confusions.Confusions
 pub type Dice = dice.Dice
 pub type OutOfNumbers = dice.OutOfNumbers
 

@@ -1,0 +1,62 @@
+// Tables of text that's easily mistaken for other text.
+
+import unicode
+
+// What each piece of text may be mistaken for. A piece may have any number of characters, as "rn"
+// and "m" do. An empty one stands for the gap between two characters, or at either end.
+pub type Confusions { alternatives: Map<Text, List<Text>>, pub readonly longest_piece: Size }
+
+pub fn Confusions.new() -> Confusions { Confusions { alternatives: Map(), longest_piece: 0 } }
+
+// A table in which the first of each pair may be mistaken for the second, but not the reverse.
+pub fn Confusions.of_pairs(pairs: [(Str, Str)]) -> Confusions {
+  var confusions = Confusions()
+  for (piece, alternative) in pairs { confusions.add(piece, alternative) }
+  confusions
+}
+
+// A table in which each piece may be mistaken for any other in its group. A group's pieces are
+// separated by spaces, as in "1 l I".
+pub fn Confusions.of_groups(groups: [Str]) -> Confusions {
+  var confusions = Confusions()
+  for group in groups {
+    for piece in group.words() {
+      for alternative in group.words() { confusions.add(piece, alternative) }
+    }
+  }
+
+  confusions
+}
+
+// A table in which each key may be mistaken for those that it touches, in lower or upper case. The
+// rows go from the top down, and each starts about half a key to the right of the one above it.
+pub fn Confusions.of_keyboard(rows: [Str]) -> Confusions {
+  keys = rows.map(row => row.char_list())
+  var confusions = Confusions()
+  for y, row in keys {
+    for x, key in row {
+      for (down, right) in [(-1, 0), (-1, 1), (0, -1), (0, 1), (1, -1), (1, 0)] {
+        neighbor = keys.get(y + down)?.get(x + right) else continue
+        confusions.add("{key}", "{neighbor}")
+        capital = unicode.upper_char(key)
+        if capital != key {
+          confusions.add("{capital}", "{unicode.upper_char(neighbor)}")
+        }
+      }
+    }
+  }
+
+  confusions
+}
+
+// Lets a piece be mistaken for an alternative. Nothing is ever mistaken for itself.
+pub fn Confusions.add(edit self, piece: Str, alternative: Str) {
+  if piece == alternative { return }
+  @alternatives.get_or_insert(piece, []).push_unique(alternative)
+  @longest_piece = max(@longest_piece, piece.size)
+}
+
+// Returns what a piece may be mistaken for.
+pub fn Confusions.alternatives_to(self, piece: Str) -> [Text] {
+  if @alternatives.get(piece) is some(found) { found } else { [] }
+}

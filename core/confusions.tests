@@ -1,0 +1,20 @@
+test "a pair works one way, and counts once" {
+  confusions = Confusions.of_pairs([("rn", "m"), ("rn", "m"), ("é", "e"), ("same", "same")])
+  expect confusions.alternatives_to("rn") == ["m"]
+  expect confusions.alternatives_to(each("m", "r", "same")).is_empty()
+  expect confusions.longest_piece == 2
+}
+
+test "a group works every way" {
+  confusions = Confusions.of_groups(["1 l I", "I T"])
+  expect confusions.alternatives_to("l") == ["1", "I"]
+  expect confusions.alternatives_to("I") == ["1", "l", "T"]
+}
+
+test "a key is mistaken for those that it touches" {
+  keyboard = Confusions.of_keyboard(["1234567890", "qwertyuiop", "asdfghjkl", "zxcvbnm"])
+  expect keyboard.alternatives_to("s") == ["w", "e", "a", "d", "z", "x"]
+  expect keyboard.alternatives_to("Q") == ["1", "2", "W", "A"]
+  expect keyboard.alternatives_to("m") == ["j", "k", "n"]
+  expect keyboard.alternatives_to("1") == ["2", "q"]
+}
