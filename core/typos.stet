@@ -1,0 +1,121 @@
+// The ways to spoil one value. A character here is what a person sees as one, so a letter is never
+// parted from its accent.
+
+import unicode
+import ./confusions { Confusions }
+
+// A way to spoil a value: its bytes from start to end are replaced by the text.
+pub data Splice { start: Int, end: Int, text: Text }
+
+pub fn Splice.applied_to(self, value: Str) -> Text { "{value[..@start]}{@text}{value[@end..]}" }
+
+// A piece is replaced by one that it's mistaken for.
+pub fn confusions(value: Str, table: Confusions) -> List<Splice> {
+  bounds = character_bounds(value)
+  var splices = List<Splice>()
+  for at, start in bounds {
+    for end in bounds[at..] {
+      if end - start > table.longest_piece { break }
+      for text in table.alternatives_to(value[start..end]) {
+        splices.push(Splice { start, end, text })
+      }
+    }
+  }
+
+  splices
+}
+
+// A piece stays, and one that it's mistaken for is typed just before or after it.
+pub fn strays(value: Str, table: Confusions) -> List<Splice> {
+  var splices = List<Splice>()
+  for found in confusions(value, table) {
+    if found.text.is_empty() { continue }
+    splices.push(Splice { ..found, end: found.start })
+    splices.push(Splice { ..found, start: found.end })
+  }
+
+  splices
+}
+
+// A character is left out. The only one never is, since that would be a blank and not a typo.
+pub fn omissions(value: Str) -> List<Splice> {
+  var splices = List<Splice>()
+  for (start, end) in run_starts(value) {
+    if end - start < value.size { splices.push(Splice { start, end, text: "" }) }
+  }
+
+  splices
+}
+
+// A character is typed twice.
+pub fn repeats(value: Str) -> List<Splice> {
+  run_starts(value).map(((start, end)) => Splice { start, end: start, text: value[start..end] })
+}
+
+// Two neighboring characters change places.
+pub fn transpositions(value: Str) -> List<Splice> {
+  bounds = character_bounds(value)
+  var pieces = List<(Int, Int)>()
+  for at in 1..bounds.size { pieces.push((bounds[at - 1], bounds[at])) }
+  exchanges(value, pieces)
+}
+
+// Two neighboring words change places, and the white space between them stays where it is.
+pub fn word_swaps(value: Str) -> List<Splice> {
+  bounds = character_bounds(value)
+  var words = List<(Int, Int)>()
+  for at in 1..bounds.size {
+    (start, end) = (bounds[at - 1], bounds[at])
+    if unicode.trim(value[start..end]).is_empty() { continue }
+    if edit words.last() is some(word) and word.1 == start {
+      word.1 = end
+    } else {
+      words.push((start, end))
+    }
+  }
+
+  exchanges(value, words)
+}
+
+// The whole value is lost.
+pub fn blanks(value: Str) -> List<Splice> {
+  if value.is_empty() { [] } else { [Splice { start: 0, end: value.size, text: "" }] }
+}
+
+// Swaps each piece with the next, unless they're the same.
+fn exchanges(value: Str, pieces: [(Int, Int)]) -> List<Splice> {
+  var splices = List<Splice>()
+  for at in 1..pieces.size {
+    (start, gap_start) = pieces[at - 1]
+    (gap_end, end) = pieces[at]
+    (left, gap, right) = (value[start..gap_start], value[gap_start..gap_end], value[gap_end..end])
+    if left != right {
+      splices.push(Splice { start, end, text: "{right}{gap}{left}" })
+    }
+  }
+
+  splices
+}
+
+// The first character of each run of equal ones. To omit or repeat any other gives the same value.
+fn run_starts(value: Str) -> List<(Int, Int)> {
+  var starts = List<(Int, Int)>(), at = 0, previous: Str = ""
+  for character in unicode.graphemes(value) {
+    if character != previous { starts.push((at, at + character.size)) }
+    previous = character
+    at += character.size
+  }
+
+  starts
+}
+
+// The offset at which each character starts, and then the value's size.
+fn character_bounds(value: Str) -> List<Int> {
+  var bounds: List<Int> = [0], at = 0
+  for character in unicode.graphemes(value) {
+    at += character.size
+    bounds.push(at)
+  }
+
+  bounds
+}
