@@ -27,6 +27,10 @@ pub spec fn is_real(mistake: Mistake, original: Record, dirty: Record) -> Bool {
   }
 }
 
+pub spec fn Draft.has_same_start(self, other: Draft) -> Bool {
+  identical(@original, other.original) and identical(@protected, other.protected)
+}
+
 pub fn Draft.new(original: read Record, protected: read Set<Text>) -> Draft {
   Draft { original, protected, record: original, mistakes: [] }
 }

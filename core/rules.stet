@@ -1,0 +1,87 @@
+// The mistakes that a caller allows, and how the next one in a record is chosen.
+
+import ./confusions { Confusions }
+import ./dice { Dice, OutOfNumbers }
+import ./draft { Draft }
+import ./typos
+
+pub type Kind =
+  | confuse(Confusions)  // "Arne" becomes "Ame".
+  | stray(Confusions)    // "Arne" becomes "Arnwe".
+  | omit                 // "Arne" becomes "Are".
+  | repeat               // "Arne" becomes "Arrne".
+  | transpose            // "Arne" becomes "Anre".
+  | swap_words           // "Arne Berg" becomes "Berg Arne".
+  | blank                // "Arne" becomes "".
+  | swap_fields          // Two of the rule's fields exchange their values.
+
+pub data Rule {
+  // What the answer sheet calls this rule's mistakes.
+  name: Text,
+  kind: Kind,
+  // How likely it is, compared with the other rules that could alter the record. 0 means never.
+  weight: u32 = 1,
+  // The fields that it may damage, or none for all of them. It always leaves protected ones alone.
+  fields: List<Text>? = none,
+}
+
+// Makes one mistake, or returns false if no rule can make any. It draws a rule, a field and then a
+// place in the value, and sets aside each that turns out to offer nothing. So the weights hold
+// among the rules that can apply, and the search ends whatever the dice say.
+pub fn add_mistake(edit draft: Draft, rules: [Rule], edit dice: Dice) -> Bool fails OutOfNumbers {
+  claim if succeeds { draft.mistakes.size == old draft.mistakes.size + Int(result) }
+  claim draft.has_same_start(old draft)
+
+  var weights = rules.map(rule => rule.weight)
+  while dice.weighted(weights) is some(at) {
+    if try_rule(edit draft, rules[at], edit dice) { return true }
+    weights[at] = 0
+  }
+
+  false
+}
+
+fn try_rule(edit draft: Draft, rule: Rule, edit dice: Dice) -> Bool fails OutOfNumbers {
+  claim if succeeds { draft.mistakes.size == old draft.mistakes.size + Int(result) }
+  claim draft.has_same_start(old draft)
+
+  var fields = rule.targets(draft)
+  while dice.draw(edit fields) is some(field) {
+    if rule.kind is :swap_fields {
+      // The fields that were drawn before have been tried with this one already.
+      var partners = copy fields
+      while dice.draw(edit partners) is some(partner) {
+        if draft.try_swap(rule.name, field, partner) { return true }
+      }
+    } else {
+      var splices = rule.kind.splices(draft.record[field])
+      while dice.draw(edit splices) is some(splice) {
+        value = splice.applied_to(draft.record[field])
+        if draft.try_set(rule.name, field, value) { return true }
+      }
+    }
+  }
+
+  false
+}
+
+// The fields of this record that the rule may damage.
+fn Rule.targets(self, draft: Draft) -> List<Text> {
+  var fields = @fields else draft.record.keys()
+  fields.retain(field => draft.record.has(field) and not draft.protected.has(field))
+  fields
+}
+
+// The ways that this kind of mistake can spoil one value by itself.
+fn Kind.splices(self, value: Str) -> List<typos.Splice> {
+  match self {
+    :confuse(table) => typos.confusions(value, table)
+    :stray(table) => typos.strays(value, table)
+    :omit => typos.omissions(value)
+    :repeat => typos.repeats(value)
+    :transpose => typos.transpositions(value)
+    :swap_words => typos.word_swaps(value)
+    :blank => typos.blanks(value)
+    :swap_fields => []
+  }
+}
