@@ -1,0 +1,48 @@
+// What a caller asks for, and the check that its names are all known.
+
+import ./edits { Record }
+import ./rules { Rule }
+
+pub data Plan {
+  rules: List<Rule>,
+  // How many mistakes to make, in all the records together.
+  budget: Size,
+  // The fields that never change.
+  protected: List<Text> = [],
+  // The most mistakes that one dirty record gets, or none for no limit.
+  max_mistakes_per_record: Size? = none,
+}
+
+pub type PlanError = unknown_field(Text) | repeated_rule(Text)
+
+pub PlanError is Shown {
+  fn text(self) -> Text {
+    match self {
+      :unknown_field(name) => "the plan names the field \"{name}\", which no record has"
+      :repeated_rule(name) => "the plan has more than one rule named \"{name}\""
+    }
+  }
+}
+
+pub fn Plan.check(self, records: [Record]) fails PlanError {
+  // The answer sheet couldn't tell two rules with one name apart.
+  var names = Set<Text>()
+  for rule in @rules {
+    if names.has(rule.name) { fail :repeated_rule(rule.name) }
+    names.add(rule.name)
+  }
+
+  check_fields(@protected, records)
+  for rule in @rules {
+    if rule.fields is some(fields) { check_fields(fields, records) }
+  }
+}
+
+// A misspelled name would leave the real field unprotected, or silently turn a rule off. With no
+// records, there's nothing for it to harm.
+fn check_fields(fields: [Text], records: [Record]) fails PlanError {
+  if records.is_empty() { return }
+  for field in fields {
+    if not records.any(record => record.has(field)) { fail :unknown_field(field) }
+  }
+}

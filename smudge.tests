@@ -1,0 +1,63 @@
+import json
+
+fn person(id: Str, first: Str, last: Str) -> Record {
+  Map.of_pairs([("id", id), ("first", first), ("last", last)])
+}
+
+const people: List<Record> = [
+  person("1", "Ann", "Lee"),
+  person("2", "Bo", ""),
+  person("3", "Zoë", "Ng"),
+]
+
+const blank = Rule { name: "blank", kind: :blank }
+const repeat = Rule { name: "repeat", kind: :repeat }
+
+fn run(plan: Plan, seed: Int = 1) -> Dirty {
+  var dice = Dice.seeded(seed)
+  corrupt(people, plan, edit dice)
+}
+
+fn spent(dirty: Dirty) -> Int { dirty.answers.sum(answer => answer.mistakes.size) }
+
+test "the whole budget is spent, and can be undone" (seed: Int, budget: u8) {
+  dirty = run(Plan { rules: [repeat], budget, protected: ["id"] }, seed)
+  expect spent(dirty) == budget and dirty.shortfall == 0
+  for at, answer in dirty.answers {
+    expect undo(dirty.records[at], answer.mistakes) == people[answer.source]
+    expect dirty.records[at]["id"] == people[answer.source]["id"]
+  }
+}
+
+test "what can't be spent is reported" (seed: Int) {
+  plan = Plan { rules: [blank], budget: 8, protected: ["id"] }
+  expect run(plan, seed).shortfall == 3
+  expect run(Plan { ..plan, budget: 1 << 56 }, seed).shortfall == (1 << 56) - 5
+  expect run(Plan { ..plan, rules: [] }, seed).shortfall == 8
+  expect run(Plan { ..plan, protected: ["id", "first", "last"] }, seed).shortfall == 8
+}
+
+test "no record gets more than its limit" (seed: Int) {
+  limit = each(0, 2)
+  dirty = run(Plan { rules: [repeat], budget: 10, max_mistakes_per_record: limit }, seed)
+  expect dirty.answers.all(answer => answer.mistakes.size == limit)
+  expect dirty.shortfall == 10 - 3 * limit
+}
+
+test "with no records, the whole budget is short" {
+  var dice = Dice.of_numbers([])
+  dirty = corrupt([], Plan { rules: [blank], budget: 4, protected: ["id"] }, edit dice)
+  expect dirty.records.is_empty() and dirty.shortfall == 4
+}
+
+test "a bad plan, or too few numbers, is a failure and not a shortfall" {
+  plan = Plan { rules: [repeat], budget: 4 }
+  expect run(Plan { ..plan, protected: ["ID"] }) fails PlanError.unknown_field("ID")
+  var dice = Dice.of_numbers([1, 2, 3])
+  expect corrupt(people, plan, edit dice) fails OutOfNumbers {}
+}
+
+test "the result can be saved as JSON" {
+  dirty = run(Plan { rules: [blank, repeat], budget: 5 })
+  expect json.decode<Dirty>(json.encode(dirty)) == dirty
+}
