@@ -7,6 +7,7 @@ import ./core/confusions
 import ./core/dice as chance
 import ./core/draft { Draft, is_real }
 import ./core/edits { undone }
+import ./core/lineup { Origin, line_up }
 import ./core/plan as plans
 import ./core/rules { add_mistake }
 
@@ -28,13 +29,19 @@ pub data Dirty is Json {
   records: List<Record>,
   // The truth about the dirty record at the same position.
   answers: List<Answer>,
+  // For each clean record, the positions of the dirty ones that came from it, in rising order.
+  groups: List<List<Size>>,
   // The part of the budget that couldn't be spent.
   shortfall: Size,
+  // How many of the plan's duplicates couldn't be made.
+  duplicate_shortfall: Size,
 }
 
 pub data Answer is Json {
   // The position of the clean record that it came from.
   source: Size,
+  // False for one record in each group, and true for the extra copies.
+  is_duplicate: Bool,
   // In the order that they were made.
   mistakes: List<Mistake>,
 }
@@ -54,19 +61,47 @@ pub fn corrupt(clean: [Record], plan: Plan, edit dice: Dice) -> Dirty
     result.answers.sum(answer => answer.mistakes.size) + result.shortfall == plan.budget
   }
 
-  plan.check(clean)
-  protected = Set.of(plan.protected)
-  var drafts = List<Draft>()
-  for record in clean { drafts.push(Draft(record, protected)) }
-  shortfall = spend_budget(edit drafts, plan, edit dice)
-
-  var records = List<Record>(), answers = List<Answer>()
-  for source, each_draft in drafts {
-    records.push(each_draft.record)
-    answers.push(Answer { source, mistakes: each_draft.mistakes })
+  claim if succeeds {
+    result.records.size + result.duplicate_shortfall == clean.size + plan.duplicates
   }
 
-  Dirty { records, answers, shortfall }
+  claim if succeeds { result.groups.size == clean.size }
+  claim if succeeds {
+    every source, group in result.groups {
+      group == range_list(0, result.answers.size).filter(at => result.answers[at].source == source)
+    }
+  }
+
+  // No record is lost.
+  claim if succeeds {
+    every source in 0..clean.size {
+      result.answers.any(answer => answer.source == source and not answer.is_duplicate)
+    }
+  }
+
+  plan.check(clean)
+  protected = Set.of(plan.protected)
+  origins = line_up(clean.size, plan, edit dice)
+  var drafts = List<Draft>()
+  for at, origin in origins {
+    invariant drafts.size == at and mistake_count(drafts) == 0
+    invariant every i, started in drafts {
+      identical(started.original, clean[origins[i].source])
+        and identical(started.protected, protected)
+    }
+
+    drafts.push(Draft(clean[origin.source], protected))
+  }
+
+  shortfall = spend_budget(edit drafts, origins, plan, edit dice)
+  prove every at, finished in drafts {
+    is_honest(finished.mistakes, clean[origins[at].source], finished.record, plan.protected)
+  }
+
+  (records, answers) = separate(drafts, origins)
+  groups = groups_of(answers, clean.size)
+  duplicate_shortfall = clean.size + plan.duplicates - origins.size
+  Dirty { records, answers, groups, shortfall, duplicate_shortfall }
 }
 
 // Returns a dirty record as it was before its mistakes. Fails if they don't lead to this record, as
@@ -76,7 +111,8 @@ pub fn undo(record: Record, mistakes: [Mistake]) -> Record fails Mismatch {
 }
 
 // Gives each mistake to a random record that can take one, and returns how many are left over.
-fn spend_budget(edit drafts: [Draft], plan: Plan, edit dice: Dice) -> Size fails OutOfNumbers {
+fn spend_budget(edit drafts: [Draft], origins: [Origin], plan: Plan, edit dice: Dice) -> Size
+    fails OutOfNumbers {
   claim every at, each_draft in drafts { each_draft.has_same_start((old drafts)[at]) }
   claim if succeeds {
     mistake_count(drafts) + result == mistake_count(old drafts) + plan.budget
@@ -84,6 +120,7 @@ fn spend_budget(edit drafts: [Draft], plan: Plan, edit dice: Dice) -> Size fails
 
   // Only a record's own mistakes affect what it can take, so one that can take no more is done.
   var open = List.filled_by(drafts.size, at => at), unspent = plan.budget
+  if plan.spares_originals { open.retain(at => origins[at].is_duplicate) }
   while unspent > 0 and not open.is_empty() {
     invariant mistake_count(drafts) + unspent == mistake_count(old drafts) + plan.budget
 
@@ -98,6 +135,59 @@ fn spend_budget(edit drafts: [Draft], plan: Plan, edit dice: Dice) -> Size fails
   }
 
   unspent
+}
+
+// Parts the dirty records from the truth about them.
+fn separate(take drafts: List<Draft>, origins: [Origin]) -> (List<Record>, List<Answer>) {
+  require origins.size == drafts.size
+
+  claim result.0.size == origins.size and result.1.size == origins.size
+  claim result.1.sum(answer => answer.mistakes.size) == mistake_count(old drafts)
+  claim every at, finished in old drafts {
+    identical(result.0[at], finished.record) and result.1[at].describes(finished, origins[at])
+  }
+
+  var records = List<Record>(), answers = List<Answer>()
+  for at, finished in take drafts {
+    invariant records.size == at and answers.size == at
+    invariant answers.sum(answer => answer.mistakes.size) == mistake_count((old drafts)[..at])
+    invariant every i in 0..at {
+      identical(records[i], (old drafts)[i].record)
+        and answers[i].describes((old drafts)[i], origins[i])
+    }
+
+    Origin { source, is_duplicate } = origins[at]
+    answers.push(Answer { source, is_duplicate, mistakes: finished.mistakes })
+    records.push(finished.record)
+  }
+
+  (records, answers)
+}
+
+// For each of `count` clean records, the positions of the dirty ones that came from it.
+fn groups_of(answers: [Answer], count: Size) -> List<List<Size>> {
+  claim result.size == count
+  claim every source, group in result {
+    group == range_list(0, answers.size).filter(at => answers[at].source == source)
+  }
+
+  var groups = List.filled(count, List<Size>())
+  for at, answer in answers {
+    invariant groups.size == count
+    invariant every source, group in groups {
+      group == range_list(0, at).filter(earlier => answers[earlier].source == source)
+    }
+
+    groups[answer.source].push(at)
+  }
+
+  groups
+}
+
+spec fn Answer.describes(self, finished: Draft, origin: Origin) -> Bool {
+  @source == origin.source
+    and @is_duplicate == origin.is_duplicate
+    and identical(@mistakes, finished.mistakes)
 }
 
 spec fn mistake_count(drafts: [Draft]) -> Int { drafts.sum(each_draft => each_draft.mistakes.size) }

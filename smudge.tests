@@ -44,10 +44,26 @@ test "no record gets more than its limit" (seed: Int) {
   expect dirty.shortfall == 10 - 3 * limit
 }
 
-test "with no records, the whole budget is short" {
+test "duplicates are grouped with their originals, which can be spared" (seed: Int) {
+  dirty = run(Plan { rules: [repeat], budget: 9, duplicates: 4, spares_originals: true }, seed)
+  expect dirty.records.size == 7 and dirty.duplicate_shortfall == 0 and spent(dirty) == 9
+  for source, group in dirty.groups {
+    expect group.all(at => undo(dirty.records[at], dirty.answers[at].mistakes) == people[source])
+    originals = group.filter(at => not dirty.answers[at].is_duplicate)
+    expect originals.map(at => dirty.records[at]) == [people[source]]
+  }
+}
+
+test "duplicates that the limit rules out are reported" {
+  dirty = run(Plan { rules: [], budget: 0, duplicates: 5, max_duplicates_per_record: 1 })
+  expect dirty.records.size == 6 and dirty.duplicate_shortfall == 2
+}
+
+test "with no records, everything is short" {
   var dice = Dice.of_numbers([])
-  dirty = corrupt([], Plan { rules: [blank], budget: 4, protected: ["id"] }, edit dice)
-  expect dirty.records.is_empty() and dirty.shortfall == 4
+  dirty =
+    corrupt([], Plan { rules: [blank], budget: 4, duplicates: 2, protected: ["id"] }, edit dice)
+  expect dirty.records.is_empty() and dirty.shortfall == 4 and dirty.duplicate_shortfall == 2
 }
 
 test "a bad plan, or too few numbers, is a failure and not a shortfall" {

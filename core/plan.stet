@@ -11,6 +11,14 @@ pub data Plan {
   protected: List<Text> = [],
   // The most mistakes that one dirty record gets, or none for no limit.
   max_mistakes_per_record: Size? = none,
+  // How many extra copies to make, of all the records together. They don't use up the budget.
+  duplicates: Size = 0,
+  // The most extra copies that one clean record gets, or none for no limit.
+  max_duplicates_per_record: Size? = none,
+  // If true, only duplicates are damaged, so each group keeps one clean record.
+  spares_originals: Bool = false,
+  // If false, the originals come first and in order, which gives a tool part of the answer.
+  is_shuffled: Bool = true,
 }
 
 pub type PlanError = unknown_field(Text) | repeated_rule(Text)
