@@ -15,6 +15,8 @@ pub type Record = edits.Record
 pub type Plan = plans.Plan
 pub type Rule = rules.Rule
 pub type Kind = rules.Kind
+pub type FieldState = rules.FieldState
+pub type Dependency = rules.Dependency
 pub type Confusions = confusions.Confusions
 pub type Dice = chance.Dice
 pub type Mistake = edits.Mistake

@@ -35,6 +35,12 @@ pub fn Draft.new(original: read Record, protected: read Set<Text>) -> Draft {
   Draft { original, protected, record: original, mistakes: [] }
 }
 
+pub fn Draft.is_damaged(self, field: Str) -> Bool { @record.get(field) != @original.get(field) }
+
+pub fn Draft.has_mistake_by(self, rule: Str) -> Bool {
+  @mistakes.any(mistake => mistake.rule == rule)
+}
+
 // Gives a field a new value, and lists that as a mistake. Returns false, and does nothing, if the
 // field can't take that value.
 pub fn Draft.try_set(edit self, rule: Str, field: Str, value: Str) -> Bool {

@@ -21,12 +21,13 @@ pub data Plan {
   is_shuffled: Bool = true,
 }
 
-pub type PlanError = unknown_field(Text) | repeated_rule(Text)
+pub type PlanError = unknown_field(Text) | unknown_rule(Text) | repeated_rule(Text)
 
 pub PlanError is Shown {
   fn text(self) -> Text {
     match self {
       :unknown_field(name) => "the plan names the field \"{name}\", which no record has"
+      :unknown_rule(name) => "a rule depends on \"{name}\", which isn't one of the plan's rules"
       :repeated_rule(name) => "the plan has more than one rule named \"{name}\""
     }
   }
@@ -43,6 +44,11 @@ pub fn Plan.check(self, records: [Record]) fails PlanError {
   check_fields(@protected, records)
   for rule in @rules {
     if rule.fields is some(fields) { check_fields(fields, records) }
+
+    // A dependency on a misspelled rule would silently never apply.
+    for dependency in rule.dependencies {
+      if not names.has(dependency.after) { fail :unknown_rule(dependency.after) }
+    }
   }
 }
 

@@ -1,3 +1,5 @@
+import ./rules { Dependency }
+
 const people: List<Record> = [Map.of_pairs([("id", "1")]), Map.of_pairs([("name", "Ann")])]
 const blank = Rule { name: "blank", kind: :blank }
 
@@ -11,4 +13,13 @@ test "a field has to be in some record, but not in all" {
 
 test "two rules can't share a name" {
   expect Plan { rules: [blank, blank], budget: 1 }.check(people) fails :repeated_rule("blank")
+}
+
+test "a rule can depend on itself or a later rule, but not on an unknown one" {
+  after = [Dependency { after: "blank", weight: 0 }, Dependency { after: "omit", weight: 2 }]
+  rule = Rule { ..blank, dependencies: after }
+  expect Plan { rules: [rule, Rule { name: "omit", kind: :omit }], budget: 1 }.check(
+    people
+  ) succeeds
+  expect Plan { rules: [rule], budget: 1 }.check(people) fails :unknown_rule("omit")
 }

@@ -23,7 +23,16 @@ pub data Rule {
   weight: u32 = 1,
   // The fields that it may damage, or none for all of them. It always leaves protected ones alone.
   fields: List<Text>? = none,
+  // Narrows those fields by whether an earlier mistake has damaged them.
+  field_state: FieldState = :either,
+  // Other weights, for a record that has certain mistakes already. The first that applies is used.
+  dependencies: List<Dependency> = [],
 }
+
+pub type FieldState = either | clean | damaged
+
+// A rule's weight in a record once the rule named `after` has made a mistake there.
+pub data Dependency { after: Text, weight: u32 }
 
 // Makes one mistake, or returns false if no rule can make any. It draws a rule, a field and then a
 // place in the value, and sets aside each that turns out to offer nothing. So the weights hold
@@ -32,7 +41,7 @@ pub fn add_mistake(edit draft: Draft, rules: [Rule], edit dice: Dice) -> Bool fa
   claim if succeeds { draft.mistakes.size == old draft.mistakes.size + Int(result) }
   claim draft.has_same_start(old draft)
 
-  var weights = rules.map(rule => rule.weight)
+  var weights = rules.map(rule => rule.weight_in(draft))
   while dice.weighted(weights) is some(at) {
     if try_rule(edit draft, rules[at], edit dice) { return true }
     weights[at] = 0
@@ -65,10 +74,21 @@ fn try_rule(edit draft: Draft, rule: Rule, edit dice: Dice) -> Bool fails OutOfN
   false
 }
 
+fn Rule.weight_in(self, draft: Draft) -> u32 {
+  met = @dependencies.first_where(dependency => draft.has_mistake_by(dependency.after))
+  met?.weight else @weight
+}
+
 // The fields of this record that the rule may damage.
 fn Rule.targets(self, draft: Draft) -> List<Text> {
   var fields = @fields else draft.record.keys()
   fields.retain(field => draft.record.has(field) and not draft.protected.has(field))
+  match @field_state {
+    :either => {}
+    :clean => fields.retain(field => not draft.is_damaged(field))
+    :damaged => fields.retain(field => draft.is_damaged(field))
+  }
+
   fields
 }
 

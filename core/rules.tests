@@ -1,4 +1,4 @@
-import ./edits { Record }
+import ./edits { Mistake, Record }
 
 const ann: Record = Map.of_pairs([("id", "7"), ("first", "Ann"), ("last", "Lee"), ("note", "")])
 const only_id: Set<Text> = Set.of(["id"])
@@ -45,4 +45,57 @@ test "a record runs out of mistakes, even with dice that always say the same" {
   expect add_mistake(edit draft, rules, edit dice) and add_mistake(edit draft, rules, edit dice)
   expect not add_mistake(edit draft, rules, edit dice)
   expect draft.record.values() == ["7", "", "", ""]
+}
+
+// Makes mistakes in one draft until it has `count` or can take no more.
+fn mistakes_by(rules: [Rule], count: Int, seed: Int) -> List<Mistake> {
+  var draft = Draft(ann, only_id), dice = Dice.seeded(seed)
+  while draft.mistakes.size < count and add_mistake(edit draft, rules, edit dice) {}
+  draft.mistakes
+}
+
+test "one mistake can open the way for another, or rule it out" (seed: Int) {
+  rules = [
+    Rule {
+      name: "swap",
+      kind: :swap_fields,
+      dependencies: [Dependency { after: "swap", weight: 0 }],
+    },
+    Rule {
+      name: "repeat",
+      kind: :repeat,
+      weight: 0,
+      dependencies: [
+        Dependency { after: "repeat", weight: 0 },
+        Dependency { after: "swap", weight: 1 },
+      ],
+    },
+  ]
+
+  expect mistakes_by(rules, 9, seed).map(mistake => mistake.rule) == ["swap", "repeat"]
+}
+
+test "a dependency's weight replaces the rule's own" {
+  rule = Rule {
+    name: "omit",
+    kind: :omit,
+    weight: 2,
+    dependencies: [Dependency { after: "typo", weight: 9 }],
+  }
+
+  var draft = Draft(ann, only_id)
+  expect draft.try_set("other", "first", "Amn") and rule.weight_in(draft) == 2
+  expect draft.try_set("typo", "first", "Amm") and rule.weight_in(draft) == 9
+  expect draft.try_set("other", "last", "Le") and rule.weight_in(draft) == 9
+}
+
+test "a rule can keep to clean fields, or to damaged ones" (seed: Int) {
+  first = Rule { name: "first", kind: :repeat, field_state: :clean }
+  expect mistakes_by([first], 9, seed).map(mistake => mistake.edits[0].field).sorted()
+    == ["first", "last"]
+
+  again = Rule { name: "again", kind: :repeat, field_state: :damaged }
+  expect mistakes_by([again], 9, seed).is_empty()
+  mistakes = mistakes_by([Rule { ..first, fields: ["last"] }, again], 9, seed)
+  expect mistakes.size == 9 and mistakes.all(mistake => mistake.edits[0].field == "last")
 }
