@@ -63,10 +63,10 @@ fn try_rule(edit draft: Draft, rule: Rule, edit dice: Dice) -> Bool fails OutOfN
         if draft.try_swap(rule.name, field, partner) { return true }
       }
     } else {
-      var splices = rule.kind.splices(draft.record[field])
+      value = copy draft.record[field]
+      var splices = rule.kind.splices(value)
       while dice.draw(edit splices) is some(splice) {
-        value = splice.applied_to(draft.record[field])
-        if draft.try_set(rule.name, field, value) { return true }
+        if draft.try_set(rule.name, field, splice.build()) { return true }
       }
     }
   }

@@ -4,10 +4,16 @@
 import unicode
 import ./confusions { Confusions }
 
-// A way to spoil a value: its bytes from start to end are replaced by the text.
-pub data Splice { start: Int, end: Int, text: Text }
+// A spoiled value that hasn't been built yet, since most never are. It borrows the two ends that
+// it keeps.
+pub type Splice { head: Str, middle: Text, tail: Str }
 
-pub fn Splice.applied_to(self, value: Str) -> Text { "{value[..@start]}{@text}{value[@end..]}" }
+// Replaces the value's bytes from start to end.
+fn Splice.new(value: Str, start: Int, end: Int, take middle: Text) -> Splice {
+  Splice { head: value[..start], middle, tail: value[end..] }
+}
+
+pub fn Splice.build(self) -> Text { "{@head}{@middle}{@tail}" }
 
 // A piece is replaced by one that it's mistaken for.
 pub fn confusions(value: Str, table: Confusions) -> List<Splice> {
@@ -17,7 +23,7 @@ pub fn confusions(value: Str, table: Confusions) -> List<Splice> {
     for end in bounds[at..] {
       if end - start > table.longest_piece { break }
       for text in table.alternatives_to(value[start..end]) {
-        splices.push(Splice { start, end, text })
+        splices.push(Splice(value, start, end, text))
       }
     }
   }
@@ -29,9 +35,9 @@ pub fn confusions(value: Str, table: Confusions) -> List<Splice> {
 pub fn strays(value: Str, table: Confusions) -> List<Splice> {
   var splices = List<Splice>()
   for found in confusions(value, table) {
-    if found.text.is_empty() { continue }
-    splices.push(Splice { ..found, end: found.start })
-    splices.push(Splice { ..found, start: found.end })
+    if found.middle.is_empty() { continue }
+    splices.push(Splice { ..found, tail: value[found.head.size..] })
+    splices.push(Splice { ..found, head: value[..value.size - found.tail.size] })
   }
 
   splices
@@ -41,7 +47,7 @@ pub fn strays(value: Str, table: Confusions) -> List<Splice> {
 pub fn omissions(value: Str) -> List<Splice> {
   var splices = List<Splice>()
   for (start, end) in run_starts(value) {
-    if end - start < value.size { splices.push(Splice { start, end, text: "" }) }
+    if end - start < value.size { splices.push(Splice(value, start, end, "")) }
   }
 
   splices
@@ -49,7 +55,7 @@ pub fn omissions(value: Str) -> List<Splice> {
 
 // A character is typed twice.
 pub fn repeats(value: Str) -> List<Splice> {
-  run_starts(value).map(((start, end)) => Splice { start, end: start, text: value[start..end] })
+  run_starts(value).map(((start, end)) => Splice(value, start, start, value[start..end]))
 }
 
 // Two neighboring characters change places.
@@ -79,7 +85,7 @@ pub fn word_swaps(value: Str) -> List<Splice> {
 
 // The whole value is lost.
 pub fn blanks(value: Str) -> List<Splice> {
-  if value.is_empty() { [] } else { [Splice { start: 0, end: value.size, text: "" }] }
+  if value.is_empty() { [] } else { [Splice(value, 0, value.size, "")] }
 }
 
 // Swaps each piece with the next, unless they're the same.
@@ -90,7 +96,7 @@ fn exchanges(value: Str, pieces: [(Int, Int)]) -> List<Splice> {
     (gap_end, end) = pieces[at]
     (left, gap, right) = (value[start..gap_start], value[gap_start..gap_end], value[gap_end..end])
     if left != right {
-      splices.push(Splice { start, end, text: "{right}{gap}{left}" })
+      splices.push(Splice(value, start, end, "{right}{gap}{left}"))
     }
   }
 

@@ -1,12 +1,9 @@
-fn results(value: Str, find: fn(Str) -> List<Splice>) -> List<Text> {
-  find(value).map(splice => splice.applied_to(value))
-}
+fn built(splices: [Splice]) -> List<Text> { splices.map(splice => splice.build()) }
 
 const misread = Confusions.of_pairs([("rn", "m"), ("r", "t"), ("e", "c"), ("-", "")])
 
 test "a confusion replaces a piece of any length" {
-  expect results("Arne-r", value => confusions(value, misread))
-    == ["Atne-r", "Ame-r", "Arnc-r", "Arner", "Arne-t"]
+  expect built(confusions("Arne-r", misread)) == ["Atne-r", "Ame-r", "Arnc-r", "Arner", "Arne-t"]
 }
 
 test "a confusion doesn't match part of a character" {
@@ -15,35 +12,35 @@ test "a confusion doesn't match part of a character" {
 
 test "an empty piece matches every gap" {
   gaps = Confusions.of_pairs([("", "_")])
-  expect results("ab", value => confusions(value, gaps)) == ["_ab", "a_b", "ab_"]
+  expect built(confusions("ab", gaps)) == ["_ab", "a_b", "ab_"]
 }
 
 test "a stray lands on either side of its piece" {
-  expect results("be-", value => strays(value, misread)) == ["bce-", "bec-"]
+  expect built(strays("be-", misread)) == ["bce-", "bec-"]
 }
 
 test "an omission drops a whole character, and never the only one" {
-  expect results("Zoe\u{308}", omissions) == ["oe\u{308}", "Ze\u{308}", "Zo"]
-  expect results("Ann", omissions) == ["nn", "An"]
+  expect built(omissions("Zoe\u{308}")) == ["oe\u{308}", "Ze\u{308}", "Zo"]
+  expect built(omissions("Ann")) == ["nn", "An"]
   expect omissions(each("", "A", "🇳🇴")).is_empty()
 }
 
 test "a repeat doubles a whole character" {
-  expect results("🇳🇴oo", repeats) == ["🇳🇴🇳🇴oo", "🇳🇴ooo"]
+  expect built(repeats("🇳🇴oo")) == ["🇳🇴🇳🇴oo", "🇳🇴ooo"]
   expect repeats("").is_empty()
 }
 
 test "only characters that differ are transposed" {
-  expect results("Annè", transpositions) == ["nAnè", "Anèn"]
+  expect built(transpositions("Annè")) == ["nAnè", "Anèn"]
   expect transpositions(each("", "a", "aaa")).is_empty()
 }
 
 test "words change places around their white space" {
-  expect results(" 12  Elm\u{a0}St", word_swaps) == [" Elm  12\u{a0}St", " 12  St\u{a0}Elm"]
+  expect built(word_swaps(" 12  Elm\u{a0}St")) == [" Elm  12\u{a0}St", " 12  St\u{a0}Elm"]
   expect word_swaps(each("", " Ann ", "Bora Bora")).is_empty()
 }
 
 test "only a value that's there is blanked" {
-  expect results("Ann", blanks) == [""]
+  expect built(blanks("Ann")) == [""]
   expect blanks("").is_empty()
 }
