@@ -51,6 +51,7 @@ pub data Answer is Json {
 // Returns dirty copies of the clean records, and the truth about them.
 pub fn corrupt(clean: [Record], plan: Plan, edit dice: Dice) -> Dirty
     fails PlanError | OutOfNumbers {
+  claim terminates
   claim if succeeds { result.answers.size == result.records.size }
   claim if succeeds {
     every at, answer in result.answers {
@@ -124,6 +125,7 @@ fn spend_budget(edit drafts: [Draft], origins: [Origin], plan: Plan, edit dice: 
   var open = List.filled_by(drafts.size, at => at), unspent = plan.budget
   if plan.spares_originals { open.retain(at => origins[at].is_duplicate) }
   while unspent > 0 and not open.is_empty() {
+    decreases unspent + open.size
     invariant mistake_count(drafts) + unspent == mistake_count(old drafts) + plan.budget
 
     pick = dice.below(open.size)

@@ -42,12 +42,16 @@ pub fn Dice.below(edit self, count: Int) -> Int fails OutOfNumbers {
 
 // Removes a random item from the pool and returns it, or returns none if the pool is empty.
 pub fn Dice.draw<T>(edit self, edit pool: List<T>) -> T? fails OutOfNumbers {
+  claim if succeeds and result is not none { pool.size < old pool.size }
+
   if pool.is_empty() { return none }
   pool.swap_remove(@below(pool.size))
 }
 
 // Picks a position in proportion to its weight, or returns none if every weight is 0.
 pub fn Dice.weighted(edit self, weights: [u32]) -> Int? fails OutOfNumbers {
+  claim if succeeds and result is some(at) { 0 <= at < weights.size and weights[at] > 0 }
+
   total = weights.sum(weight => Int(weight))
   if total == 0 { return none }
   var rest = @below(total)

@@ -35,6 +35,8 @@ fn choose_duplicates(count: Size, plan: Plan, edit dice: Dice) -> List<Size> fai
   var open = List<Size>.filled_by(count, source => source), made = List.filled(count, 0)
   var sources = List<Size>()
   while sources.size < plan.duplicates and not open.is_empty() {
+    decreases plan.duplicates - sources.size + open.size
+
     pick = dice.below(open.size)
     source = open[pick]
     if plan.max_duplicates_per_record is some(limit) and made[source] >= limit {

@@ -43,6 +43,8 @@ pub fn add_mistake(edit draft: Draft, rules: [Rule], edit dice: Dice) -> Bool fa
 
   var weights = rules.map(rule => rule.weight_in(draft))
   while dice.weighted(weights) is some(at) {
+    decreases weights.count(weight => weight > 0)
+
     if try_rule(edit draft, rules[at], edit dice) { return true }
     weights[at] = 0
   }
