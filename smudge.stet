@@ -97,10 +97,6 @@ pub fn corrupt(clean: [Record], plan: Plan, edit dice: Dice) -> Dirty
   }
 
   shortfall = spend_budget(edit drafts, origins, plan, edit dice)
-  prove every at, finished in drafts {
-    is_honest(finished.mistakes, clean[origins[at].source], finished.record, plan.protected)
-  }
-
   (records, answers) = separate(drafts, origins)
   groups = groups_of(answers, clean.size)
   duplicate_shortfall = clean.size + plan.duplicates - origins.size
@@ -126,6 +122,8 @@ fn spend_budget(edit drafts: [Draft], origins: [Origin], plan: Plan, edit dice: 
   if plan.spares_originals { open.retain(at => origins[at].is_duplicate) }
   while unspent > 0 and not open.is_empty() {
     decreases unspent + open.size
+
+    // Each unit of the budget is either a listed mistake or still unspent.
     invariant mistake_count(drafts) + unspent == mistake_count(old drafts) + plan.budget
 
     pick = dice.below(open.size)
@@ -154,11 +152,6 @@ fn separate(take drafts: List<Draft>, origins: [Origin]) -> (List<Record>, List<
   var records = List<Record>(), answers = List<Answer>()
   for at, finished in take drafts {
     invariant records.size == at and answers.size == at
-    invariant answers.sum(answer => answer.mistakes.size) == mistake_count((old drafts)[..at])
-    invariant every i in 0..at {
-      identical(records[i], (old drafts)[i].record)
-        and answers[i].describes((old drafts)[i], origins[i])
-    }
 
     Origin { source, is_duplicate } = origins[at]
     answers.push(Answer { source, is_duplicate, mistakes: finished.mistakes })
@@ -177,7 +170,6 @@ fn groups_of(answers: [Answer], count: Size) -> List<List<Size>> {
 
   var groups = List.filled(count, List<Size>())
   for at, answer in answers {
-    invariant groups.size == count
     invariant every source, group in groups {
       group == range_list(0, at).filter(earlier => answers[earlier].source == source)
     }

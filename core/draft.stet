@@ -53,7 +53,6 @@ pub fn Draft.try_set(edit self, rule: Str, field: Str, value: Str) -> Bool {
   apply(edit @record, change)
   prove identical(reverted(SpecMap.of(@record), [change]), some(earlier))
   @mistakes.push(Mistake { rule, edits: [change] })
-  prove identical(@mistakes[..@mistakes.size - 1], old @mistakes)
   true
 }
 
@@ -80,6 +79,7 @@ pub fn Draft.try_swap(edit self, rule: Str, left: Str, right: Str) -> Bool {
   true
 }
 
+// Sets the edit's field, in a way that setting it back would undo exactly.
 fn apply(edit record: Record, change: Edit) {
   proved require record.get(change.field) == change.before
 

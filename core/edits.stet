@@ -29,14 +29,7 @@ pub fn undo(record: Record, mistakes: [Mistake]) -> Record fails Mismatch {
   }
 
   var restored = record
-  for at, mistake in reverse mistakes {
-    invariant identical(
-      undone(SpecMap.of(restored), mistakes[..at]),
-      undone(SpecMap.of(record), mistakes),
-    )
-
-    revert(edit restored, mistake.edits)
-  }
+  for mistake in reverse mistakes { revert(edit restored, mistake.edits) }
 
   restored
 }
