@@ -12,3 +12,16 @@
 4. The mistakes made and the shortfall add up to my budget, and there's a shortfall only when no more mistakes could be made.
 5. The groups are true: each dirty record is in the group of the record that it came from, and in no other, and none of my records is lost.
 6. The same records, plan and random numbers give me the same result.
+
+## Other rules that a user would notice
+- A character is what a person sees as one, so a typo never splits an emoji or parts a letter from its accent.
+- A table matches exact text: case matters, and so does how an accent is encoded. A keyboard table has both cases.
+- An empty piece in a table matches every gap between characters, and an empty alternative deletes its piece.
+- `:omit` never removes a value's only character.
+- Omitting or repeating treats a run of equal characters as one place.
+- `:swap_fields` can move a value into an empty field, but not into one that the record lacks.
+- A blank can wipe out earlier typos in its field, which stay listed. `field_state: :clean` prevents that.
+- Mistakes aren't planned ahead, so an early blank can cause a shortfall that other random numbers would avoid.
+- With no records, the plan's field names aren't checked, and the whole budget and all duplicates are short.
+- Groups follow where a record came from. Two clean records that are equal still have separate groups.
+- A choice among n things takes one random number modulo n, and a choice of one takes none. A shuffle takes about one for each record. Dice go on from where the last call left them.

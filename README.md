@@ -1,2 +1,113 @@
 # smudge
-Makes dirty copies of clean records, with an exact answer sheet of what was damaged.
+Makes dirty copies of clean records, with typos, swaps, blanks and duplicates, and an exact answer sheet of what was damaged. Use it to test a cleanup or matching tool on messy data whose truth you know.
+
+Add it to a Stet project with `stet add PATH/TO/smudge data/smudge`. Then:
+
+```stet
+import data/smudge { Confusions, Dice, Plan, Record, Rule }
+
+fn main() {
+  clean: List<Record> = [
+    Map.of_pairs([("id", "1"), ("first", "Arne"), ("last", "Olsen")]),
+    Map.of_pairs([("id", "2"), ("first", "Zoë"), ("last", "Burns")]),
+  ]
+
+  look_alikes = Confusions.of_groups(["0 O", "1 l I", "rn m"])
+  plan = Plan {
+    rules: [
+      Rule { name: "misread", kind: :confuse(look_alikes), weight: 5 },
+      Rule { name: "transposed", kind: :transpose, weight: 3 },
+      Rule { name: "names swapped", kind: :swap_fields, fields: ["first", "last"] },
+    ],
+    budget: 4,
+    duplicates: 1,
+    protected: ["id"],
+  }
+
+  var dice = Dice.seeded(7)
+  dirty = smudge.corrupt(clean, plan, edit dice)
+  if dirty.shortfall > 0 { Console.print("{dirty.shortfall} mistakes couldn't be made") }
+  for at, record in dirty.records {
+    original = smudge.undo(record, dirty.answers[at].mistakes)
+    Console.print("{record.values()} was {original.values()}")
+  }
+
+  Console.print("groups: {dirty.groups}")
+}
+```
+```text
+["2", "Zoë", "Burns"] was ["2", "Zoë", "Burns"]
+["1", "Arne", "10sen"] was ["1", "Arne", "Olsen"]
+["1", "Anre", "Olsen"] was ["1", "Arne", "Olsen"]
+groups: [[1, 2], [0]]
+```
+demo/main.stet goes on to print the answer sheet and score a naive tool.
+
+## What you give it
+A `Record` is a `Map<Text, Text>`. Records needn't all have the same fields.
+
+| `Plan` | Default | Meaning |
+|-|-|-|
+| `rules` | | The mistakes that may be made |
+| `budget` | | How many mistakes to make, in all the records together |
+| `protected` | `[]` | Fields that never change, even if a rule names them. A duplicate has them too, so hide a protected id from the tool that you test |
+| `max_mistakes_per_record` | no limit | |
+| `duplicates` | `0` | How many extra copies to make of random records. Each starts clean, and may stay so |
+| `max_duplicates_per_record` | no limit | |
+| `spares_originals` | `false` | Damage only the duplicates |
+| `is_shuffled` | `true` | If false, the originals come first, in order |
+
+| `Rule` | Default | Meaning |
+|-|-|-|
+| `name` | | What the answer sheet calls its mistakes |
+| `kind` | | See below |
+| `weight` | `1` | How likely it is, among the rules that could alter the record. 0 means never |
+| `fields` | all | The fields that it may damage |
+| `field_state` | `:either` | `:clean` keeps it off fields that are already damaged, and `:damaged` keeps it to those |
+| `dependencies` | `[]` | Each `Dependency { after: "rule name", weight }` replaces the weight in a record where that rule has made a mistake. The first that applies is used |
+
+So a rule of weight 0 with a dependency only ever follows another mistake, and a dependency of weight 0 rules it out after one.
+
+| `Kind` | Example |
+|-|-|
+| `:confuse(table)` | Arne → Ame |
+| `:stray(table)` | Arne → Arnwe, where the table has w for e |
+| `:omit` | Arne → Are |
+| `:repeat` | Arne → Arrne |
+| `:transpose` | Arne → Anre |
+| `:swap_words` | Arne Berg → Berg Arne |
+| `:blank` | Arne → nothing |
+| `:swap_fields` | Two of the rule's fields exchange their values |
+
+Make a table with `Confusions.of_groups(["1 l I"])`, `Confusions.of_keyboard(["qwertyuiop", "asdfghjkl", "zxcvbnm"])` or, for confusions that go one way, `Confusions.of_pairs([("ph", "f")])`. `add(piece, alternative)` extends one.
+
+The random numbers are `Dice.seeded(seed)`, or `Dice.of_numbers(numbers)` for a list of your own. Each mistake draws a record, then a rule by weight, then a field and a place in it. It works on whatever the earlier mistakes left, and never takes a field back to a value that it has held.
+
+## What you get
+`corrupt` returns a `Dirty`, which `json.encode` can write.
+
+| `Dirty` | Meaning |
+|-|-|
+| `records` | The dirty records |
+| `answers` | For the record at the same position: its `source` among the clean ones, `is_duplicate`, and its `mistakes` in order. A mistake has its `rule` and its `edits`, and an edit has a `field` with its value `before` and `after` |
+| `groups` | For each clean record, the positions of the dirty ones that came from it |
+| `shortfall` | The part of the budget that couldn't be spent |
+| `duplicate_shortfall` | The duplicates that couldn't be made |
+
+`corrupt` fails with a `PlanError` if the plan names a field that no record has, depends on a rule that it doesn't have or uses a rule's name twice, and with `OutOfNumbers` if your list runs out. `undo` fails with a `Mismatch` if the mistakes don't lead to the record that it's given.
+
+A million records of six fields, with half a million duplicates and three million mistakes, take about 9 seconds and 2.4 GB. A mistake costs more in a long value, since its edit holds the whole value twice, and in a record that already has thousands.
+
+## What's proved
+For any records, plan and random numbers, `corrupt` comes to an end, and whenever it returns:
+- `undo` turns each dirty record back into its original, exactly.
+- Protected fields are unchanged.
+- Every mistake has an edit, every edit alters its value, and every edited field ends up different from the original.
+- The mistakes and the shortfall add up to the budget. The extra records and their shortfall add up to the duplicates that were asked for.
+- Each group lists exactly the dirty records that came from its clean one, and every clean record has one that isn't marked as a duplicate.
+
+## What's only tested
+- Against a plain model: a shortfall is reported only when nothing more could be done, each mistake is one that its rule allows, and the plan's limits, dependencies and `spares_originals` are kept.
+- By examples and generated inputs: mistakes follow the weights, the same inputs give the same result, and `corrupt` fails only for the reasons above.
+
+Positions in lists and text are checked at run time.
