@@ -77,3 +77,12 @@ test "the result can be saved as JSON" {
   dirty = run(Plan { rules: [blank, repeat], budget: 5 })
   expect json.decode<Dirty>(json.encode(dirty)) == dirty
 }
+
+test "a failure's message names what's wrong" {
+  expect "{PlanError.unknown_field("ID")}" == `the plan names the field "ID", which no record has`
+  expect "{PlanError.unknown_rule("x")}"
+    == `a rule depends on "x", which isn't one of the plan's rules`
+  expect "{PlanError.repeated_rule("x")}" == `the plan has more than one rule named "x"`
+  expect "{Mismatch { field: "id" }}" == `the field "id" doesn't hold the value that its edit left`
+  expect "{OutOfNumbers {}}" == "the list of random numbers ran out"
+}
