@@ -4,9 +4,13 @@ import unicode
 
 // What each piece of text may be mistaken for. A piece may have any number of characters, as "rn"
 // and "m" do. An empty one stands for the gap between two characters, or at either end.
-pub type Confusions { alternatives: Map<Text, List<Text>>, pub readonly longest_piece: Size }
+pub type Confusions {
+  alternatives: Map<Text, List<Text>>,
+  // The sizes in bytes that its pieces have, each once and in rising order.
+  pub readonly piece_sizes: List<Size>,
+}
 
-pub fn Confusions.new() -> Confusions { Confusions { alternatives: Map(), longest_piece: 0 } }
+pub fn Confusions.new() -> Confusions { Confusions { alternatives: Map(), piece_sizes: [] } }
 
 // A table in which the first of each pair may be mistaken for the second, but not the reverse.
 pub fn Confusions.of_pairs(pairs: [(Str, Str)]) -> Confusions {
@@ -53,7 +57,8 @@ pub fn Confusions.of_keyboard(rows: [Str]) -> Confusions {
 pub fn Confusions.add(edit self, piece: Str, alternative: Str) {
   if piece == alternative { return }
   @alternatives.get_or_insert(piece, []).push_unique(alternative)
-  @longest_piece = max(@longest_piece, piece.size)
+  at = @piece_sizes.partition_point(size => size < piece.size)
+  if @piece_sizes.get(at) != piece.size { @piece_sizes.insert(at, piece.size) }
 }
 
 // Returns what a piece may be mistaken for.

@@ -2,7 +2,7 @@ test "a pair works one way, and counts once" {
   confusions = Confusions.of_pairs([("rn", "m"), ("rn", "m"), ("é", "e"), ("same", "same")])
   expect confusions.alternatives_to("rn") == ["m"]
   expect confusions.alternatives_to(each("m", "r", "same")).is_empty()
-  expect confusions.longest_piece == 2
+  expect confusions.piece_sizes == [2]
 }
 
 test "a group works every way" {

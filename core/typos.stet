@@ -18,10 +18,15 @@ pub fn Splice.build(self) -> Text { "{@head}{@middle}{@tail}" }
 // A piece is replaced by one that it's mistaken for.
 pub fn confusions(value: Str, table: Confusions) -> List<Splice> {
   bounds = character_bounds(value)
+  var is_bound = List.filled(value.size + 1, false)
+  for at in bounds { is_bound[at] = true }
+
   var splices = List<Splice>()
-  for at, start in bounds {
-    for end in bounds[at..] {
-      if end - start > table.longest_piece { break }
+  for start in bounds {
+    for size in table.piece_sizes {
+      end = start + size
+      if end > value.size { break }
+      if not is_bound[end] { continue }
       for text in table.alternatives_to(value[start..end]) {
         splices.push(Splice(value, start, end, text))
       }

@@ -44,3 +44,12 @@ test "only a value that's there is blanked" {
   expect built(blanks("Ann")) == [""]
   expect blanks("").is_empty()
 }
+
+// This takes billions of steps if every size up to the long piece's is looked up.
+test "one long piece doesn't slow the search for the others" {
+  table = Confusions.of_pairs([("a".repeat(5004), "0"), ("b", "d")])
+  value = "a".repeat(5004) + "b"
+  for _ in 0..20 {
+    expect built(confusions(value, table)) == ["0b", "a".repeat(5004) + "d"]
+  }
+}
