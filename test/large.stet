@@ -31,6 +31,12 @@ fn every_rule() -> List<Rule> {
   ]
 }
 
+// Whether each tenth of the list has its share of the total, give or take a tenth of that.
+fn is_even(counts: [Int]) -> Bool {
+  share = counts.sum() / 10
+  counts.chunks(counts.size / 10).all(tenth => (tenth.sum() - share).abs() <= share / 10)
+}
+
 fn run(case: Str, clean: [Record], plan: Plan, shortfall: Size) {
   var dice = Dice.seeded(1)
   start = Clock.monotonic()
@@ -42,6 +48,11 @@ fn run(case: Str, clean: [Record], plan: Plan, shortfall: Size) {
       fail WrongResult { case }
     }
   }
+
+  if clean.size < 100_000 { return }  // In fewer records, chance alone could make them uneven.
+  mistakes = dirty.answers.map(answer => answer.mistakes.size)
+  duplicates = dirty.groups.map(group => group.size - 1)
+  if not (is_even(mistakes) and is_even(duplicates)) { fail WrongResult { case } }
 }
 
 fn main() {
