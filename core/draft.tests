@@ -35,3 +35,11 @@ test "a mistake can't cancel earlier ones" {
   expect not draft.try_swap("swap", "nick", "first")
   expect draft.try_swap("swap", "nick", "last") and not draft.try_swap("swap", "nick", "last")
 }
+
+test "a field can take a value that another has held, however alike their names are" {
+  other = each("nam", "name 2", "Name", "")
+  record: Record = Map.of_pairs([("name", "Ann"), (other, "Bo")])
+  var draft = Draft(record, only_id)
+  expect draft.try_set("typo", "name", "Amn") and draft.try_set("typo", other, "Ann")
+  expect draft.try_set("typo", "name", "Bo")
+}

@@ -23,3 +23,14 @@ test "a rule can depend on itself or a later rule, but not on an unknown one" {
   ) succeeds
   expect Plan { rules: [rule], budget: 1 }.check(people) fails :unknown_rule("omit")
 }
+
+test "a name that's only close to a known one is unknown" {
+  close = each("nam", "name 2", "a name", "Name", "name ", "")
+  rule = Rule { ..blank, name: "name" }
+  plan = Plan { rules: [rule, Rule { ..blank, name: close }], budget: 1 }
+  expect plan.check(people) succeeds
+  expect Plan { ..plan, protected: [close] }.check(people) fails :unknown_field(_)
+
+  dependent = Rule { ..rule, dependencies: [Dependency { after: close, weight: 1 }] }
+  expect Plan { ..plan, rules: [dependent] }.check(people) fails :unknown_rule(_)
+}

@@ -89,6 +89,15 @@ test "a dependency's weight replaces the rule's own" {
   expect draft.try_set("other", "last", "Le") and rule.weight_in(draft) == 9
 }
 
+test "a dependency is only met by the rule with exactly that name" {
+  names = ["typo", "typo again", "a typo", "Typo", "typo ", "typ", ""]
+  (made_by, after) = (names[each(0..7)], names[each(0..7)])
+  rule = Rule { name: "omit", kind: :omit, dependencies: [Dependency { after, weight: 9 }] }
+  var draft = Draft(ann, only_id)
+  expect draft.try_set(made_by, "first", "Amn")
+  expect rule.weight_in(draft) == if made_by == after { 9 } else { 1 }
+}
+
 test "a rule can keep to clean fields, or to damaged ones" (seed: Int) {
   first = Rule { name: "first", kind: :repeat, field_state: :clean }
   expect mistakes_by([first], 9, seed).map(mistake => mistake.edits[0].field).sorted()

@@ -4,7 +4,10 @@
 import random
 import smudge { Confusions, Dependency, Dice, FieldState, Kind, Plan, Record, Rule, corrupt }
 
-const names: List<Text> = ["x", "y", "z"]
+// The names are alike, so that a match on part of one, or in any case, would show.
+const names: List<Text> = ["x", "x2", "X"]
+const rule_names: List<Text> = ["typo", "typo again", "Typo", "a typo"]
+
 const pairs: List<(Str, Str)> = [("a", "b"), ("b", "a"), ("ab", "é"), ("é", "")]
 
 // A record's values since it was clean, and the rules that changed them.
@@ -116,13 +119,13 @@ fn every_kind() -> List<Kind> {
 fn any_plan(edit rng: random.Rng) -> Plan {
   count = rng.between(1, 4)
   rules = List.filled_by(count, at => Rule {
-    name: "rule {at}",
+    name: rule_names[at],
     kind: pick(edit rng, every_kind()),
     weight: u32(rng.below(4)),
     fields: if rng.chance(0.3) { rng.sample(names, rng.below(4)) } else { none },
     field_state: pick(edit rng, [FieldState.either, :either, :clean, :damaged]),
     dependencies: List.filled_by(rng.below(3), _ => Dependency {
-      after: "rule {rng.below(count)}",
+      after: rule_names[rng.below(count)],
       weight: u32(rng.below(3)),
     }),
   })
@@ -181,7 +184,7 @@ test "every mistake is a possible one, and a shortfall means that none is left" 
 }
 
 test "every possible mistake is sometimes made" {
-  clean: Record = Map.of_pairs([("x", "ab é  b"), ("y", "aab"), ("z", "")])
+  clean: Record = Map.of_pairs([("x", "ab é  b"), ("x2", "aab"), ("X", "")])
   rule = Rule { name: "only", kind: every_kind()[each(0..8)] }
   plan = Plan { rules: [rule], budget: 300, duplicates: 299, max_mistakes_per_record: 1 }
   var dice = Dice.seeded(1)
