@@ -20,6 +20,7 @@
 - `:omit` never removes a value's only character.
 - Omitting or repeating treats a run of equal characters as one place.
 - `:swap_fields` can move a value into an empty field, but not into one that the record lacks.
+- A field that's named more than once in a rule's `fields` is drawn that much more often, which is the way to weight a rule's fields. It doesn't make the rule itself likelier, and a field is never swapped with itself.
 - A blank can wipe out earlier typos in its field, which stay listed. `field_state: :clean` prevents that.
 - Mistakes aren't planned ahead, so an early blank can cause a shortfall that other random numbers would avoid.
 - With no records, the plan's field names aren't checked, and the whole budget and all duplicates are short.

@@ -62,7 +62,7 @@ A `Record` is a `Map<Text, Text>`. Records needn't all have the same fields.
 | `name` | | What the answer sheet calls its mistakes |
 | `kind` | | See below |
 | `weight` | `1` | How likely it is, among the rules that could alter the record. 0 means never |
-| `fields` | all | The fields that it may damage |
+| `fields` | all | The fields that it may damage. Name one more than once to weight it: with `["a", "a", "a", "b"]`, a is drawn three times as often as b |
 | `field_state` | `:either` | `:clean` keeps it off fields that are already damaged, and `:damaged` keeps it to those |
 | `dependencies` | `[]` | Each `Dependency { after: "rule name", weight }` replaces the weight in a record where that rule has made a mistake. The first that applies is used |
 

@@ -22,6 +22,7 @@ pub data Rule {
   // How likely it is, compared with the other rules that could alter the record. 0 means never.
   weight: u32 = 1,
   // The fields that it may damage, or none for all of them. It always leaves protected ones alone.
+  // A field that's named more than once is drawn that much more often.
   fields: List<Text>? = none,
   // Narrows those fields by whether an earlier mistake has damaged them.
   field_state: FieldState = :either,
@@ -81,7 +82,7 @@ fn Rule.weight_in(self, draft: Draft) -> u32 {
   met?.weight else @weight
 }
 
-// The fields of this record that the rule may damage.
+// The fields of this record that the rule may damage, each as often as the rule names it.
 fn Rule.targets(self, draft: Draft) -> List<Text> {
   var fields = @fields else draft.record.keys()
   fields.retain(field => draft.record.has(field) and not draft.protected.has(field))

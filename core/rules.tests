@@ -39,6 +39,30 @@ test "a rule keeps to its fields, and protection comes first" {
   expect tally([rule], draft => draft.record.values().join(",")).keys() == ["7,,Lee,Ann"]
 }
 
+test "a field that's named more than once is drawn that much more often" {
+  rule = Rule { name: "repeat", kind: :repeat, fields: ["first", "first", "first", "last"] }
+  counts = tally([rule], draft => draft.mistakes[0].edits[0].field)
+  expect counts.size == 2 and 1440 <= counts["first"] <= 1560
+}
+
+test "naming a field more than once doesn't make its rule likelier" {
+  rules = [
+    Rule { name: "omit", kind: :omit, fields: ["first", "first", "first"] },
+    Rule { name: "repeat", kind: :repeat, fields: ["last"] },
+  ]
+
+  expect 933 <= tally(rules, draft => draft.mistakes[0].rule)["omit"] <= 1067
+}
+
+test "a field that's named more than once is in more swaps, but never with itself" {
+  rule = Rule { name: "swap", kind: :swap_fields, fields: ["first", "first", "last", "note"] }
+  counts = tally([rule], draft => draft.record.values().join(","))
+
+  // It's 1 in 6 that "first" is left out: 1/2 that it isn't drawn, and 1/3 that it isn't the
+  // partner.
+  expect counts.size == 3 and 283 <= counts["7,Ann,,Lee"] <= 383
+}
+
 test "a record runs out of mistakes, even with dice that always say the same" {
   rules = [Rule { name: "blank", kind: :blank }]
   var draft = Draft(ann, only_id), dice = Dice.of_numbers(List.filled(9, u64(each(0..6))))

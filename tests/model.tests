@@ -111,6 +111,11 @@ fn any_record(edit rng: random.Rng, fields: [Text]) -> Record {
   )
 }
 
+// A field may be named more than once.
+fn any_fields(edit rng: random.Rng) -> List<Text> {
+  List.filled_by(rng.below(6), _ => pick(edit rng, names))
+}
+
 fn every_kind() -> List<Kind> {
   table = Confusions.of_pairs(pairs)
   [:confuse(table), :stray(table), :omit, :repeat, :transpose, :swap_words, :blank, :swap_fields]
@@ -122,7 +127,7 @@ fn any_plan(edit rng: random.Rng) -> Plan {
     name: rule_names[at],
     kind: pick(edit rng, every_kind()),
     weight: u32(rng.below(4)),
-    fields: if rng.chance(0.3) { rng.sample(names, rng.below(4)) } else { none },
+    fields: if rng.chance(0.3) { any_fields(edit rng) } else { none },
     field_state: pick(edit rng, [FieldState.either, :either, :clean, :damaged]),
     dependencies: List.filled_by(rng.below(3), _ => Dependency {
       after: rule_names[rng.below(count)],
