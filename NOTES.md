@@ -14,7 +14,8 @@
 6. The same records, plan and random numbers give me the same result.
 
 ## Other rules that a user would notice
-- A character is what a person sees as one, so a typo never splits an emoji or parts a letter from its accent.
+- A character is what a person sees as one, so a typo never splits an emoji or parts a letter from its accent. A loose accent or half of a flag is a character too, and may join the one that a typo puts next to it.
+- Words are parted by any of Unicode's white space, such as a tab or a no-break space.
 - A table matches exact text: case matters, and so does how an accent is encoded. A keyboard table has both cases.
 - An empty piece in a table matches every gap between characters, and an empty alternative deletes its piece.
 - `:omit` never removes a value's only character.

@@ -3,61 +3,84 @@
 
 import random
 import smudge { Confusions, Dependency, Dice, FieldState, Kind, Plan, Record, Rule, corrupt }
+import unicode
 
 // The names are alike, so that a match on part of one, or in any case, would show.
 const names: List<Text> = ["x", "x2", "X"]
 const rule_names: List<Text> = ["typo", "typo again", "Typo", "a typo"]
 
-const pairs: List<(Str, Str)> = [("a", "b"), ("b", "a"), ("ab", "é"), ("é", "")]
+const spaces: List<Text> = [" ", "\t", "\u{a0}", "\u{3000}", "\r\n", "\r", "\n"]
+
+// Some have several code points. The last two are parts of those, and can join a neighbor.
+const letters: List<Text> = ["a", "b", "e", "é", "e\u{301}", "🇳🇴", "👩\u{200d}🔬", "\u{301}", "🇳"]
+
+// A piece, and what it may be mistaken for.
+type Pair = (Text, Text)
+
+const fixed_pairs: List<Pair> = [
+  ("a", "b"),
+  ("b", "a"),
+  ("ab", "é"),
+  ("é", ""),
+  ("", "_"),
+  ("e", "c"),
+  ("e\u{301}", "é"),
+  ("🇳", "N"),
+  ("\n", " "),
+]
 
 // A record's values since it was clean, and the rules that changed them.
 data History { versions: List<Record>, rules: List<Text> }
 
+fn characters_of(value: Str) -> List<Text> { unicode.graphemes(value).map(each => "{each}") }
+
 // Every value that one slip of this kind could turn a value into.
-fn slips(kind: Kind, value: Str) -> List<Text> {
-  letters = value.char_list().map(letter => "{letter}")
+fn slips(kind: Kind, pairs: [Pair], value: Str) -> List<Text> {
+  characters = characters_of(value)
   var found = List<Text>()
-  for at, letter in letters {
-    head = letters[..at].join("")
-    from_here = letters[at..].join("")
-    tail = letters[at + 1..].join("")
-    match kind {
-      :omit => if letters.size > 1 { found.push("{head}{tail}") }
-      :repeat => found.push("{head}{letter}{from_here}")
-      :transpose => if letters.get(at + 1) is some(next) {
-        found.push("{head}{next}{letter}{letters[at + 2..].join("")}")
+  for start in 0..=characters.size {
+    for end in start..=characters.size {
+      head = characters[..start].join("")
+      tail = characters[end..].join("")
+      for middle in rewrites(kind, pairs, characters[start..end], characters.size) {
+        found.push("{head}{middle}{tail}")
       }
-      :confuse(_) => for (piece, other) in pairs {
-        if from_here.strip_prefix(piece) is some(rest) { found.push("{head}{other}{rest}") }
-      }
-      :stray(_) => for (piece, other) in pairs {
-        rest = from_here.strip_prefix(piece) else continue
-        found.push("{head}{other}{piece}{rest}")
-        found.push("{head}{piece}{other}{rest}")
-      }
-      :blank => found.push("")
-      :swap_words | :swap_fields => {}
     }
   }
 
-  if kind is :swap_words { word_swaps(value) } else { found }
+  if kind is :swap_words { word_swaps(characters) } else { found }
 }
 
-fn word_swaps(value: Str) -> List<Text> {
-  parts = value.split(' ').list()
-  words = List.filled_by(parts.size, at => at).filter(at => parts[at] != "")
+// What a slip could put in place of this stretch of a value that has `size` characters.
+fn rewrites(kind: Kind, pairs: [Pair], stretch: [Text], size: Int) -> List<Text> {
+  piece = stretch.join("")
+  others = pairs.filter(pair => pair.0 == piece and pair.1 != piece).map(pair => pair.1)
+  match kind {
+    :confuse(_) => others
+    :stray(_) => others.map(other => "{other}{piece}") + others.map(other => "{piece}{other}")
+    :omit if stretch.size == 1 and size > 1 => [""]
+    :repeat if stretch.size == 1 => ["{piece}{piece}"]
+    :transpose if stretch.size == 2 => ["{stretch[1]}{stretch[0]}"]
+    :blank if stretch.size == size => [""]
+    else => []
+  }
+}
+
+fn word_swaps(characters: [Text]) -> List<Text> {
+  runs = characters.chunks_by(character => spaces.has(character))
+  words = List.filled_by(runs.size, at => at).filter(at => not spaces.has(runs[at][0]))
   var found = List<Text>()
   for at in 1..words.size {
-    var swapped = copy parts
+    var swapped = runs.map(run => run.join(""))
     swapped.swap(words[at - 1], words[at])
-    found.push(swapped.join(" "))
+    found.push(swapped.join(""))
   }
 
   found
 }
 
 // Every record that this rule could make next.
-fn possible(rule: Rule, plan: Plan, history: History) -> List<Record> {
+fn possible(rule: Rule, plan: Plan, pairs: [Pair], history: History) -> List<Record> {
   if plan.max_mistakes_per_record == history.rules.size { return [] }
   var weight = rule.weight
   for dependency in reverse rule.dependencies {
@@ -75,7 +98,7 @@ fn possible(rule: Rule, plan: Plan, history: History) -> List<Record> {
 
   var found = List<Record>()
   for field in fields {
-    for value in slips(rule.kind, now[field]) {
+    for value in slips(rule.kind, pairs, now[field]) {
       if is_new(history, field, value) { found.push(with_value(now, field, value)) }
     }
 
@@ -101,13 +124,23 @@ fn with_value(take record: Record, field: Str, value: Str) -> Record {
 
 fn pick<T: Copy>(edit rng: random.Rng, items: [T]) -> T { items[rng.below(items.size)] }
 
-fn any_record(edit rng: random.Rng, fields: [Text]) -> Record {
-  Map.of(
-    fields,
-    field => (
-      field,
-      List.filled_by(rng.below(5), _ => pick(edit rng, ["a", "b", "é", " "])).join(""),
-    ),
+// A world has only a few characters, so that its values and its table often overlap.
+fn any_alphabet(edit rng: random.Rng) -> List<Text> {
+  rng.sample(letters, 3) + [pick(edit rng, spaces)]
+}
+
+fn any_text(edit rng: random.Rng, alphabet: [Text], longest: Size) -> Text {
+  List.filled_by(rng.below(longest + 1), _ => pick(edit rng, alphabet)).join("")
+}
+
+fn any_record(edit rng: random.Rng, alphabet: [Text], fields: [Text]) -> Record {
+  Map.of(fields, field => (field, any_text(edit rng, alphabet, 4)))
+}
+
+fn any_pairs(edit rng: random.Rng, alphabet: [Text]) -> List<Pair> {
+  List.filled_by(
+    rng.below(6),
+    _ => (any_text(edit rng, alphabet, 2), any_text(edit rng, alphabet, 2)),
   )
 }
 
@@ -116,16 +149,16 @@ fn any_fields(edit rng: random.Rng) -> List<Text> {
   List.filled_by(rng.below(6), _ => pick(edit rng, names))
 }
 
-fn every_kind() -> List<Kind> {
-  table = Confusions.of_pairs(pairs)
+fn every_kind(pairs: [Pair]) -> List<Kind> {
+  table = Confusions.of_pairs(pairs.map(pair => (pair.0[..], pair.1[..])))
   [:confuse(table), :stray(table), :omit, :repeat, :transpose, :swap_words, :blank, :swap_fields]
 }
 
-fn any_plan(edit rng: random.Rng) -> Plan {
+fn any_plan(edit rng: random.Rng, pairs: [Pair]) -> Plan {
   count = rng.between(1, 4)
   rules = List.filled_by(count, at => Rule {
     name: rule_names[at],
-    kind: pick(edit rng, every_kind()),
+    kind: pick(edit rng, every_kind(pairs)),
     weight: u32(rng.below(4)),
     fields: if rng.chance(0.3) { any_fields(edit rng) } else { none },
     field_state: pick(edit rng, [FieldState.either, :either, :clean, :damaged]),
@@ -147,7 +180,7 @@ fn any_plan(edit rng: random.Rng) -> Plan {
   }
 }
 
-fn check_world(clean: [Record], plan: Plan, edit dice: Dice) {
+fn check_world(clean: [Record], plan: Plan, pairs: [Pair], edit dice: Dice) {
   dirty = corrupt(clean, plan, edit dice)
   for at, answer in dirty.answers {
     var history = History { versions: [clean[answer.source]], rules: [] }
@@ -159,7 +192,7 @@ fn check_world(clean: [Record], plan: Plan, edit dice: Dice) {
       }
 
       expect plan.rules.any(
-        rule => rule.name == mistake.rule and possible(rule, plan, history).has(record)
+        rule => rule.name == mistake.rule and possible(rule, plan, pairs, history).has(record)
       )
       history.versions.push(record)
       history.rules.push(mistake.rule)
@@ -169,7 +202,7 @@ fn check_world(clean: [Record], plan: Plan, edit dice: Dice) {
     if plan.spares_originals and not answer.is_duplicate {
       expect answer.mistakes.is_empty()
     } else if dirty.shortfall > 0 {
-      expect plan.rules.all(rule => possible(rule, plan, history).is_empty())
+      expect plan.rules.all(rule => possible(rule, plan, pairs, history).is_empty())
     }
   }
 
@@ -183,29 +216,68 @@ fn check_world(clean: [Record], plan: Plan, edit dice: Dice) {
 test "every mistake is a possible one, and a shortfall means that none is left" (seed: Int) {
   var rng = random.new(seed), dice = Dice.seeded(rng.next())
   for _ in 0..5 {
-    clean = [any_record(edit rng, names), any_record(edit rng, rng.sample(names, rng.below(4)))]
-    check_world(clean, any_plan(edit rng), edit dice)
+    alphabet = any_alphabet(edit rng)
+    pairs = any_pairs(edit rng, alphabet)
+    some_names = rng.sample(names, rng.below(4))
+    clean = [any_record(edit rng, alphabet, names), any_record(edit rng, alphabet, some_names)]
+    check_world(clean, any_plan(edit rng, pairs), pairs, edit dice)
   }
 }
 
 test "every possible mistake is sometimes made" {
   clean: Record = Map.of_pairs([("x", "ab é  b"), ("x2", "aab"), ("X", "")])
-  rule = Rule { name: "only", kind: every_kind()[each(0..8)] }
-  plan = Plan { rules: [rule], budget: 300, duplicates: 299, max_mistakes_per_record: 1 }
+  rule = Rule { name: "only", kind: every_kind(fixed_pairs)[each(0..8)] }
+  plan = Plan { rules: [rule], budget: 600, duplicates: 599, max_mistakes_per_record: 1 }
   var dice = Dice.seeded(1)
   made = corrupt([clean], plan, edit dice).records
-  expected = possible(rule, plan, History { versions: [clean], rules: [] })
+  expected = possible(rule, plan, fixed_pairs, History { versions: [clean], rules: [] })
   expect Set.of(made.map(record => record.values()))
     == Set.of(expected.map(record => record.values()))
 }
 
+// Expects the dice to lead to just the values that the model does, and to a shortfall if there's
+// none.
+fn check_value(kind: Kind, pairs: [Pair], value: Str) {
+  expected = slips(kind, pairs, value).filter(slip => slip != value)
+  plan = Plan { rules: [Rule { name: "only", kind }], budget: 1 }
+  clean: Record = Map.of_pairs([("x", value)])
+  var made = Set<Text>()
+  for number in 0..=expected.size + 2 {
+    var dice = Dice.of_numbers(List.filled(20, u64(number)))
+    dirty = corrupt([clean], plan, edit dice)
+    expect dirty.shortfall == Int(expected.is_empty())
+    if dirty.shortfall == 0 { made.add(dirty.records[0]["x"]) }
+  }
+
+  expect made == Set.of(expected)
+}
+
+test "every value of up to three characters gets exactly the possible slips" {
+  set_time_limit(120s)
+  kind = every_kind(fixed_pairs)[each(0..7)]
+  alphabet = letters + spaces
+  var values: List<Text> = [""]
+  for _ in 0..3 {
+    values = [""] + values.flat_map(value => alphabet.map(last => "{value}{last}"))
+  }
+
+  for value in values { check_value(kind, fixed_pairs, value) }
+}
+
+test "a longer value gets exactly the possible slips, with any table" (seed: Int) {
+  var rng = random.new(seed)
+  alphabet = any_alphabet(edit rng)
+  pairs = any_pairs(edit rng, alphabet)
+  value = any_text(edit rng, alphabet, 12)
+  for kind in every_kind(pairs) { check_value(kind, pairs, value) }
+}
+
 test "any text can be damaged and restored, the same way each time" (
   clean: List<Record>,
-  table: List<(Text, Text)>,
+  table: List<Pair>,
   seed: Int,
 ) {
-  confusions = Confusions.of_pairs(table.map(pair => (pair.0[..], pair.1[..])))
-  kinds = every_kind() + [Kind.confuse(confusions), Kind.stray(confusions)]
+  kinds = every_kind(fixed_pairs) + every_kind(table)[..2]
   rules = List.filled_by(kinds.size, at => Rule { name: "rule {at}", kind: kinds[at] })
   plan = Plan { rules, budget: 30, duplicates: 2 }
   var dice = Dice.seeded(seed), same_dice = Dice.seeded(seed)
