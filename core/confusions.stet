@@ -42,6 +42,8 @@ pub fn Confusions.of_keyboard(rows: [Str]) -> Confusions {
       for (down, right) in [(-1, 0), (-1, 1), (0, -1), (0, 1), (1, -1), (1, 0)] {
         neighbor = keys.get(y + down)?.get(x + right) else continue
         confusions.add("{key}", "{neighbor}")
+        small = unicode.lower_char(key)
+        if small != key { confusions.add("{small}", "{unicode.lower_char(neighbor)}") }
         capital = unicode.upper_char(key)
         if capital != key {
           confusions.add("{capital}", "{unicode.upper_char(neighbor)}")

@@ -18,3 +18,9 @@ test "a key is mistaken for those that it touches" {
   expect keyboard.alternatives_to("m") == ["j", "k", "n"]
   expect keyboard.alternatives_to("1") == ["2", "q"]
 }
+
+test "a keyboard has both cases, whichever its rows are written in" {
+  keyboard = Confusions.of_keyboard(each(["qwe", "asø"], ["QWE", "ASØ"]))
+  expect keyboard.alternatives_to("s") == ["w", "e", "a", "ø"]
+  expect keyboard.alternatives_to("S") == ["W", "E", "A", "Ø"]
+}
