@@ -75,10 +75,20 @@ pub fn corrupt(clean: [Record], plan: Plan, edit dice: Dice) -> Dirty
     }
   }
 
-  // No record is lost.
+  // No record is lost, and each group has exactly one that isn't a duplicate.
   claim if succeeds {
+    every source in 0..clean.size { originals_of(source, result.answers) == 1 }
+  }
+
+  claim if succeeds and plan.max_duplicates_per_record is some(limit) {
+    every source in 0..clean.size { duplicates_of(source, result.answers) <= limit }
+  }
+
+  // Duplicates are only short if every record has as many as it may.
+  claim if succeeds and result.duplicate_shortfall > 0 {
     every source in 0..clean.size {
-      result.answers.any(answer => answer.source == source and not answer.is_duplicate)
+      plan.max_duplicates_per_record is some(limit)
+        and duplicates_of(source, result.answers) == limit
     }
   }
 
@@ -98,6 +108,13 @@ pub fn corrupt(clean: [Record], plan: Plan, edit dice: Dice) -> Dirty
 
   shortfall = spend_budget(edit drafts, origins, plan, edit dice)
   (records, answers) = separate(drafts, origins)
+  prove every source in 0..clean.size {
+    originals_of(source, answers) == origins.count_of(Origin { source, is_duplicate: false })
+      and duplicates_of(source, answers) == origins.count_of(Origin { source, is_duplicate: true })
+  } by {
+    same_counts(answers, origins, source)
+  }
+
   groups = groups_of(answers, clean.size)
   duplicate_shortfall = clean.size + plan.duplicates - origins.size
   Dirty { records, answers, groups, shortfall, duplicate_shortfall }
@@ -184,6 +201,24 @@ spec fn Answer.describes(self, finished: Draft, origin: Origin) -> Bool {
   @source == origin.source
     and @is_duplicate == origin.is_duplicate
     and identical(@mistakes, finished.mistakes)
+}
+
+spec fn originals_of(source: Int, answers: [Answer]) -> Int {
+  answers.count(answer => answer.source == source and not answer.is_duplicate)
+}
+
+spec fn duplicates_of(source: Int, answers: [Answer]) -> Int {
+  answers.count(answer => answer.source == source and answer.is_duplicate)
+}
+
+proof fn same_counts(answers: [Answer], origins: [Origin], source: Size) {
+  require answers.size == origins.size
+  require every at, answer in answers {
+    answer.source == origins[at].source and answer.is_duplicate == origins[at].is_duplicate
+  }
+
+  claim originals_of(source, answers) == origins.count_of(Origin { source, is_duplicate: false })
+  claim duplicates_of(source, answers) == origins.count_of(Origin { source, is_duplicate: true })
 }
 
 spec fn mistake_count(drafts: [Draft]) -> Int { drafts.sum(each_draft => each_draft.mistakes.size) }
