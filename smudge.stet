@@ -64,6 +64,19 @@ pub fn corrupt(clean: [Record], plan: Plan, edit dice: Dice) -> Dirty
     result.answers.sum(answer => answer.mistakes.size) + result.shortfall == plan.budget
   }
 
+  claim if succeeds and plan.max_mistakes_per_record is some(limit) {
+    every answer in result.answers { answer.mistakes.size <= limit }
+  }
+
+  // A spared original has no mistakes, and comes back as it was given.
+  claim if succeeds and plan.spares_originals {
+    every at, answer in result.answers {
+      answer.is_duplicate
+        or answer.mistakes.is_empty()
+          and result.records[at].entry_list() == clean[answer.source].entry_list()
+    }
+  }
+
   claim if succeeds {
     result.records.size + result.duplicate_shortfall == clean.size + plan.duplicates
   }
@@ -101,6 +114,7 @@ pub fn corrupt(clean: [Record], plan: Plan, edit dice: Dice) -> Dirty
     invariant every i, started in drafts {
       identical(started.original, clean[origins[i].source])
         and identical(started.protected, protected)
+        and started.mistakes.is_empty()
     }
 
     drafts.push(Draft(clean[origin.source], protected))
@@ -129,9 +143,18 @@ pub fn undo(record: Record, mistakes: [Mistake]) -> Record fails Mismatch {
 // Gives each mistake to a random record that can take one, and returns how many are left over.
 fn spend_budget(edit drafts: [Draft], origins: [Origin], plan: Plan, edit dice: Dice) -> Size
     fails OutOfNumbers {
+  proved require origins.size == drafts.size
+  proved require every each_draft in drafts { each_draft.mistakes.is_empty() }
+
   claim every at, each_draft in drafts { each_draft.has_same_start((old drafts)[at]) }
   claim if succeeds {
     mistake_count(drafts) + result == mistake_count(old drafts) + plan.budget
+  }
+
+  claim if succeeds {
+    every at, each_draft in drafts {
+      has_room(plan, origins[at].is_duplicate, each_draft.mistakes.size)
+    }
   }
 
   // Only a record's own mistakes affect what it can take, so one that can take no more is done.
@@ -142,6 +165,13 @@ fn spend_budget(edit drafts: [Draft], origins: [Origin], plan: Plan, edit dice: 
 
     // Each unit of the budget is either a listed mistake or still unspent.
     invariant mistake_count(drafts) + unspent == mistake_count(old drafts) + plan.budget
+    invariant every at in open {
+      0 <= at < drafts.size and (origins[at].is_duplicate or not plan.spares_originals)
+    }
+
+    invariant every at, each_draft in drafts {
+      has_room(plan, origins[at].is_duplicate, each_draft.mistakes.size)
+    }
 
     pick = dice.below(open.size)
     edit chosen = drafts[open[pick]]
@@ -219,6 +249,12 @@ proof fn same_counts(answers: [Answer], origins: [Origin], source: Size) {
 
   claim originals_of(source, answers) == origins.count_of(Origin { source, is_duplicate: false })
   claim duplicates_of(source, answers) == origins.count_of(Origin { source, is_duplicate: true })
+}
+
+// Whether the plan lets an original, or a duplicate, have this many mistakes.
+spec fn has_room(plan: Plan, is_duplicate: Bool, count: Int) -> Bool {
+  if plan.spares_originals and not is_duplicate { return count == 0 }
+  count <= (plan.max_mistakes_per_record else count)
 }
 
 spec fn mistake_count(drafts: [Draft]) -> Int { drafts.sum(each_draft => each_draft.mistakes.size) }
