@@ -3,6 +3,7 @@
 pub module
 
 import json { Json }
+import ./core/allowed { are_allowed }
 import ./core/confusions
 import ./core/dice as chance
 import ./core/draft { Draft, is_real }
@@ -58,6 +59,11 @@ pub fn corrupt(clean: [Record], plan: Plan, edit dice: Dice) -> Dirty
       answer.source < clean.size
         and is_honest(answer.mistakes, clean[answer.source], result.records[at], plan.protected)
     }
+  }
+
+  // Each mistake keeps to its rule's fields, field state and dependencies.
+  claim if succeeds {
+    every answer in result.answers { are_allowed(answer.mistakes, plan.rules) }
   }
 
   claim if succeeds {
@@ -157,6 +163,10 @@ fn spend_budget(edit drafts: [Draft], origins: [Origin], plan: Plan, edit dice: 
     }
   }
 
+  claim if succeeds {
+    every each_draft in drafts { are_allowed(each_draft.mistakes, plan.rules) }
+  }
+
   // Only a record's own mistakes affect what it can take, so one that can take no more is done.
   var open = List.filled_by(drafts.size, at => at), unspent = plan.budget
   if plan.spares_originals { open.retain(at => origins[at].is_duplicate) }
@@ -172,6 +182,8 @@ fn spend_budget(edit drafts: [Draft], origins: [Origin], plan: Plan, edit dice: 
     invariant every at, each_draft in drafts {
       has_room(plan, origins[at].is_duplicate, each_draft.mistakes.size)
     }
+
+    invariant every each_draft in drafts { are_allowed(each_draft.mistakes, plan.rules) }
 
     pick = dice.below(open.size)
     edit chosen = drafts[open[pick]]

@@ -43,6 +43,7 @@ pub fn Dice.below(edit self, count: Int) -> Int fails OutOfNumbers {
 // Removes a random item from the pool and returns it, or returns none if the pool is empty.
 pub fn Dice.draw<T>(edit self, edit pool: List<T>) -> T? fails OutOfNumbers {
   claim if succeeds and result is not none { pool.size < old pool.size }
+  claim if succeeds and result is some(item) { is_permutation(pool + [item], old pool) }
 
   if pool.is_empty() { return none }
   pool.swap_remove(@below(pool.size))

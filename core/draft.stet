@@ -1,6 +1,7 @@
 // A record that's being damaged. Only this module can change one, so the guarantees here hold for
 // every kind of mistake, however it's chosen.
 
+import ./allowed { was_edited }
 import ./edits { Edit, Mistake, Record, reverted, undone }
 
 pub type Draft {
@@ -35,7 +36,11 @@ pub fn Draft.new(original: read Record, protected: read Set<Text>) -> Draft {
   Draft { original, protected, record: original, mistakes: [] }
 }
 
-pub fn Draft.is_damaged(self, field: Str) -> Bool { @record.get(field) != @original.get(field) }
+pub fn Draft.is_damaged(self, field: Str) -> Bool {
+  claim result == was_edited(field, @mistakes)
+
+  @record.get(field) != @original.get(field)
+}
 
 pub fn Draft.has_mistake_by(self, rule: Str) -> Bool {
   @mistakes.any(mistake => mistake.rule == rule)

@@ -1,5 +1,6 @@
 // The mistakes that a caller allows, and how the next one in a record is chosen.
 
+import ./allowed { are_allowed, covers, keeps_to, weight_after }
 import ./confusions { Confusions }
 import ./dice { Dice, OutOfNumbers }
 import ./draft { Draft }
@@ -41,10 +42,16 @@ pub data Dependency { after: Text, weight: u32 }
 pub fn add_mistake(edit draft: Draft, rules: [Rule], edit dice: Dice) -> Bool fails OutOfNumbers {
   claim if succeeds { draft.mistakes.size == old draft.mistakes.size + Int(result) }
   claim draft.has_same_start(old draft)
+  claim if succeeds and are_allowed(old draft.mistakes, rules) {
+    are_allowed(draft.mistakes, rules)
+  }
 
   var weights = rules.map(rule => rule.weight_in(draft))
   while dice.weighted(weights) is some(at) {
     decreases weights.count(weight => weight > 0)
+    invariant identical(draft, old draft)
+    invariant weights.size == rules.size
+      and every i, weight in weights { weight == 0 or weight_after(draft.mistakes, rules[i]) > 0 }
 
     if try_rule(edit draft, rules[at], edit dice) { return true }
     weights[at] = 0
@@ -56,19 +63,32 @@ pub fn add_mistake(edit draft: Draft, rules: [Rule], edit dice: Dice) -> Bool fa
 fn try_rule(edit draft: Draft, rule: Rule, edit dice: Dice) -> Bool fails OutOfNumbers {
   claim if succeeds { draft.mistakes.size == old draft.mistakes.size + Int(result) }
   claim draft.has_same_start(old draft)
+  claim if succeeds and not result { identical(draft, old draft) }
+  claim if succeeds and result {
+    identical(draft.mistakes[..draft.mistakes.size - 1], old draft.mistakes)
+      and keeps_to(draft.mistakes[draft.mistakes.size - 1], rule, old draft.mistakes)
+  }
 
   var fields = rule.targets(draft)
   while dice.draw(edit fields) is some(field) {
+    invariant identical(draft, old draft)
+    invariant every other in fields { covers(rule, other, draft.mistakes) }
+
     if rule.kind is :swap_fields {
       // The fields that were drawn before have been tried with this one already.
       var partners = copy fields
       while dice.draw(edit partners) is some(partner) {
+        invariant identical(draft, old draft)
+        invariant every other in partners { covers(rule, other, draft.mistakes) }
+
         if draft.try_swap(rule.name, field, partner) { return true }
       }
     } else {
       value = copy draft.record[field]
       var splices = rule.kind.splices(value)
       while dice.draw(edit splices) is some(splice) {
+        invariant identical(draft, old draft)
+
         if draft.try_set(rule.name, field, splice.build()) { return true }
       }
     }
@@ -78,12 +98,21 @@ fn try_rule(edit draft: Draft, rule: Rule, edit dice: Dice) -> Bool fails OutOfN
 }
 
 fn Rule.weight_in(self, draft: Draft) -> u32 {
+  claim result == weight_after(draft.mistakes, self)
+
   met = @dependencies.first_where(dependency => draft.has_mistake_by(dependency.after))
   met?.weight else @weight
 }
 
 // The fields of this record that the rule may damage, each as often as the rule names it.
 fn Rule.targets(self, draft: Draft) -> List<Text> {
+  claim every field: Text {
+    result.has(field)
+      == (draft.record.has(field)
+        and not draft.protected.has(field)
+        and covers(self, field, draft.mistakes))
+  }
+
   var fields = @fields else draft.record.keys()
   fields.retain(field => draft.record.has(field) and not draft.protected.has(field))
   match @field_state {
