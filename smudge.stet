@@ -3,7 +3,7 @@
 pub module
 
 import json { Json }
-import ./core/allowed { are_allowed }
+import ./core/allowed { are_allowed, is_exhausted }
 import ./core/confusions
 import ./core/dice as chance
 import ./core/draft { Draft, is_real }
@@ -68,6 +68,14 @@ pub fn corrupt(clean: [Record], plan: Plan, edit dice: Dice) -> Dirty
 
   claim if succeeds {
     result.answers.sum(answer => answer.mistakes.size) + result.shortfall == plan.budget
+  }
+
+  // There's only a shortfall if each record is spared, is at its limit or has no mistake left.
+  claim if succeeds and result.shortfall > 0 {
+    every at, answer in result.answers {
+      not has_room(plan, answer.is_duplicate, answer.mistakes.size + 1)
+        or is_exhausted(result.records[at], answer.mistakes, plan.rules, Set.of(plan.protected))
+    }
   }
 
   claim if succeeds and plan.max_mistakes_per_record is some(limit) {
@@ -167,6 +175,10 @@ fn spend_budget(edit drafts: [Draft], origins: [Origin], plan: Plan, edit dice: 
     every each_draft in drafts { are_allowed(each_draft.mistakes, plan.rules) }
   }
 
+  claim if succeeds and result > 0 {
+    every at, each_draft in drafts { is_finished(each_draft, origins[at], plan) }
+  }
+
   // Only a record's own mistakes affect what it can take, so one that can take no more is done.
   var open = List.filled_by(drafts.size, at => at), unspent = plan.budget
   if plan.spares_originals { open.retain(at => origins[at].is_duplicate) }
@@ -184,6 +196,10 @@ fn spend_budget(edit drafts: [Draft], origins: [Origin], plan: Plan, edit dice: 
     }
 
     invariant every each_draft in drafts { are_allowed(each_draft.mistakes, plan.rules) }
+
+    invariant every at, each_draft in drafts {
+      open.has(at) or is_finished(each_draft, origins[at], plan)
+    }
 
     pick = dice.below(open.size)
     edit chosen = drafts[open[pick]]
@@ -267,6 +283,11 @@ proof fn same_counts(answers: [Answer], origins: [Origin], source: Size) {
 spec fn has_room(plan: Plan, is_duplicate: Bool, count: Int) -> Bool {
   if plan.spares_originals and not is_duplicate { return count == 0 }
   count <= (plan.max_mistakes_per_record else count)
+}
+
+spec fn is_finished(draft: Draft, origin: Origin, plan: Plan) -> Bool {
+  not has_room(plan, origin.is_duplicate, draft.mistakes.size + 1)
+    or is_exhausted(draft.record, draft.mistakes, plan.rules, draft.protected)
 }
 
 spec fn mistake_count(drafts: [Draft]) -> Int { drafts.sum(each_draft => each_draft.mistakes.size) }

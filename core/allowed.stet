@@ -1,8 +1,8 @@
 // What a plan's rules allow, in terms of the answer sheet. It's only for claims, and has to stay
 // apart from the code that chooses mistakes, or one slip would change both.
 
-import ./edits { Mistake }
-import ./rules { Rule }
+import ./edits { Mistake, Record }
+import ./rules { Kind, Rule }
 
 // Whether each mistake was allowed by a rule, given the ones that came before it in its record.
 pub spec fn are_allowed(mistakes: [Mistake], rules: [Rule]) -> Bool {
@@ -45,8 +45,67 @@ pub spec fn was_edited(field: Str, mistakes: [Mistake]) -> Bool {
   }
 }
 
-pub spec fn was_replaced(field: Str, value: Str, mistakes: [Mistake]) -> Bool {
+pub spec fn was_replaced(field: Str, value: [u8], mistakes: [Mistake]) -> Bool {
   any mistake in mistakes {
     any change in mistake.edits { change.field == field and change.before == value }
   }
+}
+
+// Whether no rule could make another mistake in this dirty record.
+pub spec fn is_exhausted(
+  dirty: Record,
+  mistakes: [Mistake],
+  rules: [Rule],
+  protected: Set<Text>,
+) -> Bool {
+  every rule in rules {
+    weight_after(mistakes, rule) == 0 or is_done(rule, dirty, mistakes, protected)
+  }
+}
+
+// Whether this rule couldn't, whatever its weight.
+pub spec fn is_done(rule: Rule, dirty: Record, mistakes: [Mistake], protected: Set<Text>) -> Bool {
+  every field: Text {
+    if may_damage(rule, field, dirty, mistakes, protected) {
+      if rule.kind is :swap_fields {
+        every other: Text {
+          not (may_damage(rule, other, dirty, mistakes, protected)
+            and can_swap(field, other, dirty, mistakes))
+        }
+      } else {
+        has_no_new_slip(rule.kind, field, dirty, mistakes)
+      }
+    }
+  }
+}
+
+pub spec fn may_damage(
+  rule: Rule,
+  field: Str,
+  dirty: Record,
+  mistakes: [Mistake],
+  protected: Set<Text>,
+) -> Bool {
+  dirty.has(field) and not protected.has(field) and covers(rule, field, mistakes)
+}
+
+// This takes the list of a value's slips from the code, so that list is only tested.
+pub spec fn has_no_new_slip(kind: Kind, field: Str, dirty: Record, mistakes: [Mistake]) -> Bool {
+  value = dirty.get(field) else return true
+  if kind.splices(value) returns splices {
+    every splice in splices { not is_new(field, splice.spelled(), dirty, mistakes) }
+  }
+}
+
+pub spec fn can_swap(left: Str, right: Str, dirty: Record, mistakes: [Mistake]) -> Bool {
+  left_value = dirty.get(left) else return false
+  right_value = dirty.get(right) else return false
+  is_new(left, right_value, dirty, mistakes) and is_new(right, left_value, dirty, mistakes)
+}
+
+// Whether the record has this field, and it has never held this value.
+pub spec fn is_new(field: Str, value: [u8], dirty: Record, mistakes: [Mistake]) -> Bool {
+  dirty.get(field) is some(current)
+    and current != value
+    and not was_replaced(field, value, mistakes)
 }

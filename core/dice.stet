@@ -44,6 +44,7 @@ pub fn Dice.below(edit self, count: Int) -> Int fails OutOfNumbers {
 pub fn Dice.draw<T>(edit self, edit pool: List<T>) -> T? fails OutOfNumbers {
   claim if succeeds and result is not none { pool.size < old pool.size }
   claim if succeeds and result is some(item) { is_permutation(pool + [item], old pool) }
+  claim if succeeds { (result is none) == (old pool).is_empty() }
 
   if pool.is_empty() { return none }
   pool.swap_remove(@below(pool.size))
@@ -52,6 +53,9 @@ pub fn Dice.draw<T>(edit self, edit pool: List<T>) -> T? fails OutOfNumbers {
 // Picks a position in proportion to its weight, or returns none if every weight is 0.
 pub fn Dice.weighted(edit self, weights: [u32]) -> Int? fails OutOfNumbers {
   claim if succeeds and result is some(at) { 0 <= at < weights.size and weights[at] > 0 }
+  claim if succeeds and result is none {
+    every weight in weights { weight == 0 }
+  }
 
   total = weights.sum(weight => Int(weight))
   if total == 0 { return none }

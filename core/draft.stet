@@ -1,7 +1,7 @@
 // A record that's being damaged. Only this module can change one, so the guarantees here hold for
 // every kind of mistake, however it's chosen.
 
-import ./allowed { was_edited }
+import ./allowed { can_swap, is_new, was_edited }
 import ./edits { Edit, Mistake, Record, reverted, undone }
 
 pub type Draft {
@@ -50,6 +50,8 @@ pub fn Draft.has_mistake_by(self, rule: Str) -> Bool {
 // field can't take that value.
 pub fn Draft.try_set(edit self, rule: Str, field: Str, value: Str) -> Bool {
   claim result == (old self).can_set(field, value)
+  claim result == (not @protected.has(field) and is_new(field, value, old @record, old @mistakes))
+  claim result or identical(self, old self)
   claim @mistakes.size == old @mistakes.size + Int(result)
 
   if not @can_set(field, value) { return false }
@@ -64,6 +66,11 @@ pub fn Draft.try_set(edit self, rule: Str, field: Str, value: Str) -> Bool {
 // Exchanges two fields' values, and lists that as one mistake. Returns false, and does nothing,
 // unless each field can take the other's value.
 pub fn Draft.try_swap(edit self, rule: Str, left: Str, right: Str) -> Bool {
+  claim result
+    == (not @protected.has(left)
+      and not @protected.has(right)
+      and can_swap(left, right, old @record, old @mistakes))
+  claim result or identical(self, old self)
   claim @mistakes.size == old @mistakes.size + Int(result)
 
   left_value = @record.get(left) else return false

@@ -1,6 +1,9 @@
 // The mistakes that a caller allows, and how the next one in a record is chosen.
 
-import ./allowed { are_allowed, covers, keeps_to, weight_after }
+import ./allowed {
+  are_allowed, can_swap, covers, has_no_new_slip, is_done, is_exhausted, is_new, keeps_to,
+  may_damage, weight_after,
+}
 import ./confusions { Confusions }
 import ./dice { Dice, OutOfNumbers }
 import ./draft { Draft }
@@ -46,12 +49,23 @@ pub fn add_mistake(edit draft: Draft, rules: [Rule], edit dice: Dice) -> Bool fa
     are_allowed(draft.mistakes, rules)
   }
 
+  claim if succeeds and not result {
+    identical(draft, old draft)
+      and is_exhausted(draft.record, draft.mistakes, rules, draft.protected)
+  }
+
   var weights = rules.map(rule => rule.weight_in(draft))
   while dice.weighted(weights) is some(at) {
     decreases weights.count(weight => weight > 0)
     invariant identical(draft, old draft)
     invariant weights.size == rules.size
       and every i, weight in weights { weight == 0 or weight_after(draft.mistakes, rules[i]) > 0 }
+
+    invariant every i, rule in rules {
+      weights[i] > 0
+        or weight_after(draft.mistakes, rule) == 0
+        or is_done(rule, draft.record, draft.mistakes, draft.protected)
+    }
 
     if try_rule(edit draft, rules[at], edit dice) { return true }
     weights[at] = 0
@@ -63,31 +77,52 @@ pub fn add_mistake(edit draft: Draft, rules: [Rule], edit dice: Dice) -> Bool fa
 fn try_rule(edit draft: Draft, rule: Rule, edit dice: Dice) -> Bool fails OutOfNumbers {
   claim if succeeds { draft.mistakes.size == old draft.mistakes.size + Int(result) }
   claim draft.has_same_start(old draft)
-  claim if succeeds and not result { identical(draft, old draft) }
+  claim if succeeds and not result {
+    identical(draft, old draft) and is_done(rule, draft.record, draft.mistakes, draft.protected)
+  }
+
   claim if succeeds and result {
     identical(draft.mistakes[..draft.mistakes.size - 1], old draft.mistakes)
       and keeps_to(draft.mistakes[draft.mistakes.size - 1], rule, old draft.mistakes)
   }
 
   var fields = rule.targets(draft)
+  spec targets = fields
   while dice.draw(edit fields) is some(field) {
     invariant identical(draft, old draft)
-    invariant every other in fields { covers(rule, other, draft.mistakes) }
+    invariant every other in fields { targets.has(other) }
+
+    // A field that's no longer in the pool has nothing to offer.
+    invariant every tried in targets {
+      fields.has(tried)
+        or if rule.kind is :swap_fields {
+          every other in targets { not can_swap(tried, other, draft.record, draft.mistakes) }
+        } else {
+          has_no_new_slip(rule.kind, tried, draft.record, draft.mistakes)
+        }
+    }
 
     if rule.kind is :swap_fields {
       // The fields that were drawn before have been tried with this one already.
       var partners = copy fields
       while dice.draw(edit partners) is some(partner) {
         invariant identical(draft, old draft)
-        invariant every other in partners { covers(rule, other, draft.mistakes) }
+        invariant every other in partners { targets.has(other) }
+        invariant every other in fields {
+          partners.has(other) or not can_swap(field, other, draft.record, draft.mistakes)
+        }
 
         if draft.try_swap(rule.name, field, partner) { return true }
       }
     } else {
       value = copy draft.record[field]
       var splices = rule.kind.splices(value)
+      spec all = splices
       while dice.draw(edit splices) is some(splice) {
         invariant identical(draft, old draft)
+        invariant every other in all {
+          splices.has(other) or not is_new(field, other.spelled(), draft.record, draft.mistakes)
+        }
 
         if draft.try_set(rule.name, field, splice.build()) { return true }
       }
@@ -107,10 +142,7 @@ fn Rule.weight_in(self, draft: Draft) -> u32 {
 // The fields of this record that the rule may damage, each as often as the rule names it.
 fn Rule.targets(self, draft: Draft) -> List<Text> {
   claim every field: Text {
-    result.has(field)
-      == (draft.record.has(field)
-        and not draft.protected.has(field)
-        and covers(self, field, draft.mistakes))
+    result.has(field) == may_damage(self, field, draft.record, draft.mistakes, draft.protected)
   }
 
   var fields = @fields else draft.record.keys()
@@ -125,7 +157,7 @@ fn Rule.targets(self, draft: Draft) -> List<Text> {
 }
 
 // The ways that this kind of mistake can spoil one value by itself.
-fn Kind.splices(self, value: Str) -> List<typos.Splice> {
+internal fn Kind.splices(self, value: Str) -> List<typos.Splice> {
   match self {
     :confuse(table) => typos.confusions(value, table)
     :stray(table) => typos.strays(value, table)

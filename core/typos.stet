@@ -13,7 +13,13 @@ fn Splice.new(value: Str, start: Int, end: Int, take middle: Text) -> Splice {
   Splice { head: value[..start], middle, tail: value[end..] }
 }
 
-pub fn Splice.build(self) -> Text { "{@head}{@middle}{@tail}" }
+pub spec fn Splice.spelled(self) -> [u8] { @head + @middle + @tail }
+
+pub fn Splice.build(self) -> Text {
+  claim result == @spelled()
+
+  "{@head}{@middle}{@tail}"
+}
 
 // A piece is replaced by one that it's mistaken for.
 pub fn confusions(value: Str, table: Confusions) -> List<Splice> {
