@@ -61,7 +61,7 @@ pub fn corrupt(clean: [Record], plan: Plan, edit dice: Dice) -> Dirty
     }
   }
 
-  // Each mistake keeps to its rule's fields, field state and dependencies.
+  // Each mistake keeps to its rule's kind, fields, field state and dependencies.
   claim if succeeds {
     every answer in result.answers { are_allowed(answer.mistakes, plan.rules) }
   }

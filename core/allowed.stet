@@ -1,7 +1,7 @@
 // What a plan's rules allow, in terms of the answer sheet. It's only for claims, and has to stay
 // apart from the code that chooses mistakes, or one slip would change both.
 
-import ./edits { Mistake, Record }
+import ./edits { Edit, Mistake, Record }
 import ./rules { Kind, Rule }
 
 // Whether each mistake was allowed by a rule, given the ones that came before it in its record.
@@ -13,10 +13,25 @@ pub spec fn are_allowed(mistakes: [Mistake], rules: [Rule]) -> Bool {
   }
 }
 
-// Whether a mistake has the rule's name, keeps to its fields, and only gives them new values.
+// Whether a mistake has the rule's name and kind, keeps to its fields, and gives them new values.
 pub spec fn keeps_to(mistake: Mistake, rule: Rule, earlier: [Mistake]) -> Bool {
-  mistake.rule == rule.name and every change in mistake.edits {
-    covers(rule, change.field, earlier) and not was_replaced(change.field, change.after, earlier)
+  mistake.rule == rule.name
+    and is_of_kind(mistake.edits, rule.kind)
+    and every change in mistake.edits {
+      covers(rule, change.field, earlier) and not was_replaced(change.field, change.after, earlier)
+    }
+}
+
+// This takes the list of a value's slips from the code, so that list is only tested.
+pub spec fn is_of_kind(edits: [Edit], kind: Kind) -> Bool {
+  if kind is :swap_fields {
+    [left, right] = edits else return false
+    return left.field != right.field and left.after == right.before and right.after == left.before
+  }
+
+  [change] = edits else return false
+  if kind.splices(change.before) returns splices {
+    any splice in splices { splice.spelled() == change.after }
   }
 }
 
@@ -89,7 +104,7 @@ pub spec fn may_damage(
   dirty.has(field) and not protected.has(field) and covers(rule, field, mistakes)
 }
 
-// This takes the list of a value's slips from the code, so that list is only tested.
+// This takes that list from the code too.
 pub spec fn has_no_new_slip(kind: Kind, field: Str, dirty: Record, mistakes: [Mistake]) -> Bool {
   value = dirty.get(field) else return true
   if kind.splices(value) returns splices {

@@ -53,6 +53,13 @@ pub fn Draft.try_set(edit self, rule: Str, field: Str, value: Str) -> Bool {
   claim result == (not @protected.has(field) and is_new(field, value, old @record, old @mistakes))
   claim result or identical(self, old self)
   claim @mistakes.size == old @mistakes.size + Int(result)
+  claim if result {
+    identical(
+      @mistakes,
+      old @mistakes
+        + [Mistake { rule, edits: [Edit { field, before: (old @record)[field], after: value }] }],
+    )
+  }
 
   if not @can_set(field, value) { return false }
   change = Edit { field, before: @record[field], after: value }
@@ -72,6 +79,18 @@ pub fn Draft.try_swap(edit self, rule: Str, left: Str, right: Str) -> Bool {
       and can_swap(left, right, old @record, old @mistakes))
   claim result or identical(self, old self)
   claim @mistakes.size == old @mistakes.size + Int(result)
+  claim if result {
+    spec was = old @record
+    spec swap = Mistake {
+      rule,
+      edits: [
+        Edit { field: left, before: was[left], after: was[right] },
+        Edit { field: right, before: was[right], after: was[left] },
+      ],
+    }
+
+    identical(@mistakes, old @mistakes + [swap])
+  }
 
   left_value = @record.get(left) else return false
   right_value = @record.get(right) else return false

@@ -120,6 +120,7 @@ fn try_rule(edit draft: Draft, rule: Rule, edit dice: Dice) -> Bool fails OutOfN
       spec all = splices
       while dice.draw(edit splices) is some(splice) {
         invariant identical(draft, old draft)
+        invariant every other in splices { all.has(other) }
         invariant every other in all {
           splices.has(other) or not is_new(field, other.spelled(), draft.record, draft.mistakes)
         }
