@@ -53,6 +53,11 @@ pub data Answer is Json {
 pub fn corrupt(clean: [Record], plan: Plan, edit dice: Dice) -> Dirty
     fails PlanError | OutOfNumbers {
   claim terminates
+
+  // It refuses just the plans that aren't valid, and seeded dice never run out.
+  claim (fails PlanError) == not plan.is_valid(clean)
+  claim if plan.is_valid(clean) and (old dice).is_seeded() { succeeds }
+
   claim if succeeds { result.answers.size == result.records.size }
   claim if succeeds {
     every at, answer in result.answers {
@@ -161,6 +166,7 @@ fn spend_budget(edit drafts: [Draft], origins: [Origin], plan: Plan, edit dice: 
   proved require every each_draft in drafts { each_draft.mistakes.is_empty() }
 
   claim every at, each_draft in drafts { each_draft.has_same_start((old drafts)[at]) }
+  claim if (old dice).is_seeded() { succeeds and dice.is_seeded() }
   claim if succeeds {
     mistake_count(drafts) + result == mistake_count(old drafts) + plan.budget
   }

@@ -14,8 +14,14 @@ pub OutOfNumbers is Shown {
   fn text(self) -> Text { "the list of random numbers ran out" }
 }
 
+pub spec fn Dice.is_seeded(self) -> Bool { @source is :generator(_) }
+
 // Dice that never run out. A seed always gives the same numbers.
-pub fn Dice.seeded(seed: i128) -> Dice { Dice { source: :generator(random.new(seed)) } }
+pub fn Dice.seeded(seed: i128) -> Dice {
+  claim result.is_seeded()
+
+  Dice { source: :generator(random.new(seed)) }
+}
 
 // Dice that use these numbers in order, one for each choice. A choice among n things takes its
 // number modulo n, so 32-bit numbers do as well as 64-bit ones unless the weights are huge.
@@ -30,6 +36,7 @@ pub fn Dice.below(edit self, count: Int) -> Int fails OutOfNumbers {
   require count >= 1
 
   claim if succeeds { 0 <= result < count }
+  claim if (old self).is_seeded() { succeeds and @is_seeded() }
 
   if count == 1 { return 0 }
   number = match edit @source {
@@ -45,6 +52,7 @@ pub fn Dice.draw<T>(edit self, edit pool: List<T>) -> T? fails OutOfNumbers {
   claim if succeeds and result is not none { pool.size < old pool.size }
   claim if succeeds and result is some(item) { is_permutation(pool + [item], old pool) }
   claim if succeeds { (result is none) == (old pool).is_empty() }
+  claim if (old self).is_seeded() { succeeds and @is_seeded() }
 
   if pool.is_empty() { return none }
   pool.swap_remove(@below(pool.size))
@@ -56,6 +64,8 @@ pub fn Dice.weighted(edit self, weights: [u32]) -> Int? fails OutOfNumbers {
   claim if succeeds and result is none {
     every weight in weights { weight == 0 }
   }
+
+  claim if (old self).is_seeded() { succeeds and @is_seeded() }
 
   total = weights.sum(weight => Int(weight))
   if total == 0 { return none }

@@ -8,6 +8,7 @@ pub data Origin { source: Size, is_duplicate: Bool }
 
 // Lists each of `count` clean records once, and as many of the plan's duplicates as it allows.
 pub fn line_up(count: Size, plan: Plan, edit dice: Dice) -> List<Origin> fails OutOfNumbers {
+  claim if (old dice).is_seeded() { succeeds and dice.is_seeded() }
   claim if succeeds { count <= result.size <= count + plan.duplicates }
   claim if succeeds { result.all(origin => origin.source < count) }
   claim if succeeds {
@@ -57,6 +58,7 @@ pub fn line_up(count: Size, plan: Plan, edit dice: Dice) -> List<Origin> fails O
 
 // Returns the source of each duplicate. Every record that's under the limit is equally likely.
 fn choose_duplicates(count: Size, plan: Plan, edit dice: Dice) -> List<Size> fails OutOfNumbers {
+  claim if (old dice).is_seeded() { succeeds and dice.is_seeded() }
   claim if succeeds {
     result.size <= plan.duplicates and result.all(source => source < count)
   }

@@ -33,16 +33,52 @@ pub PlanError is Shown {
   }
 }
 
+// Whether its rules' names all differ, and each name that it uses is known.
+pub spec fn Plan.is_valid(self, records: [Record]) -> Bool {
+  have_different_names(@rules)
+    and are_known(@protected, records)
+    and every rule in @rules { uses_known_names(rule, @rules, records) }
+}
+
+spec fn have_different_names(rules: [Rule]) -> Bool {
+  every at, rule in rules {
+    every earlier in 0..at { rules[earlier].name != rule.name }
+  }
+}
+
+spec fn uses_known_names(rule: Rule, rules: [Rule], records: [Record]) -> Bool {
+  if rule.fields is some(fields) and not are_known(fields, records) { return false }
+  every dependency in rule.dependencies {
+    any other in rules { other.name == dependency.after }
+  }
+}
+
+spec fn are_known(fields: [Text], records: [Record]) -> Bool {
+  records.is_empty() or every field in fields {
+    any record in records { record.has(field) }
+  }
+}
+
 pub fn Plan.check(self, records: [Record]) fails PlanError {
+  claim succeeds == @is_valid(records)
+
   // The answer sheet couldn't tell two rules with one name apart.
   var names = Set<Text>()
-  for rule in @rules {
+  for at, rule in @rules {
+    invariant every name: Text {
+      names.has(name) == any other in @rules[..at] { other.name == name }
+    }
+
+    invariant have_different_names(@rules[..at])
+
     if names.has(rule.name) { fail :repeated_rule(rule.name) }
     names.add(rule.name)
   }
 
   check_fields(@protected, records)
-  for rule in @rules {
+  for at, rule in @rules {
+    invariant every earlier in @rules[..at] { uses_known_names(earlier, @rules, records) }
+
     if rule.fields is some(fields) { check_fields(fields, records) }
 
     // A dependency on a misspelled rule would silently never apply.
@@ -55,6 +91,8 @@ pub fn Plan.check(self, records: [Record]) fails PlanError {
 // A misspelled name would leave the real field unprotected, or silently turn a rule off. With no
 // records, there's nothing for it to harm.
 fn check_fields(fields: [Text], records: [Record]) fails PlanError {
+  claim succeeds == are_known(fields, records)
+
   if records.is_empty() { return }
   for field in fields {
     if not records.any(record => record.has(field)) { fail :unknown_field(field) }

@@ -45,6 +45,7 @@ pub data Dependency { after: Text, weight: u32 }
 pub fn add_mistake(edit draft: Draft, rules: [Rule], edit dice: Dice) -> Bool fails OutOfNumbers {
   claim if succeeds { draft.mistakes.size == old draft.mistakes.size + Int(result) }
   claim draft.has_same_start(old draft)
+  claim if (old dice).is_seeded() { succeeds and dice.is_seeded() }
   claim if succeeds and are_allowed(old draft.mistakes, rules) {
     are_allowed(draft.mistakes, rules)
   }
@@ -58,6 +59,7 @@ pub fn add_mistake(edit draft: Draft, rules: [Rule], edit dice: Dice) -> Bool fa
   while dice.weighted(weights) is some(at) {
     decreases weights.count(weight => weight > 0)
     invariant identical(draft, old draft)
+    invariant if (old dice).is_seeded() { dice.is_seeded() }
     invariant weights.size == rules.size
       and every i, weight in weights { weight == 0 or weight_after(draft.mistakes, rules[i]) > 0 }
 
@@ -77,6 +79,7 @@ pub fn add_mistake(edit draft: Draft, rules: [Rule], edit dice: Dice) -> Bool fa
 fn try_rule(edit draft: Draft, rule: Rule, edit dice: Dice) -> Bool fails OutOfNumbers {
   claim if succeeds { draft.mistakes.size == old draft.mistakes.size + Int(result) }
   claim draft.has_same_start(old draft)
+  claim if (old dice).is_seeded() { succeeds and dice.is_seeded() }
   claim if succeeds and not result {
     identical(draft, old draft) and is_done(rule, draft.record, draft.mistakes, draft.protected)
   }
@@ -90,6 +93,7 @@ fn try_rule(edit draft: Draft, rule: Rule, edit dice: Dice) -> Bool fails OutOfN
   spec targets = fields
   while dice.draw(edit fields) is some(field) {
     invariant identical(draft, old draft)
+    invariant if (old dice).is_seeded() { dice.is_seeded() }
     invariant every other in fields { targets.has(other) }
 
     // A field that's no longer in the pool has nothing to offer.
@@ -107,6 +111,7 @@ fn try_rule(edit draft: Draft, rule: Rule, edit dice: Dice) -> Bool fails OutOfN
       var partners = copy fields
       while dice.draw(edit partners) is some(partner) {
         invariant identical(draft, old draft)
+        invariant if (old dice).is_seeded() { dice.is_seeded() }
         invariant every other in partners { targets.has(other) }
         invariant every other in fields {
           partners.has(other) or not can_swap(field, other, draft.record, draft.mistakes)
@@ -120,6 +125,7 @@ fn try_rule(edit draft: Draft, rule: Rule, edit dice: Dice) -> Bool fails OutOfN
       spec all = splices
       while dice.draw(edit splices) is some(splice) {
         invariant identical(draft, old draft)
+        invariant if (old dice).is_seeded() { dice.is_seeded() }
         invariant every other in splices { all.has(other) }
         invariant every other in all {
           splices.has(other) or not is_new(field, other.spelled(), draft.record, draft.mistakes)
