@@ -50,8 +50,8 @@ pub data Answer is Json {
 }
 
 // Returns dirty copies of the clean records, and the truth about them.
-pub fn corrupt(clean: [Record], plan: Plan, edit dice: Dice) -> Dirty
-    fails PlanError | OutOfNumbers {
+pub fn corrupt(clean: [Record], plan: Plan, edit dice: Dice) -> Dirty fails PlanError | OutOfNumbers
+    uses nothing {
   claim terminates
 
   // It refuses just the plans that aren't valid, and seeded dice never run out.
