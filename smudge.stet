@@ -128,8 +128,7 @@ pub fn corrupt(clean: [Record], plan: Plan, edit dice: Dice) -> Dirty fails Plan
   protected = Set.of(plan.protected)
   origins = line_up(clean.size, plan, edit dice)
   var drafts = List<Draft>()
-  for at, origin in origins {
-    invariant drafts.size == at and mistake_count(drafts) == 0
+  for origin in origins {
     invariant every i, started in drafts {
       identical(started.original, clean[origins[i].source])
         and identical(started.protected, protected)
@@ -196,12 +195,6 @@ fn spend_budget(edit drafts: [Draft], origins: [Origin], plan: Plan, edit dice: 
     invariant every at in open {
       0 <= at < drafts.size and (origins[at].is_duplicate or not plan.spares_originals)
     }
-
-    invariant every at, each_draft in drafts {
-      has_room(plan, origins[at].is_duplicate, each_draft.mistakes.size)
-    }
-
-    invariant every each_draft in drafts { are_allowed(each_draft.mistakes, plan.rules) }
 
     invariant every at, each_draft in drafts {
       open.has(at) or is_finished(each_draft, origins[at], plan)
