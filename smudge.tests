@@ -73,6 +73,20 @@ test "a bad plan, or too few numbers, is a failure and not a shortfall" {
   expect corrupt(people, plan, edit dice) fails OutOfNumbers {}
 }
 
+test "dice go on from where the last call left them" {
+  clean: Record = Map.of_pairs([("name", "abc")])
+  plan = Plan { rules: [repeat], budget: 1 }
+  var dice = Dice.of_numbers([2, 0])
+  expect corrupt([clean], plan, edit dice).records[0]["name"] == "abcc"
+  expect corrupt([clean], plan, edit dice).records[0]["name"] == "aabc"
+  expect corrupt([clean], plan, edit dice) fails OutOfNumbers {}
+}
+
+test "undo refuses another record's mistakes" {
+  dirty = run(Plan { rules: [repeat], budget: 3, max_mistakes_per_record: 1 })
+  expect undo(dirty.records[0], dirty.answers[1].mistakes) fails Mismatch { .. }
+}
+
 test "the result can be saved as JSON" {
   dirty = run(Plan { rules: [blank, repeat], budget: 5 })
   expect json.decode<Dirty>(json.encode(dirty)) == dirty

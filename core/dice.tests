@@ -21,3 +21,9 @@ test "each position gets as many numbers as its weight" {
   for expected in [1, 1, 3, 3, 3] { expect dice.weighted([0, 2, 0, 3, 0]) == expected }
   expect dice.weighted([0, 0]) is none and dice.weighted([]) is none
 }
+
+test "the largest weights keep their shares" {
+  most = u32.max_value()
+  var dice = Dice.of_numbers([0xffff_fffe, 0xffff_ffff, 0x1_ffff_fffd, 0x1_ffff_fffe])
+  for expected in [0, 1, 1, 2] { expect dice.weighted([most, most, 1]) == expected }
+}
