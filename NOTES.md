@@ -10,13 +10,17 @@
 2. My protected fields never change.
 3. Every listed mistake really altered a value, and a record with listed mistakes really differs from its original.
 4. The mistakes made and the shortfall add up to my budget, and there's a shortfall only when no more mistakes could be made.
-5. The groups are true: each dirty record is in the group of the record that it came from, and in no other, and none of my records is lost.
+5. The groups are true: each dirty record is in the group of the record that it came from, and in no other. None of my records is lost, and each group has exactly one record that isn't a duplicate.
 6. The same records, plan and random numbers give me the same result.
+7. Originals that I spare never change, and no record gets more mistakes or duplicates than I allow.
+8. A mistake keeps to its rule's kind, fields, field state and dependencies.
+9. Mistakes and duplicates are spread over my whole data set: every record that can take one is equally likely to.
 
 ## Other rules that a user would notice
 - A character is what a person sees as one, so a typo never splits an emoji or parts a letter from its accent. A loose accent or half of a flag is a character too, and may join the one that a typo puts next to it.
 - Words are parted by any of Unicode's white space, such as a tab or a no-break space.
-- A table matches exact text: case matters, and so does how an accent is encoded. A keyboard table has both cases.
+- A table matches exact text: case matters, and so does how an accent is encoded. A keyboard table has both cases, whichever its rows are written in.
+- The names of fields and rules match exactly too, so a dependency on "typo" isn't met by "typo again".
 - An empty piece in a table matches every gap between characters, and an empty alternative deletes its piece.
 - `:omit` never removes a value's only character.
 - Omitting or repeating treats a run of equal characters as one place.

@@ -99,15 +99,25 @@ The random numbers are `Dice.seeded(seed)`, or `Dice.of_numbers(numbers)` for a 
 A million records of six fields, with half a million duplicates and three million mistakes, take about 9 seconds and 2.4 GB. A mistake costs more in a long value, since its edit holds the whole value twice, and in a record that already has thousands.
 
 ## What's proved
-For any records, plan and random numbers, `corrupt` comes to an end, and whenever it returns:
+For any records, plan and random numbers, `corrupt` comes to an end. It fails with a `PlanError` exactly when the plan has one of the faults above, though field names aren't checked if there are no records. Otherwise, with seeded dice, it doesn't fail.
+
+Whenever it returns:
 - `undo` turns each dirty record back into its original, exactly.
-- Protected fields are unchanged.
-- Every mistake has an edit, every edit alters its value, and every edited field ends up different from the original.
-- The mistakes and the shortfall add up to the budget. The extra records and their shortfall add up to the duplicates that were asked for.
-- Each group lists exactly the dirty records that came from its clean one, and every clean record has one that isn't marked as a duplicate.
+- Protected fields are unchanged, and with `spares_originals`, so are the originals.
+- No record has more than `max_mistakes_per_record` mistakes, or more than `max_duplicates_per_record` duplicates.
+- Every mistake has an edit, every edit gives its field a value that it has never held, and every edited field ends up different from the original.
+- Every mistake keeps to its rule's `fields` and `field_state`, and the rule's weight was above 0 at the time, given its `dependencies`.
+- A `:swap_fields` mistake exchanges two fields' values. Any other is one of the slips that the package lists for its kind and that value.
+- The mistakes and the shortfall add up to the budget. There's a shortfall only if every record is spared, is at its limit, or can take no swap or listed slip from any rule.
+- The extra records and their shortfall add up to the duplicates that were asked for, and they're short only if every record is at its limit.
+- Each group lists exactly the dirty records that came from its clean one, and exactly one of them isn't marked as a duplicate.
+- The same records, with their fields in the same order, and the same plan and dice give the same result again.
+
+The proofs stop at the list of a value's slips, such as every way to omit a letter of "Arne". They take it from the code, so a slip that was missing from it could still cause a needless shortfall. And a shortfall is about the records as they ended up: other random numbers might have spent more.
 
 ## What's only tested
-- Against a plain model: a shortfall is reported only when nothing more could be done, each mistake is one that its rule allows, and the plan's limits, dependencies and `spares_originals` are kept.
-- By examples and generated inputs: mistakes follow the weights, the same inputs give the same result, and `corrupt` fails only for the reasons above.
+- Against a plain model: each kind lists all the slips that it should and no others. That covers every value of up to three characters from an awkward alphabet, and longer random ones with random tables. They include empty pieces, characters of several code points and several kinds of white space. The model and the package both rely on Stet's `unicode` to find where a character ends.
+- By counting: mistakes, duplicates and the shuffle are spread evenly over the data set, every rule, field and place can be drawn, and mistakes follow the weights of rules and of fields that are named more than once.
+- By examples: the tables that are made from groups and keyboards, the order of unshuffled records, which name a `PlanError` gives, that `undo` refuses another record's mistakes, and how a list of numbers is used up.
 
-Positions in lists and text are checked at run time.
+Positions in lists and text are checked at run time, and the proofs don't rule out a panic there.

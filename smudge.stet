@@ -284,6 +284,7 @@ spec fn has_room(plan: Plan, is_duplicate: Bool, count: Int) -> Bool {
   count <= (plan.max_mistakes_per_record else count)
 }
 
+// Whether a draft may take no more mistakes, or has none left to take.
 spec fn is_finished(draft: Draft, origin: Origin, plan: Plan) -> Bool {
   not has_room(plan, origin.is_duplicate, draft.mistakes.size + 1)
     or is_exhausted(draft.record, draft.mistakes, plan.rules, draft.protected)

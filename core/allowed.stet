@@ -22,7 +22,8 @@ pub spec fn keeps_to(mistake: Mistake, rule: Rule, earlier: [Mistake]) -> Bool {
     }
 }
 
-// This takes the list of a value's slips from the code, so that list is only tested.
+// Whether a mistake of this kind could make these edits. It takes the list of a value's slips from
+// the code, so that list is only tested, by tests/model.tests.
 pub spec fn is_of_kind(edits: [Edit], kind: Kind) -> Bool {
   if kind is :swap_fields {
     [left, right] = edits else return false
@@ -60,6 +61,7 @@ pub spec fn was_edited(field: Str, mistakes: [Mistake]) -> Bool {
   }
 }
 
+// Whether the field had this value before one of these mistakes.
 pub spec fn was_replaced(field: Str, value: [u8], mistakes: [Mistake]) -> Bool {
   any mistake in mistakes {
     any change in mistake.edits { change.field == field and change.before == value }
@@ -104,7 +106,7 @@ pub spec fn may_damage(
   dirty.has(field) and not protected.has(field) and covers(rule, field, mistakes)
 }
 
-// This takes that list from the code too.
+// Whether the field has held all that a slip could make of it. This also takes the code's list.
 pub spec fn has_no_new_slip(kind: Kind, field: Str, dirty: Record, mistakes: [Mistake]) -> Bool {
   value = dirty.get(field) else return true
   if kind.splices(value) returns splices {

@@ -13,6 +13,7 @@ fn Splice.new(value: Str, start: Int, end: Int, take middle: Text) -> Splice {
   Splice { head: value[..start], middle, tail: value[end..] }
 }
 
+// The spoiled value, for claims.
 pub spec fn Splice.spelled(self) -> [u8] { @head + @middle + @tail }
 
 pub fn Splice.build(self) -> Text {
