@@ -29,6 +29,16 @@ test "the whole budget is spent, and can be undone" (seed: Int, budget: u8) {
   }
 }
 
+// Its last character is a consonant with a virama, which joins any consonant that comes after it.
+test "repeats don't blow up a Hindi word" {
+  word = "जगत्"
+  var dice = Dice.seeded(1)
+  dirty = corrupt([Map.of_pairs([("x", word)])], Plan { rules: [repeat], budget: 40 }, edit dice)
+  expect dirty.shortfall == 0
+  size = dirty.records[0]["x"].size
+  expect size <= word.size + 40 * "त्".size
+}
+
 test "what can't be spent is reported" (seed: Int) {
   plan = Plan { rules: [blank], budget: 8, protected: ["id"] }
   expect run(plan, seed).shortfall == 3
