@@ -272,6 +272,54 @@ test "a longer value gets exactly the possible slips, with any table" (seed: Int
   for kind in every_kind(pairs) { check_value(kind, pairs, value) }
 }
 
+// Each way that Unicode joins code points into a character has its parts here.
+const parts: List<Text> = [
+  "a",
+  " ",
+  "\r",
+  "\n",
+  "\u{301}",  // An accent joins what's before it.
+  "\u{600}",  // An Arabic number sign joins what's after it.
+  "🇳",
+  "👩",
+  "👩\u{200d}",
+  "क",
+  "क्",
+  "\u{93f}",   // A Devanagari vowel sign.
+  "\u{1100}",  // The three parts of a Hangul syllable.
+  "\u{1161}",
+  "\u{11a8}",
+  "가",
+]
+
+// This doesn't use the model, which could share a slip that makes values grow out of hand.
+test "no mistake adds more text than the original and the table have supplied" (seed: Int) {
+  var rng = random.new(seed), dice = Dice.seeded(rng.next())
+  alphabet = rng.sample(parts, 3)
+  pairs = any_pairs(edit rng, alphabet)
+  longest = pairs.map(pair => pair.1.size).max() else 0
+  clean = any_record(edit rng, alphabet, ["x"])
+  for first in every_kind(pairs) {
+    second = pick(edit rng, every_kind(pairs))
+    rules = [Rule { name: "first", kind: first, weight: 3 }, Rule { name: "second", kind: second }]
+    dirty = corrupt([clean], Plan { rules, budget: 16 }, edit dice)
+    for at, mistake in dirty.answers[0].mistakes {
+      added = mistake.edits.sum(change => change.after.size - change.before.size)
+      expect added <= clean["x"].size + (at + 1) * longest
+    }
+  }
+}
+
+test "a repeat makes any value just one character longer" (seed: Int) {
+  var rng = random.new(seed), dice = Dice.seeded(rng.next())
+  clean = any_record(edit rng, parts, names)
+  plan = Plan { rules: [Rule { name: "repeat", kind: :repeat }], budget: 8 }
+  for mistake in corrupt([clean], plan, edit dice).answers[0].mistakes {
+    change = mistake.edits[0]
+    expect unicode.grapheme_count(change.after) == unicode.grapheme_count(change.before) + 1
+  }
+}
+
 test "any text can be damaged and restored, the same way each time" (
   clean: List<Record>,
   table: List<Pair>,
