@@ -23,6 +23,7 @@
 - The names of fields and rules match exactly too, so a dependency on "typo" isn't met by "typo again".
 - An empty piece in a table matches every gap between characters, and an empty alternative deletes its piece.
 - `:omit` never removes a value's only character.
+- `:repeat` makes a value exactly one character longer, so it passes over a character that would join its own copy, such as a loose accent or the त् of जगत्.
 - Omitting or repeating treats a run of equal characters as one place.
 - `:swap_fields` can move a value into an empty field, but not into one that the record lacks.
 - A field that's named more than once in a rule's `fields` is drawn that much more often, which is the way to weight a rule's fields. It doesn't make the rule itself likelier, and a field is never swapped with itself.

@@ -65,9 +65,21 @@ pub fn omissions(value: Str) -> List<Splice> {
   splices
 }
 
-// A character is typed twice.
+// A character is typed twice. One that would join its own copy never is, since the next repeat
+// would double the pair, and so on until memory ran out.
 pub fn repeats(value: Str) -> List<Splice> {
-  run_starts(value).map(((start, end)) => Splice(value, start, start, value[start..end]))
+  var splices = List<Splice>()
+  for (start, end) in run_starts(value) {
+    character = value[start..end]
+    if not joins_own_copy(character) { splices.push(Splice(value, start, start, character)) }
+  }
+
+  splices
+}
+
+// Whether two of these in a row would be one character, as two loose accents are.
+fn joins_own_copy(character: Str) -> Bool {
+  not character.is_ascii() and unicode.grapheme_count(character + character) == 1
 }
 
 // Two neighboring characters change places.

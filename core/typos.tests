@@ -30,6 +30,11 @@ test "a repeat doubles a whole character" {
   expect repeats("").is_empty()
 }
 
+test "a character that would join its own copy isn't repeated" {
+  expect built(repeats("जगत्")) == ["जजगत्", "जगगत्"]
+  expect repeats(each("\u{301}", "🇳", "👩\u{200d}", "\u{1100}")).is_empty()
+}
+
 test "only characters that differ are transposed" {
   expect built(transpositions("Annè")) == ["nAnè", "Anèn"]
   expect transpositions(each("", "a", "aaa")).is_empty()

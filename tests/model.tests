@@ -59,7 +59,7 @@ fn rewrites(kind: Kind, pairs: [Pair], stretch: [Text], size: Int) -> List<Text>
     :confuse(_) => others
     :stray(_) => others.map(other => "{other}{piece}") + others.map(other => "{piece}{other}")
     :omit if stretch.size == 1 and size > 1 => [""]
-    :repeat if stretch.size == 1 => ["{piece}{piece}"]
+    :repeat if characters_of("{piece}{piece}") == [piece, piece] => ["{piece}{piece}"]
     :transpose if stretch.size == 2 => ["{stretch[1]}{stretch[0]}"]
     :blank if stretch.size == size => [""]
     else => []
