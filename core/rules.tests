@@ -63,6 +63,20 @@ test "a field that's named more than once is in more swaps, but never with itsel
   expect counts.size == 3 and 283 <= counts["7,Ann,,Lee"] <= 383
 }
 
+test "finding that a wide record has nothing to swap doesn't try every pair" {
+  empty_form: Record = Map.of_pairs(List.filled_by(1000, at => ("field {at}", "")))
+  var draft = Draft(empty_form, only_id), dice = Dice.of_numbers(List.filled(2000, u64(7)))
+  expect not add_mistake(edit draft, [Rule { name: "swap", kind: :swap_fields }], edit dice)
+}
+
+test "finding that weighted fields have nothing to swap doesn't try every pair" {
+  fields = List<Text>.filled(700, "first") + List<Text>.filled(300, "last")
+  rules = [Rule { name: "swap", kind: :swap_fields, fields }]
+  var draft = Draft(ann, only_id), dice = Dice.of_numbers(List.filled(2000, u64(7)))
+  expect draft.try_swap("swap", "first", "last")
+  expect not add_mistake(edit draft, rules, edit dice)
+}
+
 test "a record runs out of mistakes, even with dice that always say the same" {
   rules = [Rule { name: "blank", kind: :blank }]
   var draft = Draft(ann, only_id), dice = Dice.of_numbers(List.filled(9, u64(each(0..6))))
