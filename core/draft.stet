@@ -123,7 +123,9 @@ fn apply(edit record: Record, change: Edit) {
 }
 
 // A field never goes back to a value that it has held, or two listed mistakes could cancel out.
-fn Draft.can_set(self, field: Str, value: Str) -> Bool {
+pub fn Draft.can_set(self, field: Str, value: Str) -> Bool {
+  claim result == (not @protected.has(field) and is_new(field, value, @record, @mistakes))
+
   current = @record.get(field) else return false
   not @protected.has(field) and value != current and not has_held(@mistakes, field, value)
 }

@@ -119,6 +119,8 @@ fn try_rule(edit draft: Draft, rule: Rule, edit dice: Dice) -> Bool fails OutOfN
 
         if draft.try_swap(rule.name, field, partner) { return true }
       }
+
+      drop_partnerless(edit fields, draft.record[field], draft)
     } else {
       value = copy draft.record[field]
       var splices = rule.kind.splices(value)
@@ -137,6 +139,25 @@ fn try_rule(edit draft: Draft, rule: Rule, edit dice: Dice) -> Bool fails OutOfN
   }
 
   false
+}
+
+// Drops the fields that hold this value and can't swap with any other in the pool. Many may hold
+// it, as in a form that's mostly empty, and to draw partners for each in turn would try every pair.
+fn drop_partnerless(edit fields: List<Text>, value: Str, draft: Draft) {
+  claim every kept in fields { (old fields).has(kept) }
+  claim every field in old fields {
+    fields.has(field) or every other in old fields {
+      draft.protected.has(field)
+        or draft.protected.has(other)
+        or not can_swap(field, other, draft.record, draft.mistakes)
+    }
+  }
+
+  takers = fields.filter(field => draft.can_set(field, value))
+  offers = Set.of(takers.map(taker => draft.record[taker]))
+  fields.retain(field => {
+    draft.record[field] != value or offers.any(offer => draft.can_set(field, offer))
+  })
 }
 
 fn Rule.weight_in(self, draft: Draft) -> u32 {

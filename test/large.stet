@@ -67,6 +67,10 @@ fn main() {
   run("long values", records(2, 3, "Mill Lane ".repeat(10_000)), Plan { ..plan, budget: 100 }, 0)
   run("many mistakes in one record", records(1, 6, "Mill Lane"), Plan { ..plan, budget: 10_000 }, 0)
 
+  forms: List<Record> =
+    List.filled(100, Map.of_pairs(List.filled_by(4000, at => ("field {at}", ""))))
+  run("many empty fields", forms, Plan { ..plan, budget: 100 }, 100)
+
   blanks = Plan { ..plan, rules: [Rule { name: "blank", kind: :blank }], budget: 1_000_000_000 }
   run("a budget that can't be spent", records(100_000, 6, "Mill Lane"), blanks, 999_500_000)
 }
