@@ -24,3 +24,9 @@ test "a keyboard has both cases, whichever its rows are written in" {
   expect keyboard.alternatives_to("s") == ["w", "e", "a", "ø"]
   expect keyboard.alternatives_to("S") == ["W", "E", "A", "Ø"]
 }
+
+test "a key keeps an accent that's encoded after its letter" {
+  swedish = Confusions.of_keyboard(["qwertyuiopa\u{30a}", "asdfghjklo\u{308}a\u{308}", "zxcvbnm"])
+  expect swedish.alternatives_to("o") == ["i", "p", "k", "l"]
+  expect swedish.alternatives_to("O\u{308}") == ["P", "A\u{30a}", "L", "A\u{308}"]
+}
