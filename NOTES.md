@@ -20,6 +20,7 @@
 - A character is what a person sees as one, so a typo never splits an emoji or parts a letter from its accent. A loose accent or half of a flag is a character too, and may join the one that a typo puts next to it.
 - Words are parted by any of Unicode's white space, such as a tab or a no-break space.
 - A table matches exact text: case matters, and so does how an accent is encoded. A keyboard table has both cases, whichever its rows are written in.
+- Each character in a keyboard's row is a key, with its accents. A sign that belongs to one script, such as a Thai or Hindi vowel, is a key of its own.
 - The names of fields and rules match exactly too, so a dependency on "typo" isn't met by "typo again".
 - An empty piece in a table matches every gap between characters, and an empty alternative deletes its piece.
 - `:omit` never removes a value's only character.

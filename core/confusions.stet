@@ -35,24 +35,41 @@ pub fn Confusions.of_groups(groups: [Str]) -> Confusions {
 // A table in which each key may be mistaken for those that it touches, in lower or upper case. The
 // rows go from the top down, and each starts about half a key to the right of the one above it.
 pub fn Confusions.of_keyboard(rows: [Str]) -> Confusions {
-  keys = rows.map(row => row.char_list())
+  keys = rows.map(row => keys_of(row))
   var confusions = Confusions()
   for y, row in keys {
     for x, key in row {
       for (down, right) in [(-1, 0), (-1, 1), (0, -1), (0, 1), (1, -1), (1, 0)] {
         neighbor = keys.get(y + down)?.get(x + right) else continue
-        confusions.add("{key}", "{neighbor}")
-        small = unicode.lower_char(key)
-        if small != key { confusions.add("{small}", "{unicode.lower_char(neighbor)}") }
-        capital = unicode.upper_char(key)
-        if capital != key {
-          confusions.add("{capital}", "{unicode.upper_char(neighbor)}")
-        }
+        confusions.add(key, neighbor)
+        small = unicode.lower_simple(key)
+        if small != key { confusions.add(small, unicode.lower_simple(neighbor)) }
+        capital = capital_of(key)
+        if capital != key { confusions.add(capital, capital_of(neighbor)) }
       }
     }
   }
 
   confusions
+}
+
+// Each character is a key, with its accents. But a sign that belongs to one script, such as a Thai
+// or Hindi vowel, has a key of its own, and only looks joined to the key that's written before it.
+fn keys_of(row: Str) -> List<Text> {
+  var keys = List<Text>()
+  for character in unicode.graphemes(row) {
+    for at, part in character.char_list() {
+      if at == 0 or unicode.script(part) is not (:common | :inherited) { keys.push("") }
+      keys[keys.size - 1].push_char(part)
+    }
+  }
+
+  keys
+}
+
+// Unlike unicode.upper, this doesn't turn one key into two, as ß into SS.
+fn capital_of(key: Str) -> Text {
+  key.char_list().map(part => "{unicode.upper_char(part)}").join("")
 }
 
 // Lets a piece be mistaken for an alternative. Nothing is ever mistaken for itself.
