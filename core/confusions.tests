@@ -13,6 +13,14 @@ test "a group works every way" {
   expect confusions.alternatives_to("I") == ["1", "l", "T"]
 }
 
+// This takes tens of billions of steps if each alternative is compared with all the earlier ones.
+test "a piece can have a whole dictionary of alternatives" {
+  var confusions = Confusions()
+  for at in 0..300_000 { confusions.add("", "word {at}") }
+  confusions.add("", "word 0")
+  expect confusions.alternatives_to("").size == 300_000
+}
+
 test "a key is mistaken for those that it touches" {
   keyboard = Confusions.of_keyboard(["1234567890", "qwertyuiop", "asdfghjkl", "zxcvbnm"])
   expect keyboard.alternatives_to("s") == ["w", "e", "a", "d", "z", "x"]
