@@ -5,7 +5,7 @@ import unicode
 // What each piece of text may be mistaken for. A piece may have any number of characters, as "rn"
 // and "m" do. An empty one stands for the gap between two characters, or at either end.
 pub type Confusions {
-  alternatives: Map<Text, List<Text>>,
+  internal readonly alternatives: Map<Text, Set<Text>>,
   // The sizes in bytes that its pieces have, each once and in rising order.
   pub readonly piece_sizes: List<Size>,
 }
@@ -75,12 +75,12 @@ fn capital_of(key: Str) -> Text {
 // Lets a piece be mistaken for an alternative. Nothing is ever mistaken for itself.
 pub fn Confusions.add(edit self, piece: Str, alternative: Str) {
   if piece == alternative { return }
-  @alternatives.get_or_insert(piece, []).push_unique(alternative)
+  @alternatives.get_or_insert(piece, Set()).add(alternative)
   at = @piece_sizes.partition_point(size => size < piece.size)
   if @piece_sizes.get(at) != piece.size { @piece_sizes.insert(at, piece.size) }
 }
 
-// Returns what a piece may be mistaken for.
-pub fn Confusions.alternatives_to(self, piece: Str) -> [Text] {
-  if @alternatives.get(piece) is some(found) { found } else { [] }
+// Returns what a piece may be mistaken for, in the order that they were added.
+pub fn Confusions.alternatives_to(self, piece: Str) -> List<Text> {
+  if @alternatives.get(piece) is some(found) { found.keys() } else { [] }
 }

@@ -34,9 +34,8 @@ pub fn confusions(value: Str, table: Confusions) -> List<Splice> {
       end = start + size
       if end > value.size { break }
       if not is_bound[end] { continue }
-      for text in table.alternatives_to(value[start..end]) {
-        splices.push(Splice(value, start, end, text))
-      }
+      alternatives = table.alternatives.get(value[start..end]) else continue
+      for text in alternatives { splices.push(Splice(value, start, end, text)) }
     }
   }
 
