@@ -81,7 +81,9 @@ So a rule of weight 0 with a dependency only ever follows another mistake, and a
 
 Make a table with `Confusions.of_groups(["1 l I"])`, `Confusions.of_keyboard(["qwertyuiop", "asdfghjkl", "zxcvbnm"])` or, for confusions that go one way, `Confusions.of_pairs([("ph", "f")])`. `add(piece, alternative)` extends one.
 
-The random numbers are `Dice.seeded(seed)`, or `Dice.of_numbers(numbers)` for a list of your own. Each mistake draws a record, then a rule by weight, then a field and a place in it. It works on whatever the earlier mistakes left, and never takes a field back to a value that it has held.
+The random numbers are `Dice.seeded(seed)`, or `Dice.of_numbers(numbers)` for a list of your own. Give it numbers of 32 bits or more: each is taken modulo the number of options, so numbers below 256 would only ever pick the first 256 records.
+
+Each mistake draws a record, then a rule by weight, then a field and a place in it. It works on whatever the earlier mistakes left, and never takes a field back to a value that it has held. It can still hide an earlier mistake, as a blank does, so a record may look less damaged than its list of mistakes says. `field_state: :clean` on every rule prevents that.
 
 ## What you get
 `corrupt` returns a `Dirty`, which `json.encode` can write.
@@ -94,7 +96,7 @@ The random numbers are `Dice.seeded(seed)`, or `Dice.of_numbers(numbers)` for a 
 | `shortfall` | The part of the budget that couldn't be spent |
 | `duplicate_shortfall` | The duplicates that couldn't be made |
 
-`corrupt` fails with a `PlanError` if the plan names a field that no record has, depends on a rule that it doesn't have or uses a rule's name twice, and with `OutOfNumbers` if your list runs out. `undo` fails with a `Mismatch` if the mistakes don't lead to the record that it's given.
+`corrupt` fails with a `PlanError` if the plan names a field that no record has, depends on a rule that it doesn't have or uses a rule's name twice, and with `OutOfNumbers` if your list runs out. `undo` fails with a `Mismatch` if a field doesn't hold what its edit left. It can't tell another record's mistakes from this one's if they left the same values, as two blanks do.
 
 A million records of six fields, with half a million duplicates and three million mistakes, take about 9 seconds and 2.4 GB. A mistake costs more in a long value, since its edit holds the whole value twice, and in a record that already has thousands.
 
@@ -108,7 +110,7 @@ Whenever it returns:
 - Every mistake has an edit, every edit gives its field a value that it has never held, and every edited field ends up different from the original.
 - Every mistake keeps to its rule's `fields` and `field_state`, and the rule's weight was above 0 at the time, given its `dependencies`.
 - A `:swap_fields` mistake exchanges two fields' values. Any other is one of the slips that the package lists for its kind and that value.
-- The mistakes and the shortfall add up to the budget. There's a shortfall only if every record is spared, is at its limit, or can take no swap or listed slip from any rule.
+- The mistakes and the shortfall add up to the budget. There's a shortfall only if every record is spared, is at its limit, or has no swap or listed slip left that a rule allows and that would give a field a new value.
 - The extra records and their shortfall add up to the duplicates that were asked for, and they're short only if every record is at its limit.
 - Each group lists exactly the dirty records that came from its clean one, and exactly one of them isn't marked as a duplicate.
 - The same records, with their fields in the same order, and the same plan and dice give the same result again.
@@ -118,6 +120,7 @@ The proofs stop at the list of a value's slips, such as every way to omit a lett
 ## What's only tested
 - Against a plain model: each kind lists all the slips that it should and no others. That covers every value of up to three characters from an awkward alphabet, and longer random ones with random tables. They include empty pieces, characters of several code points and several kinds of white space. The model and the package both rely on Stet's `unicode` to find where a character ends.
 - By counting: mistakes, duplicates and the shuffle are spread evenly over the data set, every rule, field and place can be drawn, and mistakes follow the weights of rules and of fields that are named more than once.
-- By examples: the tables that are made from groups and keyboards, the order of unshuffled records, which name a `PlanError` gives, that `undo` refuses another record's mistakes, and how a list of numbers is used up.
+- On random cases: no mistake makes a value grow out of hand, a repeat adds just one character, the search for a mistake takes only a few random numbers for each field, and a keyboard's keys are mistaken for just those that they touch.
+- By examples: the tables that are made from groups, the order of unshuffled records, which name a `PlanError` gives, and how a list of numbers is used up.
 
 Positions in lists and text are checked at run time, and the proofs don't rule out a panic there.

@@ -152,8 +152,8 @@ pub fn corrupt(clean: [Record], plan: Plan, edit dice: Dice) -> Dirty fails Plan
   Dirty { records, answers, groups, shortfall, duplicate_shortfall }
 }
 
-// Returns a dirty record as it was before its mistakes. Fails if they don't lead to this record, as
-// happens when they belong to another one.
+// Returns a dirty record as it was before its mistakes. Fails if a field doesn't hold what its
+// edit left. Another record's mistakes get through if they left the same values, as blanks do.
 pub fn undo(record: Record, mistakes: [Mistake]) -> Record fails Mismatch {
   edits.undo(record, mistakes)
 }

@@ -97,6 +97,20 @@ test "undo refuses another record's mistakes" {
   expect undo(dirty.records[0], dirty.answers[1].mistakes) fails Mismatch { .. }
 }
 
+test "undo can't tell whose mistakes they are if they left the same values" {
+  rules = [Rule { ..blank, fields: ["first"] }]
+  dirty = run(Plan { rules, budget: 3, is_shuffled: false })
+  expect undo(dirty.records[0], dirty.answers[1].mistakes) == person("1", "Bo", "Lee")
+}
+
+test "drawing a rule takes a number unless the weights add up to 1" {
+  clean: Record = Map.of_pairs([("name", "Ann")])
+  var dice = Dice.of_numbers([])
+  expect corrupt([clean], Plan { rules: [blank], budget: 1 }, edit dice).shortfall == 0
+  heavy = Plan { rules: [Rule { ..blank, weight: 5 }], budget: 1 }
+  expect corrupt([clean], heavy, edit dice) fails OutOfNumbers {}
+}
+
 test "the result can be saved as JSON" {
   dirty = run(Plan { rules: [blank, repeat], budget: 5 })
   expect json.decode<Dirty>(json.encode(dirty)) == dirty

@@ -36,6 +36,12 @@ test "a mistake can't cancel earlier ones" {
   expect draft.try_swap("swap", "nick", "last") and not draft.try_swap("swap", "nick", "last")
 }
 
+test "a mistake can take back an earlier one's slip, if another has made the value new" {
+  var draft = Draft(ann, only_id)
+  expect draft.try_set("repeat", "first", "AAnn") and draft.try_set("omit", "first", "AAn")
+  expect draft.try_set("omit", "first", "An")
+}
+
 test "a field can take a value that another has held, however alike their names are" {
   other = each("nam", "name 2", "Name", "")
   record: Record = Map.of_pairs([("name", "Ann"), (other, "Bo")])

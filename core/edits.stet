@@ -21,7 +21,7 @@ pub Mismatch is Shown {
 }
 
 // Returns the record as it was before these mistakes, which are in the order that they were made.
-// Fails if they don't lead to this record, as happens when they belong to another one.
+// Fails if a field doesn't hold what its edit left.
 pub fn undo(record: Record, mistakes: [Mistake]) -> Record fails Mismatch {
   claim fails == (undone(SpecMap.of(record), mistakes) is none)
   claim if succeeds {
