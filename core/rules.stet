@@ -93,7 +93,6 @@ fn try_rule(edit draft: Draft, rule: Rule, edit dice: Dice) -> Bool fails OutOfN
   spec targets = fields
   while dice.draw(edit fields) is some(field) {
     invariant identical(draft, old draft)
-    invariant if (old dice).is_seeded() { dice.is_seeded() }
     invariant every other in fields { targets.has(other) }
 
     // A field that's no longer in the pool has nothing to offer.
@@ -111,7 +110,6 @@ fn try_rule(edit draft: Draft, rule: Rule, edit dice: Dice) -> Bool fails OutOfN
       var partners = copy fields
       while dice.draw(edit partners) is some(partner) {
         invariant identical(draft, old draft)
-        invariant if (old dice).is_seeded() { dice.is_seeded() }
         invariant every other in partners { targets.has(other) }
         invariant every other in fields {
           partners.has(other) or not can_swap(field, other, draft.record, draft.mistakes)
@@ -127,7 +125,6 @@ fn try_rule(edit draft: Draft, rule: Rule, edit dice: Dice) -> Bool fails OutOfN
       spec all = splices
       while dice.draw(edit splices) is some(splice) {
         invariant identical(draft, old draft)
-        invariant if (old dice).is_seeded() { dice.is_seeded() }
         invariant every other in splices { all.has(other) }
         invariant every other in all {
           splices.has(other) or not is_new(field, other.spelled(), draft.record, draft.mistakes)
