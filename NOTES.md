@@ -1,24 +1,35 @@
 # Notes
 
 ## Open questions about the spec
-- **What does the budget count?** Taken as the number of mistakes in the whole data set. A swap of two fields is one mistake. Duplicates are asked for separately, and cost nothing.
-- **How do mistakes "depend on one another"?** Taken both ways: a mistake works on what earlier ones left, and a rule's weight can depend on which rules have already hit the record.
-- **Is a mistake that cancels an earlier one a real alteration?** Taken as no only if it brings back a value that the field has held. Otherwise it counts, so the answer sheet can list damage that nobody could find: Arne → Arnne → Anne → Ane lists three mistakes, two fields can be swapped back once each has a typo, and a blank wipes out earlier typos in its field. The alternative is to refuse those too, which would mean more shortfalls.
-- **When can't the budget be spent?** Taken as when the records, as they've ended up, can take no more. Mistakes aren't planned ahead, so an early blank can cause a shortfall that other random numbers would avoid. The alternative is to hold blanks back until last, which would bend the weights.
-- **Should a rule that can never apply be refused?** Taken as no. A swap with only one field, a rule whose fields are all protected, or an empty table just leaves its share to the other rules, without a word.
+- **Is a `#`, `@`, backslash, Y, M or D with an accent on it still special in a mask or a layout?** Taken as no. A character is what a person sees as one, so the keycap emoji #️⃣, or a Y with a separate accent, stands for itself.
+- **Is a bound outside the years 1 to 9999 a real date?** Taken as no, so the plan is refused. The year 0000 never fits a date's format either.
 
 ## Rules that must always hold
 1. Undoing a dirty record's listed edits gives me its original, exactly.
 2. My protected fields never change.
 3. Every listed mistake really altered a value, and a record with listed mistakes really differs from its original.
-4. The mistakes made and the shortfall add up to my budget, and there's a shortfall only when no more mistakes could be made.
+4. The mistakes made and the shortfall add up to my budget, and there's a shortfall only when no allowed mistake is left, however few of a value's slips would fit its format.
 5. The groups are true: each dirty record is in the group of the record that it came from, and in no other. None of my records is lost, and each group has exactly one record that isn't a duplicate.
 6. The same records, plan and random numbers give me the same result.
 7. Originals that I spare never change, and no record gets more mistakes or duplicates than I allow.
 8. A mistake keeps to its rule's kind, fields, field state and dependencies.
 9. Mistakes and duplicates are spread over my whole data set: every record that can take one is equally likely to.
+10. Every value that a mistake writes fits its field's format, unless its rule ignores formats.
+11. A plan without formats gives the same records, answers and groups from the same random numbers as it did before there were formats, and as fast.
 
 ## Other rules that a user would notice
+- The budget counts the mistakes in the whole data set. A swap of two fields is one mistake. Duplicates are asked for separately, and cost nothing.
+- Mistakes depend on one another in two ways: a mistake works on what earlier ones left, and a rule's weight can depend on which rules have already hit the record.
+- A mistake never brings back a value that its field has held. Any other counts, even if it hides an earlier one: Arne → Arnne → Anne → Ane lists three mistakes, two fields can be swapped back once each has a typo, and a blank wipes out earlier typos in its field.
+- The budget can't be spent when the records, as they've ended up, can take no more. Mistakes aren't planned ahead, so an early blank can cause a shortfall that other random numbers would avoid.
+- A rule that can never apply isn't refused. A swap with only one field, a rule whose fields are all protected, or an empty table just leaves its share to the other rules, without a word.
+- A field has at most one format: masks, a date, a whole number, a choice or a length. An empty value fits it unless it's required, and then never does, even if it's a listed choice or mask.
+- A mistake that wouldn't fit isn't on offer and costs no budget, and a swap must suit both fields. A value that doesn't fit, whether it came that way or a rule that ignores formats wrote it, is edited only into one that does, unless the rule ignores formats.
+- Swapping day and month needs a date that fits its format, range and all, even if the rule ignores formats. Then only the result needn't fit.
+- A wrong choice replaces any value with another from its field's list, and each that's allowed is equally likely, however often it's listed. It only empties a field whose list has the empty value.
+- The misfits are the clean values that don't fit, protected ones included, in order of record and then of its fields. A duplicate doesn't list them again, and a field that a record lacks is no misfit.
+- A plan is refused, naming the field, for a bad layout, no masks or choices, a mask that ends in a lone backslash, a backwards range or a bound that isn't a real date, even with no records.
+- Choices, and the characters that stand for themselves in a mask or a layout, match exact text, as a table does. A backslash in a layout stands for itself.
 - A character is what a person sees as one, so a typo never splits an emoji or parts a letter from its accent. A loose accent or half of a flag is a character too, and may join the one that a typo puts next to it. Half a flag that lands before a whole one takes its first half.
 - Words are parted by any of Unicode's white space, such as a tab or a no-break space. The pieces of a table's group are parted only by ASCII's, so any other can be a piece.
 - A table matches exact text: case matters, and so does how an accent is encoded. A keyboard table has both cases, whichever its rows are written in, by Unicode's default rules, so Turkish İ and ı need `add`. A key with no case, such as 1, is mistaken for its neighbors as they're written.
@@ -30,6 +41,6 @@
 - Omitting or repeating treats a run of equal characters as one place.
 - `:swap_fields` can move a value into an empty field, but not into one that the record lacks.
 - A field that's named more than once in a rule's `fields` is drawn that much more often, which is the way to weight a rule's fields. It doesn't make the rule itself likelier, and a field is never swapped with itself.
-- With no records, the plan's field names aren't checked, and the whole budget and all duplicates are short.
+- With no records, the plan's field names aren't checked, nor are its formats' field names, and the whole budget and all duplicates are short.
 - Groups follow where a record came from. Two clean records that are equal still have separate groups.
-- A choice among n things takes one random number modulo n, and a choice of one takes none. For a rule, n is the sum of the weights. A record, rule, field or place that turns out to offer nothing has still used its number. A shuffle takes about one for each record. Dice go on from where the last call left them. Only a seed's low 64 bits count.
+- A choice among n things takes one random number modulo n, and a choice of one takes none. For a rule, n is the sum of the weights. A record, rule, field or place that turns out to offer nothing, or nothing that fits, has still used its number. A shuffle takes about one for each record. Dice go on from where the last call left them. Only a seed's low 64 bits count.
