@@ -1,0 +1,50 @@
+// The formats that a form or a typed column would hold a field's values to.
+
+import unicode
+
+// What a field's values have to look like. One that's made from bad arguments keeps its fault, so
+// that the plan's check can name the field.
+pub type Format { internal readonly shape: Shape, pub readonly is_required: Bool = false }
+
+pub type Shape = whole_number(Int, Int) | choice(Set<Text>) | length(Size) | faulty(FormatFault)
+
+// Why a format can't be used.
+pub table FormatFault | description: Str {
+  no_choices          | "has no choices"
+  backwards_range     | "has a range that's backwards"
+}
+
+// A number from `lowest` to `highest`, in digits with no leading zero, and with a minus sign only
+// if it's negative.
+pub fn Format.whole_number(lowest: Int, highest: Int) -> Format {
+  if lowest > highest { return Format { shape: :faulty(:backwards_range) } }
+  Format { shape: :whole_number(lowest, highest) }
+}
+
+// Exactly one of these values.
+pub fn Format.choice(values: [Text]) -> Format {
+  if values.is_empty() { return Format { shape: :faulty(:no_choices) } }
+  Format { shape: :choice(Set.of(values)) }
+}
+
+// At most this many characters, as a person counts them.
+pub fn Format.length(limit: Size) -> Format { Format { shape: :length(limit) } }
+
+// The same format, except that an empty value doesn't fit it.
+pub fn Format.required(take self) -> Format { Format { shape: @shape, is_required: true } }
+
+pub fn Format.fault(self) -> FormatFault? {
+  if @shape is :faulty(fault) { fault } else { none }
+}
+
+pub fn Format.fits(self, value: Str) -> Bool {
+  if value.is_empty() { return not @is_required }
+  match @shape {
+    :whole_number(lowest, highest) =>
+      value.to_int() is some(number) and lowest <= number <= highest and value == "{number}"
+    :choice(choices) => choices.has(value)
+    // Every character has at least one byte, so a short value needn't be counted.
+    :length(limit) => value.size <= limit or unicode.grapheme_count(value) <= limit
+    :faulty(_) => false
+  }
+}
