@@ -8,6 +8,7 @@ import ./core/confusions
 import ./core/dice as chance
 import ./core/draft { Draft, is_real }
 import ./core/edits { undone }
+import ./core/formats
 import ./core/lineup { Origin, line_up }
 import ./core/plan as plans
 import ./core/rules { add_mistake }
@@ -18,12 +19,14 @@ pub type Rule = rules.Rule
 pub type Kind = rules.Kind
 pub type FieldState = rules.FieldState
 pub type Dependency = rules.Dependency
+pub type Format = formats.Format
 pub type Confusions = confusions.Confusions
 pub type Dice = chance.Dice
 pub type Mistake = edits.Mistake
 pub type Edit = edits.Edit
 
 pub type PlanError = plans.PlanError
+pub type FormatFault = formats.FormatFault
 pub type OutOfNumbers = chance.OutOfNumbers
 pub type Mismatch = edits.Mismatch
 

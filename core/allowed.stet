@@ -1,7 +1,9 @@
 // What a plan's rules allow, in terms of the answer sheet. It's only for claims, and has to stay
 // apart from the code that chooses mistakes, or one slip would change both.
 
+import unicode
 import ./edits { Edit, Mistake, Record }
+import ./formats { Format }
 import ./rules { Kind, Rule }
 
 // Whether each mistake was allowed by a rule, given the ones that came before it in its record.
@@ -125,4 +127,19 @@ pub spec fn is_new(field: Str, value: [u8], dirty: Record, mistakes: [Mistake]) 
   dirty.get(field) is some(current)
     and current != value
     and not was_replaced(field, value, mistakes)
+}
+
+// Whether a value fits a format.
+pub spec fn conforms(value: [u8], format: Format) -> Bool {
+  opaque
+
+  if value.size == 0 { return not format.is_required }
+  match format.shape {
+    :whole_number(lowest, highest) =>
+      parsed_int(value) is some(n) and lowest <= n <= highest and value == signed_decimal(n)
+    :choice(choices) => any choice in choices { choice == value }
+    :length(limit) => is_utf8(value)
+      and if unicode.grapheme_count(value) returns count { count <= limit }
+    :faulty(_) => false
+  }
 }

@@ -1,10 +1,14 @@
 // The formats that a form or a typed column would hold a field's values to.
 
 import unicode
+import ./allowed { conforms }
 
 // What a field's values have to look like. One that's made from bad arguments keeps its fault, so
 // that the plan's check can name the field.
 pub type Format { internal readonly shape: Shape, pub readonly is_required: Bool = false }
+
+// Formats by field name.
+pub type Formats = Map<Text, Format>
 
 pub type Shape = whole_number(Int, Int) | choice(Set<Text>) | length(Size) | faulty(FormatFault)
 
@@ -38,6 +42,8 @@ pub fn Format.fault(self) -> FormatFault? {
 }
 
 pub fn Format.fits(self, value: Str) -> Bool {
+  claim result == conforms(value, self)
+
   if value.is_empty() { return not @is_required }
   match @shape {
     :whole_number(lowest, highest) =>

@@ -1,6 +1,7 @@
-// What a caller asks for, and the check that its names are all known.
+// What a caller asks for, and the check that its names are all known and its formats are sound.
 
 import ./edits { Record }
+import ./formats { FormatFault, Formats }
 import ./rules { Rule }
 
 pub data Plan {
@@ -9,6 +10,8 @@ pub data Plan {
   budget: Size,
   // The fields that never change.
   protected: List<Text> = [],
+  // What a field's values have to look like. A mistake only writes values that fit.
+  formats: Formats = Map(),
   // The most mistakes that one dirty record gets, or none for no limit.
   max_mistakes_per_record: Size? = none,
   // How many extra copies to make, of all the records together. They don't use up the budget.
@@ -21,7 +24,11 @@ pub data Plan {
   is_shuffled: Bool = true,
 }
 
-pub type PlanError = unknown_field(Text) | unknown_rule(Text) | repeated_rule(Text)
+pub type PlanError =
+  | unknown_field(Text)
+  | unknown_rule(Text)
+  | repeated_rule(Text)
+  | bad_format(Text, FormatFault)
 
 pub PlanError is Shown {
   fn text(self) -> Text {
@@ -29,14 +36,17 @@ pub PlanError is Shown {
       :unknown_field(name) => "the plan names the field \"{name}\", which no record has"
       :unknown_rule(name) => "a rule depends on \"{name}\", which isn't one of the plan's rules"
       :repeated_rule(name) => "the plan has more than one rule named \"{name}\""
+      :bad_format(field, fault) => "the format of the field \"{field}\" {fault.description}"
     }
   }
 }
 
-// Whether its rules' names all differ, and each name that it uses is known.
+// Whether its rules' names all differ, each name that it uses is known, and no format has a fault.
 pub spec fn Plan.is_valid(self, records: [Record]) -> Bool {
   have_different_names(@rules)
     and are_known(@protected, records)
+    and are_known(@formats.keys(), records)
+    and (every _, format in @formats { format.fault() is none })
     and every rule in @rules { uses_known_names(rule, @rules, records) }
 }
 
@@ -75,6 +85,11 @@ pub fn Plan.check(self, records: [Record]) fails PlanError {
     names.add(rule.name)
   }
 
+  for field, format in @formats {
+    if format.fault() is some(fault) { fail :bad_format(field, fault) }
+  }
+
+  check_fields(@formats.keys(), records)
   check_fields(@protected, records)
   for at, rule in @rules {
     invariant every earlier in @rules[..at] { uses_known_names(earlier, @rules, records) }
