@@ -69,9 +69,10 @@ pub fn corrupt(clean: [Record], plan: Plan, edit dice: Dice) -> Dirty fails Plan
     }
   }
 
-  // Each mistake keeps to its rule's kind, fields, field state and dependencies.
+  // Each mistake keeps to its rule's kind, fields, field state and dependencies, and to the formats
+  // unless its rule ignores them.
   claim if succeeds {
-    every answer in result.answers { are_allowed(answer.mistakes, plan.rules) }
+    every answer in result.answers { are_allowed(answer.mistakes, plan.rules, plan.formats) }
   }
 
   claim if succeeds {
@@ -82,7 +83,13 @@ pub fn corrupt(clean: [Record], plan: Plan, edit dice: Dice) -> Dirty fails Plan
   claim if succeeds and result.shortfall > 0 {
     every at, answer in result.answers {
       not has_room(plan, answer.is_duplicate, answer.mistakes.size + 1)
-        or is_exhausted(result.records[at], answer.mistakes, plan.rules, Set.of(plan.protected))
+        or is_exhausted(
+          result.records[at],
+          answer.mistakes,
+          plan.rules,
+          Set.of(plan.protected),
+          plan.formats,
+        )
     }
   }
 
@@ -180,7 +187,7 @@ fn spend_budget(edit drafts: [Draft], origins: [Origin], plan: Plan, edit dice: 
   }
 
   claim if succeeds {
-    every each_draft in drafts { are_allowed(each_draft.mistakes, plan.rules) }
+    every each_draft in drafts { are_allowed(each_draft.mistakes, plan.rules, plan.formats) }
   }
 
   claim if succeeds and result > 0 {
@@ -206,7 +213,7 @@ fn spend_budget(edit drafts: [Draft], origins: [Origin], plan: Plan, edit dice: 
     pick = dice.below(open.size)
     edit chosen = drafts[open[pick]]
     is_full = plan.max_mistakes_per_record is some(limit) and chosen.mistakes.size >= limit
-    if not is_full and add_mistake(edit chosen, plan.rules, edit dice) {
+    if not is_full and add_mistake(edit chosen, plan.rules, plan.formats, edit dice) {
       unspent -= 1
     } else {
       _ = open.swap_remove(pick)
@@ -290,7 +297,7 @@ spec fn has_room(plan: Plan, is_duplicate: Bool, count: Int) -> Bool {
 // Whether a draft may take no more mistakes, or has none left to take.
 spec fn is_finished(draft: Draft, origin: Origin, plan: Plan) -> Bool {
   not has_room(plan, origin.is_duplicate, draft.mistakes.size + 1)
-    or is_exhausted(draft.record, draft.mistakes, plan.rules, draft.protected)
+    or is_exhausted(draft.record, draft.mistakes, plan.rules, draft.protected, plan.formats)
 }
 
 spec fn mistake_count(drafts: [Draft]) -> Int { drafts.sum(each_draft => each_draft.mistakes.size) }

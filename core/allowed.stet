@@ -3,24 +3,27 @@
 
 import unicode
 import ./edits { Edit, Mistake, Record }
-import ./formats { Format }
+import ./formats { Format, Formats }
 import ./rules { Kind, Rule }
 
 // Whether each mistake was allowed by a rule, given the ones that came before it in its record.
-pub spec fn are_allowed(mistakes: [Mistake], rules: [Rule]) -> Bool {
+pub spec fn are_allowed(mistakes: [Mistake], rules: [Rule], formats: Formats) -> Bool {
   every at, mistake in mistakes {
     any rule in rules {
-      weight_after(mistakes[..at], rule) > 0 and keeps_to(mistake, rule, mistakes[..at])
+      weight_after(mistakes[..at], rule) > 0 and keeps_to(mistake, rule, mistakes[..at], formats)
     }
   }
 }
 
-// Whether a mistake has the rule's name and kind, keeps to its fields, and gives them new values.
-pub spec fn keeps_to(mistake: Mistake, rule: Rule, earlier: [Mistake]) -> Bool {
+// Whether a mistake has the rule's name and kind, keeps to its fields, and gives them new values
+// that suit their formats.
+pub spec fn keeps_to(mistake: Mistake, rule: Rule, earlier: [Mistake], formats: Formats) -> Bool {
   mistake.rule == rule.name
     and is_of_kind(mistake.edits, rule.kind)
     and every change in mistake.edits {
-      covers(rule, change.field, earlier) and not was_replaced(change.field, change.after, earlier)
+      covers(rule, change.field, earlier)
+        and not was_replaced(change.field, change.after, earlier)
+        and suits(rule, change.field, change.after, formats)
     }
 }
 
@@ -76,23 +79,30 @@ pub spec fn is_exhausted(
   mistakes: [Mistake],
   rules: [Rule],
   protected: Set<Text>,
+  formats: Formats,
 ) -> Bool {
   every rule in rules {
-    weight_after(mistakes, rule) == 0 or is_done(rule, dirty, mistakes, protected)
+    weight_after(mistakes, rule) == 0 or is_done(rule, dirty, mistakes, protected, formats)
   }
 }
 
 // Whether this rule couldn't, whatever its weight.
-pub spec fn is_done(rule: Rule, dirty: Record, mistakes: [Mistake], protected: Set<Text>) -> Bool {
+pub spec fn is_done(
+  rule: Rule,
+  dirty: Record,
+  mistakes: [Mistake],
+  protected: Set<Text>,
+  formats: Formats,
+) -> Bool {
   every field: Text {
     if may_damage(rule, field, dirty, mistakes, protected) {
       if rule.kind is :swap_fields {
         every other: Text {
           not (may_damage(rule, other, dirty, mistakes, protected)
-            and can_swap(field, other, dirty, mistakes))
+            and offers_swap(rule, field, other, dirty, mistakes, formats))
         }
       } else {
-        has_no_new_slip(rule.kind, field, dirty, mistakes)
+        offers_no_slip(rule, field, dirty, mistakes, formats)
       }
     }
   }
@@ -108,12 +118,46 @@ pub spec fn may_damage(
   dirty.has(field) and not protected.has(field) and covers(rule, field, mistakes)
 }
 
-// Whether the field has held all that a slip could make of it. This also takes the code's list.
-pub spec fn has_no_new_slip(kind: Kind, field: Str, dirty: Record, mistakes: [Mistake]) -> Bool {
+// Whether no slip would give the field a value that's on offer. This also takes the code's list.
+pub spec fn offers_no_slip(
+  rule: Rule,
+  field: Str,
+  dirty: Record,
+  mistakes: [Mistake],
+  formats: Formats,
+) -> Bool {
   value = dirty.get(field) else return true
-  if kind.splices(value) returns splices {
-    every splice in splices { not is_new(field, splice.spelled(), dirty, mistakes) }
+  if rule.kind.splices(value) returns splices {
+    every splice in splices {
+      not offers(rule, field, splice.spelled(), dirty, mistakes, formats)
+    }
   }
+}
+
+pub spec fn offers_swap(
+  rule: Rule,
+  left: Str,
+  right: Str,
+  dirty: Record,
+  mistakes: [Mistake],
+  formats: Formats,
+) -> Bool {
+  left_value = dirty.get(left) else return false
+  right_value = dirty.get(right) else return false
+  offers(rule, left, right_value, dirty, mistakes, formats)
+    and offers(rule, right, left_value, dirty, mistakes, formats)
+}
+
+// Whether this value is new to the field, and suits it.
+pub spec fn offers(
+  rule: Rule,
+  field: Str,
+  value: [u8],
+  dirty: Record,
+  mistakes: [Mistake],
+  formats: Formats,
+) -> Bool {
+  is_new(field, value, dirty, mistakes) and suits(rule, field, value, formats)
 }
 
 pub spec fn can_swap(left: Str, right: Str, dirty: Record, mistakes: [Mistake]) -> Bool {
@@ -127,6 +171,11 @@ pub spec fn is_new(field: Str, value: [u8], dirty: Record, mistakes: [Mistake]) 
   dirty.get(field) is some(current)
     and current != value
     and not was_replaced(field, value, mistakes)
+}
+
+// Whether the formats let this rule write this value in this field.
+pub spec fn suits(rule: Rule, field: Str, value: [u8], formats: Formats) -> Bool {
+  if not rule.ignores_formats and formats.get(field) is some(format) { conforms(value, format) }
 }
 
 // Whether a value fits a format.

@@ -1,12 +1,13 @@
 // The mistakes that a caller allows, and how the next one in a record is chosen.
 
 import ./allowed {
-  are_allowed, can_swap, covers, has_no_new_slip, is_done, is_exhausted, is_new, keeps_to,
-  may_damage, weight_after,
+  are_allowed, is_done, is_exhausted, keeps_to, may_damage, offers, offers_no_slip, offers_swap,
+  suits, weight_after,
 }
 import ./confusions { Confusions }
 import ./dice { Dice, OutOfNumbers }
 import ./draft { Draft }
+import ./formats { Formats }
 import ./typos
 
 pub type Kind =
@@ -32,6 +33,8 @@ pub data Rule {
   field_state: FieldState = :either,
   // Other weights, for a record that has certain mistakes already. The first that applies is used.
   dependencies: List<Dependency> = [],
+  // If true, it may write values that don't fit their fields' formats.
+  ignores_formats: Bool = false,
 }
 
 pub type FieldState = either | clean | damaged
@@ -42,17 +45,18 @@ pub data Dependency { after: Text, weight: u32 }
 // Makes one mistake, or returns false if no rule can make any. It draws a rule, a field and then a
 // place in the value, and sets aside each that turns out to offer nothing. So the weights hold
 // among the rules that can apply, and the search ends whatever the dice say.
-pub fn add_mistake(edit draft: Draft, rules: [Rule], edit dice: Dice) -> Bool fails OutOfNumbers {
+pub fn add_mistake(edit draft: Draft, rules: [Rule], formats: Formats, edit dice: Dice) -> Bool
+    fails OutOfNumbers {
   claim if succeeds { draft.mistakes.size == old draft.mistakes.size + Int(result) }
   claim draft.has_same_start(old draft)
   claim if (old dice).is_seeded() { succeeds and dice.is_seeded() }
-  claim if succeeds and are_allowed(old draft.mistakes, rules) {
-    are_allowed(draft.mistakes, rules)
+  claim if succeeds and are_allowed(old draft.mistakes, rules, formats) {
+    are_allowed(draft.mistakes, rules, formats)
   }
 
   claim if succeeds and not result {
     identical(draft, old draft)
-      and is_exhausted(draft.record, draft.mistakes, rules, draft.protected)
+      and is_exhausted(draft.record, draft.mistakes, rules, draft.protected, formats)
   }
 
   var weights = rules.map(rule => rule.weight_in(draft))
@@ -66,27 +70,29 @@ pub fn add_mistake(edit draft: Draft, rules: [Rule], edit dice: Dice) -> Bool fa
     invariant every i, rule in rules {
       weights[i] > 0
         or weight_after(draft.mistakes, rule) == 0
-        or is_done(rule, draft.record, draft.mistakes, draft.protected)
+        or is_done(rule, draft.record, draft.mistakes, draft.protected, formats)
     }
 
-    if try_rule(edit draft, rules[at], edit dice) { return true }
+    if try_rule(edit draft, rules[at], formats, edit dice) { return true }
     weights[at] = 0
   }
 
   false
 }
 
-fn try_rule(edit draft: Draft, rule: Rule, edit dice: Dice) -> Bool fails OutOfNumbers {
+fn try_rule(edit draft: Draft, rule: Rule, formats: Formats, edit dice: Dice) -> Bool
+    fails OutOfNumbers {
   claim if succeeds { draft.mistakes.size == old draft.mistakes.size + Int(result) }
   claim draft.has_same_start(old draft)
   claim if (old dice).is_seeded() { succeeds and dice.is_seeded() }
   claim if succeeds and not result {
-    identical(draft, old draft) and is_done(rule, draft.record, draft.mistakes, draft.protected)
+    identical(draft, old draft)
+      and is_done(rule, draft.record, draft.mistakes, draft.protected, formats)
   }
 
   claim if succeeds and result {
     identical(draft.mistakes[..draft.mistakes.size - 1], old draft.mistakes)
-      and keeps_to(draft.mistakes[draft.mistakes.size - 1], rule, old draft.mistakes)
+      and keeps_to(draft.mistakes[draft.mistakes.size - 1], rule, old draft.mistakes, formats)
   }
 
   var fields = rule.targets(draft)
@@ -99,9 +105,11 @@ fn try_rule(edit draft: Draft, rule: Rule, edit dice: Dice) -> Bool fails OutOfN
     invariant every tried in targets {
       fields.has(tried)
         or if rule.kind is :swap_fields {
-          every other in targets { not can_swap(tried, other, draft.record, draft.mistakes) }
+          every other in targets {
+            not offers_swap(rule, tried, other, draft.record, draft.mistakes, formats)
+          }
         } else {
-          has_no_new_slip(rule.kind, tried, draft.record, draft.mistakes)
+          offers_no_slip(rule, tried, draft.record, draft.mistakes, formats)
         }
     }
 
@@ -112,13 +120,18 @@ fn try_rule(edit draft: Draft, rule: Rule, edit dice: Dice) -> Bool fails OutOfN
         invariant identical(draft, old draft)
         invariant every other in partners { targets.has(other) }
         invariant every other in fields {
-          partners.has(other) or not can_swap(field, other, draft.record, draft.mistakes)
+          partners.has(other)
+            or not offers_swap(rule, field, other, draft.record, draft.mistakes, formats)
         }
 
-        if draft.try_swap(rule.name, field, partner) { return true }
+        if rule.may_write(field, draft.record[partner], formats)
+            and rule.may_write(partner, draft.record[field], formats)
+            and draft.try_swap(rule.name, field, partner) {
+          return true
+        }
       }
 
-      drop_partnerless(edit fields, draft.record[field], draft)
+      drop_partnerless(edit fields, draft.record[field], draft, rule, formats)
     } else {
       value = copy draft.record[field]
       var splices = rule.kind.splices(value)
@@ -127,10 +140,11 @@ fn try_rule(edit draft: Draft, rule: Rule, edit dice: Dice) -> Bool fails OutOfN
         invariant identical(draft, old draft)
         invariant every other in splices { all.has(other) }
         invariant every other in all {
-          splices.has(other) or not is_new(field, other.spelled(), draft.record, draft.mistakes)
+          splices.has(other)
+            or not offers(rule, field, other.spelled(), draft.record, draft.mistakes, formats)
         }
 
-        if draft.try_set(rule.name, field, splice.build()) { return true }
+        if try_value(edit draft, rule, field, splice.build(), formats) { return true }
       }
     }
   }
@@ -138,23 +152,42 @@ fn try_rule(edit draft: Draft, rule: Rule, edit dice: Dice) -> Bool fails OutOfN
   false
 }
 
+fn try_value(edit draft: Draft, rule: Rule, field: Str, value: Str, formats: Formats) -> Bool {
+  rule.may_write(field, value, formats) and draft.try_set(rule.name, field, value)
+}
+
 // Drops the fields that hold this value and can't swap with any other in the pool. Many may hold
 // it, as in a form that's mostly empty, and to draw partners for each in turn would try every pair.
-fn drop_partnerless(edit fields: List<Text>, value: Str, draft: Draft) {
+fn drop_partnerless(
+  edit fields: List<Text>,
+  value: Str,
+  draft: Draft,
+  rule: Rule,
+  formats: Formats,
+) {
   claim every kept in fields { (old fields).has(kept) }
   claim every field in old fields {
     fields.has(field) or every other in old fields {
       draft.protected.has(field)
         or draft.protected.has(other)
-        or not can_swap(field, other, draft.record, draft.mistakes)
+        or not offers_swap(rule, field, other, draft.record, draft.mistakes, formats)
     }
   }
 
-  takers = fields.filter(field => draft.can_set(field, value))
-  offers = Set.of(takers.map(taker => draft.record[taker]))
+  takers =
+    fields.filter(field => draft.can_set(field, value) and rule.may_write(field, value, formats))
+  offered = Set.of(takers.map(taker => draft.record[taker]))
   fields.retain(field => {
-    draft.record[field] != value or offers.any(offer => draft.can_set(field, offer))
+    draft.record[field] != value
+      or offered.any(offer => draft.can_set(field, offer) and rule.may_write(field, offer, formats))
   })
+}
+
+// Whether the formats let this rule write this value in this field.
+fn Rule.may_write(self, field: Str, value: Str, formats: Formats) -> Bool {
+  claim result == suits(self, field, value, formats)
+
+  @ignores_formats or (formats.get(field)?.fits(value) else true)
 }
 
 fn Rule.weight_in(self, draft: Draft) -> u32 {

@@ -51,12 +51,12 @@ test "any rule finds a mistake, or gives up, in a few steps for each field" (see
   var draft = Draft(clean, protected)
   earlier = any_rule(edit rng, pick(edit rng, kinds))
   for _ in 0..pick(edit rng, [0, 1, width - 1, width]) {
-    if not add_mistake(edit draft, [earlier], edit dice) { break }
+    if not add_mistake(edit draft, [earlier], Map(), edit dice) { break }
   }
 
   numbers = List.filled_by(10 * width, _ => rng.next())
   for kind in kinds {
     var attempt = copy draft, counted = Dice.of_numbers(numbers)
-    expect add_mistake(edit attempt, [any_rule(edit rng, kind)], edit counted) succeeds
+    expect add_mistake(edit attempt, [any_rule(edit rng, kind)], Map(), edit counted) succeeds
   }
 }

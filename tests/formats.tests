@@ -2,6 +2,11 @@
 
 import smudge { Dice, Dirty, Format, Plan, PlanError, Record, Rule, corrupt }
 
+const blank = Rule { name: "blank", kind: :blank }
+const omit = Rule { name: "omit", kind: :omit }
+const repeat = Rule { name: "repeat", kind: :repeat }
+const swap_fields = Rule { name: "swap", kind: :swap_fields }
+
 fn run(clean: [Record], plan: Plan, seed: Int = 1) -> Dirty {
   var dice = Dice.seeded(seed)
   corrupt(clean, Plan { ..plan, is_shuffled: false }, edit dice)
@@ -15,6 +20,8 @@ fn column(field: Str, values: [Text]) -> List<Record> {
 fn plan_for(field: Str, format: Format, rules: [Rule], budget: Size) -> Plan {
   Plan { rules, budget, formats: Map.of_pairs([("{field}", format)]) }
 }
+
+fn values_of(dirty: Dirty) -> List<Text> { dirty.records.map(record => record.values().join(",")) }
 
 test "a bad format is refused by its field's name, even with no records" {
   clean = column("born", ["1990"])[..each(0, 1)]
@@ -35,4 +42,43 @@ test "a format's field has to be in some record, if there are any" {
   expect run(column("born", ["1990"]), plan) fails PlanError.unknown_field("bron")
   expect run(column("born", ["1990"]) + column("bron", [""]), plan) succeeds
   expect run([], plan) succeeds
+}
+
+test "a swap has to suit both fields" (seed: Int) {
+  clean: List<Record> =
+    ["7", "300", "07"].map(house => Map.of_pairs([("age", "42"), ("house", house)]))
+  dirty = run(clean, plan_for("age", Format.whole_number(0, 120), [swap_fields], 3), seed)
+  expect values_of(dirty) == ["7,42", "42,300", "42,07"] and dirty.shortfall == 2
+}
+
+test "the one slip that fits is found among many that don't" (seed: Int) {
+  value = "ab".repeat(100)
+  only = "b" + "ab".repeat(99)
+  dirty = run(column("x", [value]), plan_for("x", Format.choice([value, only]), [omit], 2), seed)
+  expect values_of(dirty) == [only] and dirty.shortfall == 1
+}
+
+test "what a rule that ignores formats has spoiled is only edited into a value that fits" (
+  seed: Int,
+) {
+  rules = [
+    Rule { ..repeat, field_state: :clean, ignores_formats: true },
+    Rule { ..omit, field_state: :damaged },
+    Rule { ..repeat, name: "repeat again" },
+  ]
+
+  dirty = run(column("age", ["12"]), plan_for("age", Format.whole_number(11, 22), rules, 3), seed)
+  expect dirty.answers[0].mistakes.map(mistake => mistake.edits[0].after) is ["112", "11"]
+    | ["122", "22"]
+  expect dirty.shortfall == 1
+}
+
+test "weights count among the rules that have a mistake that fits" {
+  // One of the four omissions fits, and none of the repeats.
+  rules = [Rule { ..omit, weight: 3 }, blank, Rule { ..repeat, weight: 1000 }]
+  plan = plan_for("x", Format.whole_number(0, 123), rules, 2000)
+  dirty = run(column("x", List.filled(2000, "1234")), Plan { ..plan, max_mistakes_per_record: 1 })
+  omitted = values_of(dirty).count(value => value == "123")
+  expect 1440 <= omitted <= 1560  // That's three standard deviations.
+  expect values_of(dirty).count(value => value == "") == 2000 - omitted
 }
