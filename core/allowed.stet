@@ -4,6 +4,7 @@
 import unicode
 import ./edits { Edit, Mistake, Record }
 import ./formats { Format, Formats }
+import ./masks { Mask }
 import ./rules { Kind, Rule }
 
 // Whether each mistake was allowed by a rule, given the ones that came before it in its record.
@@ -184,11 +185,23 @@ pub spec fn conforms(value: [u8], format: Format) -> Bool {
 
   if value.size == 0 { return not format.is_required }
   match format.shape {
+    :masks(masks) => any mask in masks { fills(value, mask) }
     :whole_number(lowest, highest) =>
       parsed_int(value) is some(n) and lowest <= n <= highest and value == signed_decimal(n)
     :choice(choices) => any choice in choices { choice == value }
     :length(limit) => is_utf8(value)
       and if unicode.grapheme_count(value) returns count { count <= limit }
     :faulty(_) => false
+  }
+}
+
+// Whether each of the value's bytes is what the mask asks for there, with none left over.
+pub spec fn fills(value: [u8], mask: Mask) -> Bool {
+  value.size == mask.slots.size and every at, byte in value {
+    match mask.slots[at] {
+      :digit => '0' <= byte <= '9'
+      :letter => 'A' <= byte <= 'Z' or 'a' <= byte <= 'z'
+      :exactly(wanted) => byte == wanted
+    }
   }
 }

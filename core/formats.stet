@@ -2,6 +2,7 @@
 
 import unicode
 import ./allowed { conforms }
+import ./masks { Mask }
 
 // What a field's values have to look like. One that's made from bad arguments keeps its fault, so
 // that the plan's check can name the field.
@@ -10,12 +11,32 @@ pub type Format { internal readonly shape: Shape, pub readonly is_required: Bool
 // Formats by field name.
 pub type Formats = Map<Text, Format>
 
-pub type Shape = whole_number(Int, Int) | choice(Set<Text>) | length(Size) | faulty(FormatFault)
+pub type Shape =
+  | masks(List<Mask>)
+  | whole_number(Int, Int)
+  | choice(Set<Text>)
+  | length(Size)
+  | faulty(FormatFault)
 
 // Why a format can't be used.
 pub table FormatFault | description: Str {
+  no_masks            | "has no masks"
+  lone_backslash      | "has a mask that ends in a lone backslash"
   no_choices          | "has no choices"
   backwards_range     | "has a range that's backwards"
+}
+
+// A match for one of these masks. `#` is a digit, `@` is a letter from A to Z in either case, and
+// any other character, or one after a backslash, stands for itself.
+pub fn Format.masks(texts: [Text]) -> Format {
+  if texts.is_empty() { return Format { shape: :faulty(:no_masks) } }
+  var masks = List<Mask>()
+  for text in texts {
+    mask = Mask.read(text) else return Format { shape: :faulty(:lone_backslash) }
+    masks.push(mask)
+  }
+
+  Format { shape: :masks(masks) }
 }
 
 // A number from `lowest` to `highest`, in digits with no leading zero, and with a minus sign only
@@ -46,6 +67,7 @@ pub fn Format.fits(self, value: Str) -> Bool {
 
   if value.is_empty() { return not @is_required }
   match @shape {
+    :masks(masks) => masks.any(mask => mask.matches(value))
     :whole_number(lowest, highest) =>
       value.to_int() is some(number) and lowest <= number <= highest and value == "{number}"
     :choice(choices) => choices.has(value)

@@ -1,3 +1,36 @@
+test "the whole value has to match one of the masks" {
+  format = Format.masks(["#####", "#####-####", "@# é"])
+  expect format.fits(each("01239", "12345-6789", "A1 é", "z1 é"))
+  expect not format.fits(
+    each("1234", "123456", "12345-", "12345 6789", "12345\n", "A1 É", "A1 e\u{301}")
+  )
+}
+
+test "a mask's digits and letters are ASCII's" {
+  character = Char(u8(each(0..256)))
+  expect Format.masks(["#"]).fits("{character}") == "0123456789".contains("{character}")
+  expect Format.masks(["@"]).fits("{character}") == (character is 'A'..='Z' | 'a'..='z')
+  expect not Format.masks(["#", "##", "###", "@", "@@", "@@@"]).fits(each("٧", "é", "e\u{301}"))
+}
+
+test "a character after a backslash stands for itself" {
+  format = Format.masks([`\##\@@\\#\é\n`])
+  expect format.fits(`#1@a\2én`)
+  expect not format.fits(each(`11@a\2én`, `#1aa\2én`, `#1@a\#én`, `#1@a2én`))
+}
+
+test "a sign with an accent is another character, which stands for itself" {
+  keycap = "#\u{fe0f}\u{20e3}"
+  expect Format.masks([keycap]).fits(keycap)
+  expect not Format.masks([keycap]).fits("1\u{fe0f}\u{20e3}")
+}
+
+test "any mask that ends in a lone backslash is a fault" {
+  count = each(0..5)
+  fault = Format.masks(["#", "#" + `\`.repeat(count), "@"]).fault()
+  expect fault == if count % 2 == 1 { FormatFault.lone_backslash } else { none }
+}
+
 test "a whole number's range includes both ends" {
   number = each(-12..=12)
   expect Format.whole_number(-10, 9).fits("{number}") == (-10 <= number <= 9)
@@ -31,6 +64,8 @@ test "a length counts the characters that a person sees" {
 }
 
 const samples: List<(Format, Text)> = [
+  (Format.masks(["#"]), "3"),
+  (Format.masks(["#", ""]), "3"),
   (Format.whole_number(1, 5), "3"),
   (Format.choice(["a"]), "a"),
   (Format.choice(["a", ""]), "a"),
@@ -46,5 +81,6 @@ test "an empty value fits every format, unless it's required" {
 
 test "a backwards range and an empty list are faults" {
   expect Format.whole_number(5, 4).fault() == :backwards_range
+  expect Format.masks([]).fault() == :no_masks
   expect Format.choice([]).required().fault() == :no_choices
 }

@@ -82,3 +82,13 @@ test "weights count among the rules that have a mistake that fits" {
   expect 1440 <= omitted <= 1560  // That's three standard deviations.
   expect values_of(dirty).count(value => value == "") == 2000 - omitted
 }
+
+test "a mistake that wouldn't fit isn't made, and a required field isn't blanked" (seed: Int) {
+  (clean, zip) = (column("zip", ["12345"]), Format.masks(["#####", "#####-####"]))
+  dirty = run(clean, plan_for("zip", zip, [omit, repeat, blank], 2), seed)
+  expect dirty.answers[0].mistakes.map(mistake => mistake.rule) == ["blank"]
+  expect values_of(dirty) == [""] and dirty.shortfall == 1
+
+  strict = run(clean, plan_for("zip", zip.required(), [omit, repeat, blank], 2), seed)
+  expect strict.answers[0].mistakes.is_empty() and strict.shortfall == 2
+}
