@@ -1,7 +1,9 @@
 // What a plan's rules allow, in terms of the answer sheet. It's only for claims, and has to stay
 // apart from the code that chooses mistakes, or one slip would change both.
 
+import time { Date }
 import unicode
+import ./dates { Layout }
 import ./edits { Edit, Mistake, Record }
 import ./formats { Format, Formats }
 import ./masks { Mask }
@@ -186,6 +188,7 @@ pub spec fn conforms(value: [u8], format: Format) -> Bool {
   if value.size == 0 { return not format.is_required }
   match format.shape {
     :masks(masks) => any mask in masks { fills(value, mask) }
+    :date(layout, first, last) => is_date(value, layout, first, last)
     :whole_number(lowest, highest) =>
       parsed_int(value) is some(n) and lowest <= n <= highest and value == signed_decimal(n)
     :choice(choices) => any choice in choices { choice == value }
@@ -205,3 +208,31 @@ pub spec fn fills(value: [u8], mask: Mask) -> Bool {
     }
   }
 }
+
+// Whether a value is a real date in this layout, from `first` to `last`.
+spec fn is_date(value: [u8], layout: Layout, first: Date, last: Date) -> Bool {
+  if not fills(value, layout.mask) { return false }
+  year = number_at(value, layout.year_at, 4) else return false
+  month = number_at(value, layout.month_at, 2) else return false
+  day = number_at(value, layout.day_at, 2) else return false
+  1 <= month <= 12
+    and 1 <= day <= days_in(year, month)
+    and rank(first.year, first.month, first.day)
+      <= rank(year, month, day)
+      <= rank(last.year, last.month, last.day)
+}
+
+spec fn number_at(value: [u8], at: Int, width: Int) -> Int? {
+  if 0 <= at <= at + width <= value.size { value[at..at + width].parse_digits(10) } else { none }
+}
+
+spec fn days_in(year: Int, month: Int) -> Int {
+  match month {
+    2 => if year % 4 == 0 and (year % 100 != 0 or year % 400 == 0) { 29 } else { 28 }
+    4 | 6 | 9 | 11 => 30
+    else => 31
+  }
+}
+
+// A number that's higher for a later date.
+spec fn rank(year: Int, month: Int, day: Int) -> Int { year * 10_000 + month * 100 + day }

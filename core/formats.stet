@@ -1,7 +1,9 @@
 // The formats that a form or a typed column would hold a field's values to.
 
+import time { Date }
 import unicode
 import ./allowed { conforms }
+import ./dates { Layout }
 import ./masks { Mask }
 
 // What a field's values have to look like. One that's made from bad arguments keeps its fault, so
@@ -13,6 +15,7 @@ pub type Formats = Map<Text, Format>
 
 pub type Shape =
   | masks(List<Mask>)
+  | date(Layout, Date, Date)
   | whole_number(Int, Int)
   | choice(Set<Text>)
   | length(Size)
@@ -22,6 +25,8 @@ pub type Shape =
 pub table FormatFault | description: Str {
   no_masks            | "has no masks"
   lone_backslash      | "has a mask that ends in a lone backslash"
+  bad_layout          | "has a layout that doesn't have YYYY, MM and DD once each, and no other Y, M or D"
+  bad_bound           | "has a bound that isn't a real date, written as YYYY-MM-DD"
   no_choices          | "has no choices"
   backwards_range     | "has a range that's backwards"
 }
@@ -37,6 +42,26 @@ pub fn Format.masks(texts: [Text]) -> Format {
   }
 
   Format { shape: :masks(masks) }
+}
+
+// A real Gregorian date from `earliest` to `latest`, in a layout such as "DD/MM/YYYY". The bounds
+// are written as YYYY-MM-DD, whatever the layout.
+pub fn Format.date(
+  layout: Str,
+  earliest: Str = "0001-01-01",
+  latest: Str = "9999-12-31",
+) -> Format {
+  parts = Layout.read(layout) else return Format { shape: :faulty(:bad_layout) }
+  first = read_bound(earliest) else return Format { shape: :faulty(:bad_bound) }
+  last = read_bound(latest) else return Format { shape: :faulty(:bad_bound) }
+  if first > last { return Format { shape: :faulty(:backwards_range) } }
+  Format { shape: :date(parts, first, last) }
+}
+
+// Stet's dates have a year 0, but the Gregorian calendar doesn't.
+fn read_bound(text: Str) -> Date? {
+  date = try Date.parse(text)
+  if date.year == 0 { none } else { date }
 }
 
 // A number from `lowest` to `highest`, in digits with no leading zero, and with a minus sign only
@@ -68,6 +93,7 @@ pub fn Format.fits(self, value: Str) -> Bool {
   if value.is_empty() { return not @is_required }
   match @shape {
     :masks(masks) => masks.any(mask => mask.matches(value))
+    :date(layout, first, last) => layout.date_of(value) is some(date) and first <= date <= last
     :whole_number(lowest, highest) =>
       value.to_int() is some(number) and lowest <= number <= highest and value == "{number}"
     :choice(choices) => choices.has(value)

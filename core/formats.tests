@@ -31,6 +31,72 @@ test "any mask that ends in a lone backslash is a fault" {
   expect fault == if count % 2 == 1 { FormatFault.lone_backslash } else { none }
 }
 
+test "a year has just the days that the Gregorian calendar gives it" {
+  format = Format.date("DD/MM/YYYY")
+  for (year, february) in [
+    ("0001", 28),
+    ("1900", 28),
+    ("2000", 29),
+    ("2023", 28),
+    ("2024", 29),
+    ("9999", 28),
+  ] {
+    for month, days in [0, 31, february, 31, 30, 31, 30, 31, 31, 30, 31, 30, 31, 0] {
+      for day in 0..=32 {
+        expect format.fits("{day.zero_pad(2)}/{month.zero_pad(2)}/{year}") == (1 <= day <= days)
+      }
+    }
+  }
+}
+
+test "a date is padded with zeros, fills its layout and has a year" {
+  format = Format.date("DD/MM/YYYY")
+  expect not format.fits(each("3/04/2001", " 3/04/2001", "+3/04/2001", "03/04/01", "03/04/20011"))
+  expect not format.fits(each("03-04-2001", "03/04/2001 ", "03/04/0000", "03/04/20é", "03/04/-001"))
+}
+
+test "a layout's other characters stand for themselves" {
+  expect Format.date("YYYY年MM月DD日").fits("2001年04月25日")
+  expect Format.date(`#@\MM1DDYYYY ymd\`).fits(`#@\041252001 ymd\`)
+  expect not Format.date("#MMDDYYYY").fits("104252001")
+  expect Format.date("Y\u{301}YYYYMMDD").fits("Y\u{301}20010425")
+}
+
+test "a date's range includes both ends" {
+  format = Format.date("DD/MM/YYYY", earliest: "1990-06-15", latest: "1992-03-10")
+  expect format.fits(
+    each("15/06/1990", "01/07/1990", "01/01/1991", "31/12/1991", "29/02/1992", "10/03/1992")
+  )
+  expect not format.fits(
+    each("14/06/1990", "31/05/1990", "31/12/1989", "11/03/1992", "01/04/1992", "01/01/1993")
+  )
+  expect Format.date("DD/MM/YYYY", "1990-06-15", "1990-06-15").fits("15/06/1990")
+}
+
+test "a layout needs YYYY, MM and DD once each, and no other Y, M or D" {
+  expect Format.date(each("", "YYYY-MM", "YY-MM-DD", "YYYY-M-DD", "yyyy-mm-dd", "YYYYY-MM-DD"))
+      .fault()
+    == :bad_layout
+  expect Format.date(
+    each("YY-YY-MM-DD", "YYYY-MDMD", "YYYY-MMM-DD", "YYYY-MM-DD-DD", "Day DD MM YYYY")
+  ).fault() == :bad_layout
+}
+
+test "a bound has to be a real date" {
+  bound = each(
+    "1900-02-29",
+    "2001-04-31",
+    "2001-13-01",
+    "0000-01-01",
+    "10000-01-01",
+    "01/01/2001",
+    "2001-1-1",
+    "",
+  )
+  expect Format.date("DD/MM/YYYY", earliest: bound).fault() == :bad_bound
+  expect Format.date("DD/MM/YYYY", latest: bound).fault() == :bad_bound
+}
+
 test "a whole number's range includes both ends" {
   number = each(-12..=12)
   expect Format.whole_number(-10, 9).fits("{number}") == (-10 <= number <= 9)
@@ -66,6 +132,7 @@ test "a length counts the characters that a person sees" {
 const samples: List<(Format, Text)> = [
   (Format.masks(["#"]), "3"),
   (Format.masks(["#", ""]), "3"),
+  (Format.date("YYYYMMDD"), "19900131"),
   (Format.whole_number(1, 5), "3"),
   (Format.choice(["a"]), "a"),
   (Format.choice(["a", ""]), "a"),
@@ -81,6 +148,7 @@ test "an empty value fits every format, unless it's required" {
 
 test "a backwards range and an empty list are faults" {
   expect Format.whole_number(5, 4).fault() == :backwards_range
+  expect Format.date("YYYYMMDD", "2001-01-02", "2001-01-01").fault() == :backwards_range
   expect Format.masks([]).fault() == :no_masks
   expect Format.choice([]).required().fault() == :no_choices
 }

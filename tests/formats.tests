@@ -1,6 +1,6 @@
 // Checks what formats do to a whole run, as a user of the package sees it.
 
-import smudge { Dice, Dirty, Format, Plan, PlanError, Record, Rule, corrupt }
+import smudge { Confusions, Dice, Dirty, Format, Plan, PlanError, Record, Rule, corrupt }
 
 const blank = Rule { name: "blank", kind: :blank }
 const omit = Rule { name: "omit", kind: :omit }
@@ -25,6 +25,10 @@ fn values_of(dirty: Dirty) -> List<Text> { dirty.records.map(record => record.va
 
 test "a bad format is refused by its field's name, even with no records" {
   clean = column("born", ["1990"])[..each(0, 1)]
+  expect run(clean, plan_for("born", Format.date("YYYY-MM"), [], 0)) fails PlanError.bad_format(
+    "born",
+    :bad_layout,
+  )
   expect run(clean, plan_for("born", Format.whole_number(5, 4), [], 0)) fails PlanError.bad_format(
     "born",
     :backwards_range,
@@ -91,4 +95,31 @@ test "a mistake that wouldn't fit isn't made, and a required field isn't blanked
 
   strict = run(clean, plan_for("zip", zip.required(), [omit, repeat, blank], 2), seed)
   expect strict.answers[0].mistakes.is_empty() and strict.shortfall == 2
+}
+
+test "a transposed date is still a date in its range, and each such date comes up" {
+  born = Format.date("YYYY-MM-DD", earliest: "1900-01-01", latest: "2020-12-31")
+  plan = plan_for("born", born, [Rule { name: "transpose", kind: :transpose }], 1)
+  var seen = Set<Text>()
+  for seed in 0..100 {
+    dirty = run(column("born", ["1990-01-31"]), plan, seed)
+    expect dirty.shortfall == 0
+    seen.extend(values_of(dirty))
+  }
+
+  expect seen.keys().sorted() == ["1909-01-31", "1990-01-13", "1990-10-31"]
+}
+
+test "a leap day only moves to a leap year" (seed: Int) {
+  years = Rule {
+    name: "year",
+    kind: :confuse(Confusions.of_pairs([("2000", "1900"), ("2000", "2004")])),
+  }
+
+  dirty = run(
+    column("born", ["29/02/2000"]),
+    plan_for("born", Format.date("DD/MM/YYYY"), [years], 2),
+    seed,
+  )
+  expect values_of(dirty) == ["29/02/2004"] and dirty.shortfall == 1
 }
