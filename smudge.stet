@@ -10,6 +10,7 @@ import ./core/draft { Draft, is_real }
 import ./core/edits { undone }
 import ./core/formats
 import ./core/lineup { Origin, line_up }
+import ./core/misfits as unfit { find_misfits }
 import ./core/plan as plans
 import ./core/rules { add_mistake }
 
@@ -20,10 +21,12 @@ pub type Kind = rules.Kind
 pub type FieldState = rules.FieldState
 pub type Dependency = rules.Dependency
 pub type Format = formats.Format
+pub type Formats = formats.Formats
 pub type Confusions = confusions.Confusions
 pub type Dice = chance.Dice
 pub type Mistake = edits.Mistake
 pub type Edit = edits.Edit
+pub type Misfit = unfit.Misfit
 
 pub type PlanError = plans.PlanError
 pub type FormatFault = formats.FormatFault
@@ -41,6 +44,9 @@ pub data Dirty is Json {
   shortfall: Size,
   // How many of the plan's duplicates couldn't be made.
   duplicate_shortfall: Size,
+  // The clean values that don't fit their formats, in order of record and then of its fields. The
+  // default lets JSON that was saved before there were formats be read.
+  misfits: List<Misfit> = [],
 }
 
 pub data Answer is Json {
@@ -159,7 +165,8 @@ pub fn corrupt(clean: [Record], plan: Plan, edit dice: Dice) -> Dirty fails Plan
 
   groups = groups_of(answers, clean.size)
   duplicate_shortfall = clean.size + plan.duplicates - origins.size
-  Dirty { records, answers, groups, shortfall, duplicate_shortfall }
+  misfits = find_misfits(clean, plan.formats)
+  Dirty { records, answers, groups, shortfall, duplicate_shortfall, misfits }
 }
 
 // Returns a dirty record as it was before its mistakes. Fails if a field doesn't hold what its

@@ -116,6 +116,17 @@ test "the result can be saved as JSON" {
   expect json.decode<Dirty>(json.encode(dirty)) == dirty
 }
 
+test "misfits are saved too" {
+  formats: Formats = Map.of_pairs([("first", Format.length(2))])
+  dirty = run(Plan { rules: [], budget: 0, formats })
+  expect dirty.misfits.size == 2 and json.decode<Dirty>(json.encode(dirty)) == dirty
+}
+
+test "JSON that was saved before there were formats can still be read" {
+  saved = `{"records":[],"answers":[],"groups":[],"shortfall":4,"duplicate_shortfall":0}`
+  expect json.decode<Dirty>(saved).misfits.is_empty()
+}
+
 test "a failure's message names what's wrong" {
   expect "{PlanError.unknown_field("ID")}" == `the plan names the field "ID", which no record has`
   expect "{PlanError.unknown_rule("x")}"

@@ -1,6 +1,8 @@
 // Checks what formats do to a whole run, as a user of the package sees it.
 
-import smudge { Confusions, Dice, Dirty, Format, Plan, PlanError, Record, Rule, corrupt }
+import smudge {
+  Confusions, Dice, Dirty, Format, Formats, Misfit, Plan, PlanError, Record, Rule, corrupt,
+}
 
 const blank = Rule { name: "blank", kind: :blank }
 const omit = Rule { name: "omit", kind: :omit }
@@ -122,4 +124,36 @@ test "a leap day only moves to a leap year" (seed: Int) {
     seed,
   )
   expect values_of(dirty) == ["29/02/2004"] and dirty.shortfall == 1
+}
+
+test "a clean value that doesn't fit is listed, and only edited into one that does" (seed: Int) {
+  clean = column("zip", ["12345", "1234", ""])
+  plan = plan_for("zip", Format.masks(["#####"]).required(), [repeat], 3)
+  dirty = run(clean, plan, seed)
+  expect dirty.misfits == [Misfit { source: 1, field: "zip" }, Misfit { source: 2, field: "zip" }]
+  expect values_of(dirty) is ["12345", "11234" | "12234" | "12334" | "12344", ""]
+  expect dirty.shortfall == 2
+
+  guarded = run(clean, Plan { ..plan, protected: ["zip"] }, seed)
+  expect guarded.records == clean and guarded.shortfall == 3 and guarded.misfits == dirty.misfits
+}
+
+test "misfits follow the clean records and their own fields, however the dirty ones lie" (
+  seed: Int,
+) {
+  clean: List<Record> = [
+    Map.of_pairs([("c", "xx"), ("free", "xx"), ("a", "xx"), ("b", "x")]),
+    Map.of_pairs([("free", "")]),
+    Map.of_pairs([("b", ""), ("a", "xx"), ("c", "xx")]),
+  ]
+
+  formats: Formats = Map.of_pairs([
+    ("a", Format.length(1)),
+    ("b", Format.length(1).required()),
+    ("c", Format.length(1)),
+  ])
+  var dice = Dice.seeded(seed)
+  dirty = corrupt(clean, Plan { rules: [omit], budget: 9, duplicates: 5, formats }, edit dice)
+  expect dirty.misfits.map(misfit => "{misfit.source}{misfit.field}")
+    == ["0c", "0a", "2b", "2a", "2c"]
 }
