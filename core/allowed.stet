@@ -22,7 +22,7 @@ pub spec fn are_allowed(mistakes: [Mistake], rules: [Rule], formats: Formats) ->
 // that suit their formats.
 pub spec fn keeps_to(mistake: Mistake, rule: Rule, earlier: [Mistake], formats: Formats) -> Bool {
   mistake.rule == rule.name
-    and is_of_kind(mistake.edits, rule.kind)
+    and is_of_kind(mistake.edits, rule.kind, formats)
     and every change in mistake.edits {
       covers(rule, change.field, earlier)
         and not was_replaced(change.field, change.after, earlier)
@@ -32,14 +32,14 @@ pub spec fn keeps_to(mistake: Mistake, rule: Rule, earlier: [Mistake], formats: 
 
 // Whether a mistake of this kind could make these edits. It takes the list of a value's slips from
 // the code, so that list is only tested, by tests/model.tests.
-pub spec fn is_of_kind(edits: [Edit], kind: Kind) -> Bool {
+pub spec fn is_of_kind(edits: [Edit], kind: Kind, formats: Formats) -> Bool {
   if kind is :swap_fields {
     [left, right] = edits else return false
     return left.field != right.field and left.after == right.before and right.after == left.before
   }
 
   [change] = edits else return false
-  if kind.splices(change.before) returns splices {
+  if kind.splices(change.before, formats.get(change.field)) returns splices {
     any splice in splices { splice.spelled() == change.after }
   }
 }
@@ -130,7 +130,7 @@ pub spec fn offers_no_slip(
   formats: Formats,
 ) -> Bool {
   value = dirty.get(field) else return true
-  if rule.kind.splices(value) returns splices {
+  if rule.kind.splices(value, formats.get(field)) returns splices {
     every splice in splices {
       not offers(rule, field, splice.spelled(), dirty, mistakes, formats)
     }

@@ -7,7 +7,7 @@ import ./allowed {
 import ./confusions { Confusions }
 import ./dice { Dice, OutOfNumbers }
 import ./draft { Draft }
-import ./formats { Formats }
+import ./formats { Format, Formats }
 import ./typos
 
 pub type Kind =
@@ -19,6 +19,7 @@ pub type Kind =
   | swap_words           // "Arne Berg" becomes "Berg Arne".
   | blank                // "Arne" becomes "".
   | swap_fields          // Two of the rule's fields exchange their values.
+  | swap_day_and_month   // "03/04/2001" becomes "04/03/2001", in a field whose format is a date.
 
 pub data Rule {
   // What the answer sheet calls this rule's mistakes.
@@ -134,7 +135,7 @@ fn try_rule(edit draft: Draft, rule: Rule, formats: Formats, edit dice: Dice) ->
       drop_partnerless(edit fields, draft.record[field], draft, rule, formats)
     } else {
       value = copy draft.record[field]
-      var splices = rule.kind.splices(value)
+      var splices = rule.kind.splices(value, formats.get(field))
       spec all = splices
       while dice.draw(edit splices) is some(splice) {
         invariant identical(draft, old draft)
@@ -214,8 +215,8 @@ fn Rule.targets(self, draft: Draft) -> List<Text> {
   fields
 }
 
-// The ways that this kind of mistake can spoil one value by itself.
-internal fn Kind.splices(self, value: Str) -> List<typos.Splice> {
+// The ways that this kind of mistake can spoil one value by itself, whether or not they'd fit.
+internal fn Kind.splices(self, value: Str, format: read Format?) -> List<typos.Splice> {
   match self {
     :confuse(table) => typos.confusions(value, table)
     :stray(table) => typos.strays(value, table)
@@ -224,6 +225,11 @@ internal fn Kind.splices(self, value: Str) -> List<typos.Splice> {
     :transpose => typos.transpositions(value)
     :swap_words => typos.word_swaps(value)
     :blank => typos.blanks(value)
+    :swap_day_and_month => if format is some(known) {
+      typos.day_month_swaps(value, known)
+    } else {
+      []
+    }
     :swap_fields => []
   }
 }

@@ -3,6 +3,7 @@
 
 import unicode
 import ./confusions { Confusions }
+import ./formats { Format }
 
 // A spoiled value that hasn't been built yet, since most never are. It borrows the two ends that
 // it keeps.
@@ -104,6 +105,14 @@ pub fn word_swaps(value: Str) -> List<Splice> {
   }
 
   exchanges(value, words)
+}
+
+// The day and the month change places, in a date that fits its format.
+pub fn day_month_swaps(value: Str, format: Format) -> List<Splice> {
+  :date(layout, _, _) = format.shape else return []
+  if value.is_empty() or not format.fits(value) { return [] }
+  (first, second) = (min(layout.day_at, layout.month_at), max(layout.day_at, layout.month_at))
+  exchanges(value, [(first, first + 2), (second, second + 2)])
 }
 
 // The whole value is lost.

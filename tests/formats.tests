@@ -7,6 +7,7 @@ import smudge {
 const blank = Rule { name: "blank", kind: :blank }
 const omit = Rule { name: "omit", kind: :omit }
 const repeat = Rule { name: "repeat", kind: :repeat }
+const day_and_month = Rule { name: "day and month", kind: :swap_day_and_month }
 const swap_fields = Rule { name: "swap", kind: :swap_fields }
 
 fn run(clean: [Record], plan: Plan, seed: Int = 1) -> Dirty {
@@ -156,4 +157,40 @@ test "misfits follow the clean records and their own fields, however the dirty o
   dirty = corrupt(clean, Plan { rules: [omit], budget: 9, duplicates: 5, formats }, edit dice)
   expect dirty.misfits.map(misfit => "{misfit.source}{misfit.field}")
     == ["0c", "0a", "2b", "2a", "2c"]
+}
+
+test "day and month are swapped where that leaves a date, unless the rule ignores formats" (
+  seed: Int,
+) {
+  (clean, born) =
+    (column("born", ["03/04/2001", "25/04/2001", "04/04/2001"]), Format.date("DD/MM/YYYY"))
+  dirty = run(clean, plan_for("born", born, [day_and_month], 3), seed)
+  expect values_of(dirty) == ["04/03/2001", "25/04/2001", "04/04/2001"] and dirty.shortfall == 2
+
+  careless =
+    run(clean, plan_for("born", born, [Rule { ..day_and_month, ignores_formats: true }], 3), seed)
+  expect values_of(careless) == ["04/03/2001", "04/25/2001", "04/04/2001"]
+    and careless.shortfall == 1
+}
+
+test "day and month are found wherever the layout has them" {
+  for (layout, before, after) in [
+    ("YYYYMMDD", "20010403", "20010304"),
+    ("MM YYYY DD", "12 2001 01", "01 2001 12"),
+    ("é DD日MM月YYYY", "é 03日04月2001", "é 04日03月2001"),
+  ] {
+    plan = plan_for("born", Format.date(layout), [day_and_month], 1)
+    expect values_of(run(column("born", [before]), plan)) == [after]
+  }
+}
+
+test "day and month are only swapped in a date that fits, even by a rule that ignores formats" {
+  rule = Rule { ..day_and_month, ignores_formats: each(false, true) }
+  clean = column("born", ["04/25/2001", "01/12/2001", "3/4/2001", ""])
+  born = Format.date("DD/MM/YYYY", latest: "2001-06-30")
+  expect run(clean, plan_for("born", born, [rule], 9)).shortfall == 9
+
+  dated = column("born", ["03/04/2001"])
+  expect run(dated, plan_for("born", Format.masks(["##/##/####"]), [rule], 1)).shortfall == 1
+  expect run(dated, Plan { rules: [rule], budget: 1 }).shortfall == 1
 }
