@@ -39,6 +39,7 @@ pub spec fn is_of_kind(edits: [Edit], kind: Kind, formats: Formats) -> Bool {
   }
 
   [change] = edits else return false
+  if kind is :wrong_choice { return is_listed(change.field, change.after, formats) }
   if kind.splices(change.before, formats.get(change.field)) returns splices {
     any splice in splices { splice.spelled() == change.after }
   }
@@ -130,6 +131,13 @@ pub spec fn offers_no_slip(
   formats: Formats,
 ) -> Bool {
   value = dirty.get(field) else return true
+  if rule.kind is :wrong_choice {
+    return every choice: Text {
+      not (is_listed(field, choice, formats)
+        and offers(rule, field, choice, dirty, mistakes, formats))
+    }
+  }
+
   if rule.kind.splices(value, formats.get(field)) returns splices {
     every splice in splices {
       not offers(rule, field, splice.spelled(), dirty, mistakes, formats)
@@ -174,6 +182,11 @@ pub spec fn is_new(field: Str, value: [u8], dirty: Record, mistakes: [Mistake]) 
   dirty.get(field) is some(current)
     and current != value
     and not was_replaced(field, value, mistakes)
+}
+
+// Whether the field's format is a choice, and has this value in its list.
+pub spec fn is_listed(field: Str, value: Str, formats: Formats) -> Bool {
+  formats.get(field) is some(format) and format.shape is :choice(choices) and choices.has(value)
 }
 
 // Whether the formats let this rule write this value in this field.

@@ -20,6 +20,7 @@ pub type Kind =
   | blank                // "Arne" becomes "".
   | swap_fields          // Two of the rule's fields exchange their values.
   | swap_day_and_month   // "03/04/2001" becomes "04/03/2001", in a field whose format is a date.
+  | wrong_choice         // "M" becomes "F", in a field whose format is a choice.
 
 pub data Rule {
   // What the answer sheet calls this rule's mistakes.
@@ -133,6 +134,8 @@ fn try_rule(edit draft: Draft, rule: Rule, formats: Formats, edit dice: Dice) ->
       }
 
       drop_partnerless(edit fields, draft.record[field], draft, rule, formats)
+    } else if rule.kind is :wrong_choice {
+      if try_choices(edit draft, rule, field, formats, edit dice) { return true }
     } else {
       value = copy draft.record[field]
       var splices = rule.kind.splices(value, formats.get(field))
@@ -148,6 +151,25 @@ fn try_rule(edit draft: Draft, rule: Rule, formats: Formats, edit dice: Dice) ->
         if try_value(edit draft, rule, field, splice.build(), formats) { return true }
       }
     }
+  }
+
+  false
+}
+
+// Draws from the field's choices until one is allowed, so each allowed one is equally likely.
+fn try_choices(edit draft: Draft, rule: Rule, field: Str, formats: Formats, edit dice: Dice) -> Bool
+    fails OutOfNumbers {
+  format = formats.get(field) else return false
+  :choice(choices) = format.shape else return false
+
+  // The list may be long, and then the first draw nearly always serves, so it's not copied for
+  // that.
+  first = dice.below(choices.size)
+  if try_value(edit draft, rule, field, choices.key_at(first), formats) { return true }
+  var rest = choices.keys()
+  _ = rest.swap_remove(first)
+  while dice.draw(edit rest) is some(choice) {
+    if try_value(edit draft, rule, field, choice, formats) { return true }
   }
 
   false
@@ -230,6 +252,6 @@ internal fn Kind.splices(self, value: Str, format: read Format?) -> List<typos.S
     } else {
       []
     }
-    :swap_fields => []
+    :swap_fields | :wrong_choice => []
   }
 }

@@ -9,6 +9,7 @@ const omit = Rule { name: "omit", kind: :omit }
 const repeat = Rule { name: "repeat", kind: :repeat }
 const day_and_month = Rule { name: "day and month", kind: :swap_day_and_month }
 const swap_fields = Rule { name: "swap", kind: :swap_fields }
+const wrong_choice = Rule { name: "wrong choice", kind: :wrong_choice }
 
 fn run(clean: [Record], plan: Plan, seed: Int = 1) -> Dirty {
   var dice = Dice.seeded(seed)
@@ -193,4 +194,48 @@ test "day and month are only swapped in a date that fits, even by a rule that ig
   dated = column("born", ["03/04/2001"])
   expect run(dated, plan_for("born", Format.masks(["##/##/####"]), [rule], 1)).shortfall == 1
   expect run(dated, Plan { rules: [rule], budget: 1 }).shortfall == 1
+}
+
+test "a field goes through its other choices, and a name grows to its length" (seed: Int) {
+  clean: Record = Map.of_pairs([("sex", "M"), ("name", "Zoe\u{308}")])
+  formats: Formats =
+    Map.of_pairs([("sex", Format.choice(["M", "F", "X"])), ("name", Format.length(4))])
+  dirty = run([clean], Plan { rules: [wrong_choice, repeat], budget: 5, formats }, seed)
+  edits = dirty.answers[0].mistakes.flat_map(mistake => mistake.edits)
+  expect edits.filter(change => change.field == "sex").map(change => change.after) is ["F", "X"]
+    | ["X", "F"]
+  expect dirty.records[0]["name"] is "ZZoe\u{308}" | "Zooe\u{308}" | "Zoe\u{308}e\u{308}"
+  expect edits.size == 3 and dirty.shortfall == 2
+}
+
+test "any value gets each other choice equally often, however often it's listed" {
+  value = each("M", "", "unlisted")
+  plan = plan_for("sex", Format.choice(["M", "F", "F", "F", "M", "X", "F"]), [wrong_choice], 3000)
+  made = values_of(run(column("sex", List.filled(3000, value)), Plan {
+    ..plan,
+    max_mistakes_per_record: 1,
+  }))
+
+  others = ["M", "F", "X"].filter(choice => choice != value)
+  expect made.all(choice => others.has(choice))
+  for choice in others {
+    // That's about four standard deviations.
+    expect (made.count(each_made => each_made == choice) - 3000 / others.size).abs() <= 110
+  }
+}
+
+test "an empty choice is only made if it's listed and the formats allow it" (seed: Int) {
+  (clean, listed) = (column("sex", ["M"]), Format.choice(["M", ""]))
+  careless = Rule { ..wrong_choice, ignores_formats: true }
+  expect values_of(run(clean, plan_for("sex", listed, [wrong_choice], 1), seed)) == [""]
+  expect values_of(run(clean, plan_for("sex", listed.required(), [careless], 1), seed)) == [""]
+  expect run(clean, plan_for("sex", listed.required(), [wrong_choice], 1), seed).shortfall == 1
+  expect run(clean, plan_for("sex", Format.choice(["M"]), [careless], 1), seed).shortfall == 1
+}
+
+test "there's no wrong choice in a field that isn't a choice" {
+  (clean, rule) =
+    (column("sex", ["M"]), Rule { ..wrong_choice, ignores_formats: each(false, true) })
+  expect run(clean, plan_for("sex", Format.masks(["M", "F"]), [rule], 1)).shortfall == 1
+  expect run(clean, Plan { rules: [rule], budget: 1 }).shortfall == 1
 }
