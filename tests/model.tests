@@ -4,6 +4,7 @@
 import random
 import smudge { Confusions, Dependency, Dice, FieldState, Kind, Plan, Record, Rule, corrupt }
 import unicode
+import ./forms { Form, any_form, signs }
 
 // The names are alike, so that a match on part of one, or in any case, would show.
 const names: List<Text> = ["x", "x2", "X"]
@@ -28,6 +29,9 @@ const fixed_pairs: List<Pair> = [
   ("🇳", "N"),
   ("\n", " "),
 ]
+
+// The model of a plan's formats, by field name.
+type Forms = Map<Text, Form>
 
 // A record's values since it was clean, and the rules that changed them.
 data History { versions: List<Record>, rules: List<Text> }
@@ -79,8 +83,18 @@ fn word_swaps(characters: [Text]) -> List<Text> {
   found
 }
 
+// Every value that a mistake which needs a format could turn a value into.
+fn form_slips(kind: Kind, forms: Forms, field: Str, value: Str) -> List<Text> {
+  form = forms.get(field) else return []
+  match kind {
+    :swap_day_and_month => form.day_month_swaps(value)
+    :wrong_choice => form.choices()
+    else => []
+  }
+}
+
 // Every record that this rule could make next.
-fn possible(rule: Rule, plan: Plan, pairs: [Pair], history: History) -> List<Record> {
+fn possible(rule: Rule, plan: Plan, pairs: [Pair], forms: Forms, history: History) -> List<Record> {
   if plan.max_mistakes_per_record == history.rules.size { return [] }
   var weight = rule.weight
   for dependency in reverse rule.dependencies {
@@ -98,7 +112,8 @@ fn possible(rule: Rule, plan: Plan, pairs: [Pair], history: History) -> List<Rec
 
   var found = List<Record>()
   for field in fields {
-    for value in slips(rule.kind, pairs, now[field]) {
+    for value in slips(rule.kind, pairs, now[field])
+        + form_slips(rule.kind, forms, field, now[field]) {
       if is_new(history, field, value) { found.push(with_value(now, field, value)) }
     }
 
@@ -110,7 +125,10 @@ fn possible(rule: Rule, plan: Plan, pairs: [Pair], history: History) -> List<Rec
     }
   }
 
-  found
+  found.filter(next => {
+    rule.ignores_formats
+      or forms.all((field, form) => next.get(field) == now.get(field) or form.accepts(next[field]))
+  })
 }
 
 fn is_new(history: History, field: Str, value: Str) -> Bool {
@@ -154,11 +172,11 @@ fn every_kind(pairs: [Pair]) -> List<Kind> {
   [:confuse(table), :stray(table), :omit, :repeat, :transpose, :swap_words, :blank, :swap_fields]
 }
 
-fn any_plan(edit rng: random.Rng, pairs: [Pair]) -> Plan {
+fn any_plan(edit rng: random.Rng, kinds: [Kind]) -> Plan {
   count = rng.between(1, 4)
   rules = List.filled_by(count, at => Rule {
     name: rule_names[at],
-    kind: pick(edit rng, every_kind(pairs)),
+    kind: pick(edit rng, kinds),
     weight: u32(rng.below(4)),
     fields: if rng.chance(0.3) { any_fields(edit rng) } else { none },
     field_state: pick(edit rng, [FieldState.either, :either, :clean, :damaged]),
@@ -180,8 +198,16 @@ fn any_plan(edit rng: random.Rng, pairs: [Pair]) -> Plan {
   }
 }
 
-fn check_world(clean: [Record], plan: Plan, pairs: [Pair], edit dice: Dice) {
+fn check_world(clean: [Record], plan: Plan, pairs: [Pair], forms: Forms, edit dice: Dice) {
   dirty = corrupt(clean, plan, edit dice)
+  var misfits = List<(Int, Text)>()
+  for source, record in clean {
+    for field, value in record {
+      if forms.has(field) and not forms[field].accepts(value) { misfits.push((source, field)) }
+    }
+  }
+
+  expect dirty.misfits.map(misfit => (Int(misfit.source), misfit.field)) == misfits
   for at, answer in dirty.answers {
     var history = History { versions: [clean[answer.source]], rules: [] }
     var record = clean[answer.source]
@@ -192,7 +218,8 @@ fn check_world(clean: [Record], plan: Plan, pairs: [Pair], edit dice: Dice) {
       }
 
       expect plan.rules.any(
-        rule => rule.name == mistake.rule and possible(rule, plan, pairs, history).has(record)
+        rule => rule.name == mistake.rule
+          and possible(rule, plan, pairs, forms, history).has(record)
       )
       history.versions.push(record)
       history.rules.push(mistake.rule)
@@ -202,7 +229,7 @@ fn check_world(clean: [Record], plan: Plan, pairs: [Pair], edit dice: Dice) {
     if plan.spares_originals and not answer.is_duplicate {
       expect answer.mistakes.is_empty()
     } else if dirty.shortfall > 0 {
-      expect plan.rules.all(rule => possible(rule, plan, pairs, history).is_empty())
+      expect plan.rules.all(rule => possible(rule, plan, pairs, forms, history).is_empty())
     }
   }
 
@@ -220,7 +247,50 @@ test "every mistake is a possible one, and a shortfall means that none is left" 
     pairs = any_pairs(edit rng, alphabet)
     some_names = rng.sample(names, rng.below(4))
     clean = [any_record(edit rng, alphabet, names), any_record(edit rng, alphabet, some_names)]
-    check_world(clean, any_plan(edit rng, pairs), pairs, edit dice)
+    check_world(clean, any_plan(edit rng, every_kind(pairs)), pairs, Map(), edit dice)
+  }
+}
+
+test "the same holds with formats, and with rules that ignore them" (seed: Int) {
+  var rng = random.new(seed), dice = Dice.seeded(rng.next())
+  for _ in 0..5 {
+    var forms = Forms(), record = Record()
+    for name in names {
+      (form, value) = any_form(edit rng)
+      record[name] = value
+      if rng.chance(0.8) { forms[name] = form }
+    }
+
+    alphabet = rng.sample(signs, 4)
+    pairs = any_pairs(edit rng, alphabet)
+    some_names = rng.sample(names, rng.below(4))
+    clean = [record, any_record(edit rng, alphabet, some_names)]
+    var plan = any_plan(edit rng, every_kind(pairs) + [Kind.swap_day_and_month, :wrong_choice])
+    for name, form in forms { plan.formats[name] = form.format() }
+    for edit rule in plan.rules { rule.ignores_formats = rng.chance(0.25) }
+    check_world(clean, plan, pairs, forms, edit dice)
+  }
+}
+
+test "any value gets exactly the possible mistakes that fit its format" (seed: Int) {
+  var rng = random.new(seed)
+  (form, value) = any_form(edit rng)
+  pairs = any_pairs(edit rng, signs)
+  clean: Record = Map.of_pairs([("x", value)])
+  forms: Forms = Map.of_pairs([("x", form)])
+  for kind in every_kind(pairs) + [Kind.swap_day_and_month, :wrong_choice] {
+    rule = Rule { name: "only", kind, ignores_formats: rng.chance(0.25) }
+    plan = Plan { rules: [rule], budget: 1, formats: Map.of_pairs([("x", form.format())]) }
+    expected = possible(rule, plan, pairs, forms, History { versions: [clean], rules: [] })
+    var made = Set<Text>()
+    for number in 0..slips(kind, pairs, value).size + form.choices().size + 1 {
+      var dice = Dice.of_numbers(List.filled(200, u64(number)))
+      dirty = corrupt([clean], plan, edit dice)
+      expect dirty.shortfall == Int(expected.is_empty())
+      if dirty.shortfall == 0 { made.add(dirty.records[0]["x"]) }
+    }
+
+    expect made == Set.of(expected.map(record => record["x"]))
   }
 }
 
@@ -230,7 +300,7 @@ test "every possible mistake is sometimes made" {
   plan = Plan { rules: [rule], budget: 600, duplicates: 599, max_mistakes_per_record: 1 }
   var dice = Dice.seeded(1)
   made = corrupt([clean], plan, edit dice).records
-  expected = possible(rule, plan, fixed_pairs, History { versions: [clean], rules: [] })
+  expected = possible(rule, plan, fixed_pairs, Map(), History { versions: [clean], rules: [] })
   expect Set.of(made.map(record => record.values()))
     == Set.of(expected.map(record => record.values()))
 }
