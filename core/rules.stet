@@ -7,6 +7,7 @@ import ./allowed {
 import ./confusions { Confusions }
 import ./dice { Dice, OutOfNumbers }
 import ./draft { Draft }
+import ./edits { Record }
 import ./formats { Format, Formats }
 import ./typos
 
@@ -126,8 +127,7 @@ fn try_rule(edit draft: Draft, rule: Rule, formats: Formats, edit dice: Dice) ->
             or not offers_swap(rule, field, other, draft.record, draft.mistakes, formats)
         }
 
-        if rule.may_write(field, draft.record[partner], formats)
-            and rule.may_write(partner, draft.record[field], formats)
+        if rule.may_swap(field, partner, draft.record, formats)
             and draft.try_swap(rule.name, field, partner) {
           return true
         }
@@ -207,10 +207,16 @@ fn drop_partnerless(
 }
 
 // Whether the formats let this rule write this value in this field.
-fn Rule.may_write(self, field: Str, value: Str, formats: Formats) -> Bool {
+inline fn Rule.may_write(self, field: Str, value: Str, formats: Formats) -> Bool {
   claim result == suits(self, field, value, formats)
 
-  @ignores_formats or (formats.get(field)?.fits(value) else true)
+  formats.is_empty() or @ignores_formats or (formats.get(field)?.fits(value) else true)
+}
+
+// Whether they let it exchange these fields' values. With no formats, those aren't looked up.
+fn Rule.may_swap(self, left: Str, right: Str, record: Record, formats: Formats) -> Bool {
+  formats.is_empty()
+    or @may_write(left, record[right], formats) and @may_write(right, record[left], formats)
 }
 
 fn Rule.weight_in(self, draft: Draft) -> u32 {

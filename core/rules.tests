@@ -1,4 +1,4 @@
-import ./edits { Mistake, Record }
+import ./edits { Mistake }
 import ./formats { Format }
 
 const ann: Record = Map.of_pairs([("id", "7"), ("first", "Ann"), ("last", "Lee"), ("note", "")])
