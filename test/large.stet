@@ -1,6 +1,6 @@
 // Runs inputs that are large in each direction, checks the results, and prints how long they took.
 
-import smudge { Confusions, Dependency, Dice, Plan, Record, Rule }
+import smudge { Confusions, Dependency, Dice, Format, Formats, Plan, Record, Rule }
 
 data WrongResult { case: Text }
 
@@ -9,6 +9,26 @@ fn records(count: Size, fields: Size, value: Str) -> List<Record> {
     count,
     row => Map.of_pairs(List.filled_by(fields, at => ("field {at}", "{value} {row + at}"))),
   )
+}
+
+fn customers(count: Size) -> List<Record> {
+  List.filled_by(count, row => Map.of_pairs([
+    ("name", "Customer {row}"),
+    ("born", "{(row % 28 + 1).zero_pad(2)}/{(row % 12 + 1).zero_pad(2)}/{1930 + row % 71}"),
+    ("zip", (row % 100_000).zero_pad(5)),
+    ("visits", "{row % 500}"),
+    ("town", "Town {row % 50_000}"),
+  ]))
+}
+
+fn customer_formats() -> Formats {
+  Map.of_pairs([
+    ("name", Format.length(16).required()),
+    ("born", Format.date("DD/MM/YYYY", earliest: "1900-01-01", latest: "2020-12-31")),
+    ("zip", Format.masks(["#####", "#####-####"])),
+    ("visits", Format.whole_number(0, 999)),
+    ("town", Format.choice(List.filled_by(50_000, at => "Town {at}"))),
+  ])
 }
 
 fn every_rule() -> List<Rule> {
@@ -47,6 +67,10 @@ fn run(case: Str, clean: [Record], plan: Plan, shortfall: Size) {
     if smudge.undo(dirty.records[at], answer.mistakes) != clean[answer.source] {
       fail WrongResult { case }
     }
+
+    for field, format in plan.formats {
+      if not format.fits(dirty.records[at][field]) { fail WrongResult { case } }
+    }
   }
 
   if clean.size < 100_000 { return }  // In fewer records, chance alone could make them uneven.
@@ -73,4 +97,25 @@ fn main() {
 
   blanks = Plan { ..plan, rules: [Rule { name: "blank", kind: :blank }], budget: 1_000_000_000 }
   run("a budget that can't be spent", records(100_000, 6, "Mill Lane"), blanks, 999_500_000)
+
+  rules = every_rule() + [
+    Rule { name: "day and month", kind: :swap_day_and_month },
+    Rule { name: "wrong choice", kind: :wrong_choice },
+  ]
+  formatted = Plan { rules, budget: 300_000, duplicates: 50_000, formats: customer_formats() }
+  run("many records with formats", customers(100_000), formatted, 0)
+
+  // In these two, nothing fits, so every slip or swap has to be tried.
+  full = records(1, 1, "Mill Lané ".repeat(1000))
+  repeats = Plan { rules: [Rule { name: "repeat", kind: :repeat }], budget: 1 }
+  run(
+    "a long value at its length",
+    full,
+    Plan { ..repeats, formats: Map.of_pairs([("field 0", Format.length(10_002))]) },
+    1,
+  )
+
+  wide = records(1, 1000, "Mill Lane")
+  formats = Map.of(wide[0].keys(), field => (field, Format.choice([wide[0][field]]).required()))
+  run("many fields that can't be swapped", wide, Plan { rules, budget: 1, formats }, 1)
 }
