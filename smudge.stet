@@ -3,7 +3,7 @@
 pub module
 
 import json { Json }
-import ./core/allowed { are_allowed, is_exhausted }
+import ./core/allowed { are_allowed, is_exhausted, is_misfit }
 import ./core/confusions
 import ./core/dice as chance
 import ./core/draft { Draft, is_real }
@@ -137,6 +137,13 @@ pub fn corrupt(clean: [Record], plan: Plan, edit dice: Dice) -> Dirty fails Plan
     every source in 0..clean.size {
       plan.max_duplicates_per_record is some(limit)
         and duplicates_of(source, result.answers) == limit
+    }
+  }
+
+  // The misfits are just the clean values that don't fit.
+  claim if succeeds {
+    every misfit: Misfit {
+      result.misfits.has(misfit) == is_misfit(misfit.source, misfit.field, clean, plan.formats)
     }
   }
 

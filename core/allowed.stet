@@ -132,16 +132,26 @@ pub spec fn offers_no_slip(
 ) -> Bool {
   value = dirty.get(field) else return true
   if rule.kind is :wrong_choice {
-    return every choice: Text {
-      not (is_listed(field, choice, formats)
-        and offers(rule, field, choice, dirty, mistakes, formats))
-    }
+    return offers_no_choice(rule, field, dirty, mistakes, formats)
   }
 
   if rule.kind.splices(value, formats.get(field)) returns splices {
     every splice in splices {
       not offers(rule, field, splice.spelled(), dirty, mistakes, formats)
     }
+  }
+}
+
+pub spec fn offers_no_choice(
+  rule: Rule,
+  field: Str,
+  dirty: Record,
+  mistakes: [Mistake],
+  formats: Formats,
+) -> Bool {
+  every choice: Text {
+    not (is_listed(field, choice, formats)
+      and offers(rule, field, choice, dirty, mistakes, formats))
   }
 }
 
@@ -194,6 +204,14 @@ pub spec fn suits(rule: Rule, field: Str, value: [u8], formats: Formats) -> Bool
   if not rule.ignores_formats and formats.get(field) is some(format) { conforms(value, format) }
 }
 
+// Whether there's such a clean record, and it has this field with a value that doesn't fit.
+pub spec fn is_misfit(source: Int, field: Str, clean: [Record], formats: Formats) -> Bool {
+  0 <= source < clean.size
+    and clean[source].get(field) is some(value)
+    and formats.get(field) is some(format)
+    and not conforms(value, format)
+}
+
 // Whether a value fits a format.
 pub spec fn conforms(value: [u8], format: Format) -> Bool {
   opaque
@@ -205,7 +223,8 @@ pub spec fn conforms(value: [u8], format: Format) -> Bool {
     :whole_number(lowest, highest) =>
       parsed_int(value) is some(n) and lowest <= n <= highest and value == signed_decimal(n)
     :choice(choices) => any choice in choices { choice == value }
-    :length(limit) => is_utf8(value)
+    :length(limit) => value.size <= Size.max_items()
+      and is_utf8(value)
       and if unicode.grapheme_count(value) returns count { count <= limit }
     :faulty(_) => false
   }

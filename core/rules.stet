@@ -1,8 +1,8 @@
 // The mistakes that a caller allows, and how the next one in a record is chosen.
 
 import ./allowed {
-  are_allowed, is_done, is_exhausted, keeps_to, may_damage, offers, offers_no_slip, offers_swap,
-  suits, weight_after,
+  are_allowed, covers, offers_no_choice, is_done, is_exhausted, is_of_kind, keeps_to, may_damage,
+  offers, offers_no_slip, offers_swap, suits, weight_after,
 }
 import ./confusions { Confusions }
 import ./dice { Dice, OutOfNumbers }
@@ -101,6 +101,7 @@ fn try_rule(edit draft: Draft, rule: Rule, formats: Formats, edit dice: Dice) ->
   var fields = rule.targets(draft)
   spec targets = fields
   while dice.draw(edit fields) is some(field) {
+    decreases fields.size
     invariant identical(draft, old draft)
     invariant every other in fields { targets.has(other) }
 
@@ -116,6 +117,7 @@ fn try_rule(edit draft: Draft, rule: Rule, formats: Formats, edit dice: Dice) ->
         }
     }
 
+    prove covers(rule, field, draft.mistakes)
     if rule.kind is :swap_fields {
       // The fields that were drawn before have been tried with this one already.
       var partners = copy fields
@@ -129,7 +131,19 @@ fn try_rule(edit draft: Draft, rule: Rule, formats: Formats, edit dice: Dice) ->
 
         if rule.may_swap(field, partner, draft.record, formats)
             and draft.try_swap(rule.name, field, partner) {
+          prove keeps_to(draft.mistakes[draft.mistakes.size - 1], rule, old draft.mistakes, formats)
           return true
+        }
+      }
+
+      prove every other in targets {
+        not offers_swap(rule, field, other, draft.record, draft.mistakes, formats)
+      }
+
+      spec pool = fields
+      prove every tried in targets {
+        pool.has(tried) or every other in targets {
+          not offers_swap(rule, other, tried, draft.record, draft.mistakes, formats)
         }
       }
 
@@ -148,7 +162,13 @@ fn try_rule(edit draft: Draft, rule: Rule, formats: Formats, edit dice: Dice) ->
             or not offers(rule, field, other.spelled(), draft.record, draft.mistakes, formats)
         }
 
-        if try_value(edit draft, rule, field, splice.build(), formats) { return true }
+        if try_value(edit draft, rule, field, splice.build(), formats) {
+          prove is_of_kind(draft.mistakes[draft.mistakes.size - 1].edits, rule.kind, formats)
+          prove keeps_to(draft.mistakes[draft.mistakes.size - 1], rule, old draft.mistakes, formats)
+          return true
+        }
+
+        prove not offers(rule, field, splice.spelled(), draft.record, draft.mistakes, formats)
       }
     }
   }
@@ -159,6 +179,24 @@ fn try_rule(edit draft: Draft, rule: Rule, formats: Formats, edit dice: Dice) ->
 // Draws from the field's choices until one is allowed, so each allowed one is equally likely.
 fn try_choices(edit draft: Draft, rule: Rule, field: Str, formats: Formats, edit dice: Dice) -> Bool
     fails OutOfNumbers {
+  proved require not draft.protected.has(field)
+
+  claim if succeeds { draft.mistakes.size == old draft.mistakes.size + Int(result) }
+  claim draft.has_same_start(old draft)
+  claim if (old dice).is_seeded() { succeeds and dice.is_seeded() }
+  claim if succeeds and not result {
+    identical(draft, old draft)
+      and offers_no_choice(rule, field, draft.record, draft.mistakes, formats)
+  }
+
+  claim if succeeds
+      and result
+      and rule.kind is :wrong_choice
+      and covers(rule, field, old draft.mistakes) {
+    identical(draft.mistakes[..draft.mistakes.size - 1], old draft.mistakes)
+      and keeps_to(draft.mistakes[draft.mistakes.size - 1], rule, old draft.mistakes, formats)
+  }
+
   format = formats.get(field) else return false
   :choice(choices) = format.shape else return false
 
@@ -169,6 +207,12 @@ fn try_choices(edit draft: Draft, rule: Rule, field: Str, formats: Formats, edit
   var rest = choices.keys()
   _ = rest.swap_remove(first)
   while dice.draw(edit rest) is some(choice) {
+    invariant identical(draft, old draft)
+    invariant every other in rest { choices.has(other) }
+    invariant every other in choices {
+      rest.has(other) or not offers(rule, field, other, draft.record, draft.mistakes, formats)
+    }
+
     if try_value(edit draft, rule, field, choice, formats) { return true }
   }
 
@@ -176,6 +220,10 @@ fn try_choices(edit draft: Draft, rule: Rule, field: Str, formats: Formats, edit
 }
 
 fn try_value(edit draft: Draft, rule: Rule, field: Str, value: Str, formats: Formats) -> Bool {
+  claim result
+    == (not draft.protected.has(field)
+      and offers(rule, field, value, old draft.record, old draft.mistakes, formats))
+
   rule.may_write(field, value, formats) and draft.try_set(rule.name, field, value)
 }
 
@@ -188,6 +236,7 @@ fn drop_partnerless(
   rule: Rule,
   formats: Formats,
 ) {
+  claim fields.size <= old fields.size
   claim every kept in fields { (old fields).has(kept) }
   claim every field in old fields {
     fields.has(field) or every other in old fields {
@@ -215,6 +264,11 @@ inline fn Rule.may_write(self, field: Str, value: Str, formats: Formats) -> Bool
 
 // Whether they let it exchange these fields' values. With no formats, those aren't looked up.
 fn Rule.may_swap(self, left: Str, right: Str, record: Record, formats: Formats) -> Bool {
+  proved require record.has(left) and record.has(right)
+
+  claim result
+    == (suits(self, left, record[right], formats) and suits(self, right, record[left], formats))
+
   formats.is_empty()
     or @may_write(left, record[right], formats) and @may_write(right, record[left], formats)
 }
