@@ -1,5 +1,6 @@
-// This file is only here for its proofs, which join two calls as a user makes them.
+// This file is only here for its proofs, which follow calls as a user makes them.
 
+import ./core/edits { was_written }
 import ./smudge { Dice, Plan, Record, corrupt, undo }
 
 // Undoing a dirty record's mistakes never fails, and gives its original, with the fields in order.
@@ -23,4 +24,23 @@ pub fn is_repeatable(clean: [Record], plan: Plan, dice: Dice) -> ProofOnly<Bool>
   first = corrupt(clean, plan, edit first_dice) catch _ { return proof_only(true) }
   second = corrupt(clean, plan, edit second_dice) catch _ { return proof_only(false) }
   proof_only(identical(first, second) and identical(first_dice, second_dice))
+}
+
+// Unless a rule ignores formats, a dirty value that doesn't fit came that way in the clean record.
+pub fn dirty_values_load(
+  clean: [Record],
+  plan: Plan,
+  edit dice: Dice,
+  at: Size,
+  field: Text,
+) -> Bool {
+  claim result
+
+  if plan.rules.any(rule => rule.ignores_formats) { return true }
+  dirty = corrupt(clean, plan, edit dice) catch _ { return true }
+  answer = dirty.answers.get(at) else return true
+  format = plan.formats.get(field) else return true
+  value = dirty.records[at].get(field) else return true
+  proof was_written(SpecMap.of(dirty.records[at]), answer.mistakes, field)
+  format.fits(value) or clean[answer.source].get(field) == value
 }

@@ -63,3 +63,30 @@ pub spec fn reverted(record: SpecMap<Text, Text>, edits: [Edit]) -> SpecMap<Text
   if record.get(last.field) != last.after { return none }
   reverted(record.with_entry(last.field, last.before), edits[..edits.size - 1])
 }
+
+// Whether one of these edits left this value in this field.
+pub spec fn wrote(edits: [Edit], field: Str, value: Text?) -> Bool {
+  any change in edits { change.field == field and value == change.after }
+}
+
+// If undoing mistakes changes a field, then one of them wrote what it holds.
+pub proof fn was_written(record: SpecMap<Text, Text>, mistakes: [Mistake], field: Text) {
+  claim if undone(record, mistakes) is some(original) and original.get(field) != record.get(field) {
+    any mistake in mistakes { wrote(mistake.edits, field, record.get(field)) }
+  }
+
+  if mistakes.last() is some(last) and reverted(record, last.edits) is some(earlier) {
+    was_written_by(record, last.edits, field)
+    was_written(earlier, mistakes[..mistakes.size - 1], field)
+  }
+}
+
+proof fn was_written_by(record: SpecMap<Text, Text>, edits: [Edit], field: Text) {
+  claim if reverted(record, edits) is some(earlier) and earlier.get(field) != record.get(field) {
+    wrote(edits, field, record.get(field))
+  }
+
+  if edits.last() is some(last) {
+    was_written_by(record.with_entry(last.field, last.before), edits[..edits.size - 1], field)
+  }
+}
