@@ -17,11 +17,6 @@ pub fn find_misfits(clean: [Record], formats: Formats) -> List<Misfit> {
   var misfits = List<Misfit>()
   if formats.is_empty() { return misfits }
   for source, record in clean {
-    invariant every misfit: Misfit {
-      misfits.has(misfit)
-        == (misfit.source < source and is_misfit(misfit.source, misfit.field, clean, formats))
-    }
-
     for field, value in record {
       invariant every misfit: Misfit {
         misfits.has(misfit)

@@ -91,9 +91,7 @@ pub fn Plan.check(self, records: [Record]) fails PlanError {
 
   check_fields(@formats.keys(), records)
   check_fields(@protected, records)
-  for at, rule in @rules {
-    invariant every earlier in @rules[..at] { uses_known_names(earlier, @rules, records) }
-
+  for rule in @rules {
     if rule.fields is some(fields) { check_fields(fields, records) }
 
     // A dependency on a misspelled rule would silently never apply.

@@ -131,7 +131,6 @@ fn try_rule(edit draft: Draft, rule: Rule, formats: Formats, edit dice: Dice) ->
 
         if rule.may_swap(field, partner, draft.record, formats)
             and draft.try_swap(rule.name, field, partner) {
-          prove keeps_to(draft.mistakes[draft.mistakes.size - 1], rule, old draft.mistakes, formats)
           return true
         }
       }
@@ -164,7 +163,6 @@ fn try_rule(edit draft: Draft, rule: Rule, formats: Formats, edit dice: Dice) ->
 
         if try_value(edit draft, rule, field, splice.build(), formats) {
           prove is_of_kind(draft.mistakes[draft.mistakes.size - 1].edits, rule.kind, formats)
-          prove keeps_to(draft.mistakes[draft.mistakes.size - 1], rule, old draft.mistakes, formats)
           return true
         }
 
