@@ -23,12 +23,10 @@
 - A mistake never brings back a value that its field has held. Any other counts, even if it hides an earlier one: Arne → Arnne → Anne → Ane lists three mistakes, two fields can be swapped back once each has a typo, and a blank wipes out earlier typos in its field.
 - The budget can't be spent when the records, as they've ended up, can take no more. Mistakes aren't planned ahead, so an early blank can cause a shortfall that other random numbers would avoid.
 - A rule that can never apply isn't refused. A swap with only one field, a rule whose fields are all protected, or an empty table just leaves its share to the other rules, without a word.
-- A field has at most one format: masks, a date, a whole number, a choice or a length. An empty value fits it unless it's required, and then never does, even if it's a listed choice or mask.
-- A mistake that wouldn't fit isn't on offer and costs no budget, and a swap must suit both fields. A value that doesn't fit, whether it came that way or a rule that ignores formats wrote it, is edited only into one that does, unless the rule ignores formats.
+- An empty value never fits a required format, even if it's a listed choice or mask.
 - Swapping day and month needs a date that fits its format, range and all, even if the rule ignores formats. Then only the result needn't fit.
-- A wrong choice replaces any value with another from its field's list, and each that's allowed is equally likely, however often it's listed. It only empties a field whose list has the empty value.
-- The misfits are the clean values that don't fit, protected ones included, in order of record and then of its fields. A duplicate doesn't list them again, and a field that a record lacks is no misfit.
-- A plan is refused, naming the field, for a bad layout, no masks or choices, a mask that ends in a lone backslash, a backwards range or a bound that isn't a real date, even with no records.
+- Each wrong choice that's allowed is equally likely, however often it's listed. One only empties a field whose list has the empty value.
+- A misfit is listed once, however many duplicates its record has, and even if a mistake then mends it.
 - Choices, and the characters that stand for themselves in a mask or a layout, match exact text, as a table does. A backslash in a layout stands for itself.
 - A character is what a person sees as one, so a typo never splits an emoji or parts a letter from its accent. A loose accent or half of a flag is a character too, and may join the one that a typo puts next to it. Half a flag that lands before a whole one takes its first half.
 - Words are parted by any of Unicode's white space, such as a tab or a no-break space. The pieces of a table's group are parted only by ASCII's, so any other can be a piece.
@@ -41,6 +39,6 @@
 - Omitting or repeating treats a run of equal characters as one place.
 - `:swap_fields` can move a value into an empty field, but not into one that the record lacks.
 - A field that's named more than once in a rule's `fields` is drawn that much more often, which is the way to weight a rule's fields. It doesn't make the rule itself likelier, and a field is never swapped with itself.
-- With no records, the plan's field names aren't checked, nor are its formats' field names, and the whole budget and all duplicates are short.
+- With no records, the plan's field names aren't checked, those of its formats included, and the whole budget and all duplicates are short.
 - Groups follow where a record came from. Two clean records that are equal still have separate groups.
 - A choice among n things takes one random number modulo n, and a choice of one takes none. For a rule, n is the sum of the weights. A record, rule, field or place that turns out to offer nothing, or nothing that fits, has still used its number. A shuffle takes about one for each record. Dice go on from where the last call left them. Only a seed's low 64 bits count.

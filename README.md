@@ -51,6 +51,7 @@ A `Record` is a `Map<Text, Text>`. Records needn't all have the same fields.
 | `rules` | | The mistakes that may be made |
 | `budget` | | How many mistakes to make, in all the records together |
 | `protected` | `[]` | Fields that never change, even if a rule names them. A duplicate has them too, so hide a protected id from the tool that you test |
+| `formats` | none | A `Format` for any field, by its name. See Formats, below |
 | `max_mistakes_per_record` | no limit | |
 | `duplicates` | `0` | How many extra copies to make of random records. Each starts clean, and may stay so |
 | `max_duplicates_per_record` | no limit | |
@@ -61,10 +62,11 @@ A `Record` is a `Map<Text, Text>`. Records needn't all have the same fields.
 |-|-|-|
 | `name` | | What the answer sheet calls its mistakes |
 | `kind` | | See below |
-| `weight` | `1` | How likely it is, among the rules that could alter the record. 0 means never |
+| `weight` | `1` | How likely it is, among the rules that could make an allowed mistake in the record. 0 means never |
 | `fields` | all | The fields that it may damage. Name one more than once to weight it: with `["a", "a", "a", "b"]`, a is drawn three times as often as b |
 | `field_state` | `:either` | `:clean` keeps it off fields that are already damaged, and `:damaged` keeps it to those |
 | `dependencies` | `[]` | Each `Dependency { after: "rule name", weight }` replaces the weight in a record where that rule has made a mistake. The first that applies is used |
+| `ignores_formats` | `false` | Lets it write values that don't fit their formats |
 
 So a rule of weight 0 with a dependency only ever follows another mistake, and a dependency of weight 0 rules it out after one.
 
@@ -78,12 +80,46 @@ So a rule of weight 0 with a dependency only ever follows another mistake, and a
 | `:swap_words` | Arne Berg → Berg Arne |
 | `:blank` | Arne → nothing |
 | `:swap_fields` | Two of the rule's fields exchange their values |
+| `:swap_day_and_month` | 03/04/2001 → 04/03/2001, in a date that fits its field's date format |
+| `:wrong_choice` | M → F. Any value, even an empty one, becomes another from its field's choice format |
 
 Make a table with `Confusions.of_groups(["1 l I"])`, `Confusions.of_keyboard(["qwertyuiop", "asdfghjkl", "zxcvbnm"])` or, for confusions that go one way, `Confusions.of_pairs([("ph", "f")])`. `add(piece, alternative)` extends one.
 
 The random numbers are `Dice.seeded(seed)`, or `Dice.of_numbers(numbers)` for a list of your own. Give it numbers of 32 bits or more: each is taken modulo the number of options, so numbers below 256 would only ever pick the first 256 records.
 
 Each mistake draws a record, then a rule by weight, then a field and a place in it. It works on whatever the earlier mistakes left, and never takes a field back to a value that it has held. It can still hide an earlier mistake, as a blank does, so a record may look less damaged than its list of mistakes says. `field_state: :clean` on every rule prevents that.
+
+## Formats
+Real mistakes have usually got past an entry form. Give a field a format, and a mistake is only made if what it writes there fits, so a swap has to suit both fields. One that wouldn't fit costs no budget.
+
+```stet
+plan = Plan {
+  rules: [
+    Rule { name: "transposed", kind: :transpose, weight: 5 },
+    Rule { name: "American date", kind: :swap_day_and_month, weight: 2 },
+    Rule { name: "wrong box", kind: :wrong_choice, weight: 2 },
+    Rule { name: "malformed", kind: :omit, ignores_formats: true },
+  ],
+  budget: 100,
+  formats: Map.of_pairs([
+    ("zip", Format.masks(["#####", "#####-####"]).required()),
+    ("born", Format.date("DD/MM/YYYY", earliest: "1900-01-01", latest: "2020-12-31")),
+    ("sex", Format.choice(["M", "F", "X"])),
+  ]),
+}
+```
+
+| `Format` | The whole value has to be |
+|-|-|
+| `Format.masks(masks)` | A match for one of the masks. `#` is a digit from 0 to 9, `@` is a letter from A to Z in either case, and any other character, or one after a backslash, stands for itself |
+| `Format.date(layout, earliest, latest)` | A real Gregorian date, padded with zeros. The layout has YYYY, MM and DD once each and no other Y, M or D, and its other characters stand for themselves. The bounds are written as YYYY-MM-DD whatever the layout, and default to the ends of years 1 to 9999 |
+| `Format.whole_number(lowest, highest)` | A number in that range, in digits, with no leading zero, and a minus sign only if it's negative |
+| `Format.choice(values)` | Exactly one of the values |
+| `Format.length(limit)` | At most that many characters, as a person counts them |
+
+Ranges include both ends. An empty value fits every format, unless it's `.required()`, and then it never does. `format.fits(value)` tests a value.
+
+A clean value that doesn't fit is no error, but **look at the result's `misfits`**, since that's how a wrong layout shows. Like a value that a rule with `ignores_formats` has spoiled, it's only edited into one that fits, unless the rule ignores formats.
 
 ## What you get
 `corrupt` returns a `Dirty`, which `json.encode` can write.
@@ -95,13 +131,16 @@ Each mistake draws a record, then a rule by weight, then a field and a place in 
 | `groups` | For each clean record, the positions of the dirty ones that came from it |
 | `shortfall` | The part of the budget that couldn't be spent |
 | `duplicate_shortfall` | The duplicates that couldn't be made |
+| `misfits` | The clean values that don't fit their formats, protected ones included. Each has its record's position, `source`, and its `field`. They're in order of record and then of its fields, and a field that a record lacks isn't one |
 
-`corrupt` fails with a `PlanError` if the plan names a field that no record has, depends on a rule that it doesn't have or uses a rule's name twice, and with `OutOfNumbers` if your list runs out. `undo` fails with a `Mismatch` if a field doesn't hold what its edit left. It can't tell another record's mistakes from this one's if they left the same values, as two blanks do.
+`corrupt` fails with a `PlanError` if the plan names a field that no record has, depends on a rule that it doesn't have or uses a rule's name twice, and with `OutOfNumbers` if your list runs out. It also fails with the `PlanError` `:bad_format(field, fault)`, even with no records, for a bad layout, no masks or choices, a mask that ends in a lone backslash, a backwards range or a bound that isn't a real date. `undo` fails with a `Mismatch` if a field doesn't hold what its edit left. It can't tell another record's mistakes from this one's if they left the same values, as two blanks do.
 
 A million records of six fields, with half a million duplicates and three million mistakes, take about 9 seconds and 2.4 GB. A mistake costs more in a long value, since its edit holds the whole value twice, and in a record that already has thousands.
 
+With a format on each of five fields, 100,000 records with 50,000 duplicates and 300,000 mistakes take about 2 seconds. To find that nothing fits, a rule has to try everything, each time that it's drawn. For a value that's at or over its length, that takes under a millisecond at 250 characters, but up to half a second at 10,000, and it grows with the square. So does the search among fields whose different values can't be swapped, which takes 0.1 seconds for 1,000.
+
 ## What's proved
-For any records, plan and random numbers, `corrupt` comes to an end. It fails with a `PlanError` exactly when the plan has one of the faults above, though field names aren't checked if there are no records. Otherwise, with seeded dice, it doesn't fail.
+For any records, plan and random numbers, `corrupt` comes to an end. It fails with a `PlanError` exactly when the plan has one of the faults above, though field names aren't checked if there are no records, and spotting the fault in a format is only tested. Otherwise, with seeded dice, it doesn't fail.
 
 Whenever it returns:
 - `undo` turns each dirty record back into its original, exactly.
@@ -109,18 +148,24 @@ Whenever it returns:
 - No record has more than `max_mistakes_per_record` mistakes, or more than `max_duplicates_per_record` duplicates.
 - Every mistake has an edit, every edit gives its field a value that it has never held, and every edited field ends up different from the original.
 - Every mistake keeps to its rule's `fields` and `field_state`, and the rule's weight was above 0 at the time, given its `dependencies`.
-- A `:swap_fields` mistake exchanges two fields' values. Any other is one of the slips that the package lists for its kind and that value.
-- The mistakes and the shortfall add up to the budget. There's a shortfall only if every record is spared, is at its limit, or has no swap or listed slip left that a rule allows and that would give a field a new value.
+- Every value that a mistake writes fits its field's format, unless its rule ignores formats. If no rule does, a dirty value that doesn't fit came that way in the clean record.
+- The misfits have every clean value that doesn't fit, and no other.
+- A `:swap_fields` mistake exchanges two fields' values, and a `:wrong_choice` writes one of its field's choices. Any other is one of the slips that the package lists for its kind and that value.
+- The mistakes and the shortfall add up to the budget. There's a shortfall only if every record is spared, is at its limit, or has no swap, choice or listed slip left that a rule and the formats allow and that would give a field a new value.
 - The extra records and their shortfall add up to the duplicates that were asked for, and they're short only if every record is at its limit.
 - Each group lists exactly the dirty records that came from its clean one, and exactly one of them isn't marked as a duplicate.
 - The same records, with their fields in the same order, and the same plan and dice give the same result again.
 
 The proofs stop at the list of a value's slips, such as every way to omit a letter of "Arne". They take it from the code, so a slip that was missing from it could still cause a needless shortfall. And a shortfall is about the records as they ended up: other random numbers might have spent more.
 
+They also start from a `Format` as it was built. "Fits" has its own definition, apart from the code, with the calendar, the ranges and the rule for empty values. But that `Format.masks`, `Format.date` and the rest read their arguments rightly is only tested, and counting characters is left to Stet's `unicode`.
+
 ## What's only tested
 - Against a plain model: each kind lists all the slips that it should and no others. That covers every value of up to three characters from an awkward alphabet, and longer random ones with random tables. They include empty pieces, characters of several code points and several kinds of white space. The model and the package both rely on Stet's `unicode` to find where a character ends.
-- By counting: mistakes, duplicates and the shuffle are spread evenly over the data set, every rule, field and place can be drawn, and mistakes follow the weights of rules and of fields that are named more than once.
-- On random cases: no mistake makes a value grow out of hand, a repeat adds just one character, the search for a mistake takes only a few random numbers for each field, and a keyboard's keys are mistaken for just those that they touch.
-- By examples: the tables that are made from groups, the order of unshuffled records, which name a `PlanError` gives, and how a list of numbers is used up.
+- Against a model of formats, on random ones: which values fit, that each kind makes just the mistakes that do, swaps of day and month included, and the order of the misfits.
+- Against a digest from before there were formats: a plan without them gives the same records, answers and groups, in eight runs that cover the older kinds.
+- By counting: mistakes, duplicates and the shuffle are spread evenly over the data set, every rule, field and place can be drawn, and mistakes follow the weights of rules and of fields that are named more than once. Rules with no mistake that fits don't count, and each wrong choice is equally likely.
+- On random cases: no mistake makes a value grow out of hand, a repeat adds just one character, the search for a mistake without formats takes only a few random numbers for each field, and a keyboard's keys are mistaken for just those that they touch.
+- By examples: the tables that are made from groups, the order of unshuffled records, which formats are faulty, which name a `PlanError` gives, and how a list of numbers is used up.
 
 Positions in lists and text are checked at run time, and the proofs don't rule out a panic there.
