@@ -1,8 +1,8 @@
 # Notes
 
 ## Open questions about the spec
-- **Is a `#`, `@`, backslash, Y, M or D with an accent on it still special in a mask or a layout?** Taken as no. A character is what a person sees as one, so the keycap emoji #️⃣, or a Y with a separate accent, stands for itself.
-- **Is a bound outside the years 1 to 9999 a real date?** Taken as no, so the plan is refused. The year 0000 never fits a date's format either.
+- **What if the least for a duplicate is above `max_mistakes_per_record`?** Taken as the limit winning, since rule 7 must always hold. The plan isn't refused. Each duplicate stops at the limit, all of them are listed as having fewer than the least, and the rest of the budget goes to the originals, unless they're spared.
+- **Who gets the mistakes if the budget can't give every duplicate its least?** Taken as chance: each goes to a random duplicate that still has fewer and can take one, as rule 9 has it. So some may reach the least while others get none. Those left with fewer are listed, and there's no shortfall, since the budget was spent. Dealing them in rounds would leave fewer exact copies, but list more duplicates.
 
 ## Rules that must always hold
 1. Undoing a dirty record's listed edits gives me its original, exactly.
@@ -13,12 +13,17 @@
 6. The same records, plan and random numbers give me the same result.
 7. Originals that I spare never change, and no record gets more mistakes or duplicates than I allow.
 8. A mistake keeps to its rule's kind, fields, field state and dependencies.
-9. Mistakes and duplicates are spread over my whole data set: every record that can take one is equally likely to.
+9. Mistakes and duplicates are spread over my whole data set: every record that can take one is equally likely to. The first mistakes are spread that way over the duplicates that have fewer than the least, and having had them makes a duplicate neither more nor less likely to get others.
 10. Every value that a mistake writes fits its field's format, unless its rule ignores formats.
-11. A plan without formats gives the same records, answers and groups from the same random numbers as it did before there were formats, and as fast.
+11. A plan without formats or a least gives the same records, answers and groups from the same random numbers as it did before there were formats, and as fast.
+12. No original gets a mistake, and no duplicate gets more than the least, while a duplicate with fewer could still be given one.
+13. The list of duplicates with fewer mistakes than the least has every one of them, and no other record.
+14. A plan whose least is 0 gives the same records, answers and groups from the same random numbers as it did before there was a least, and as fast.
 
 ## Other rules that a user would notice
 - The budget counts the mistakes in the whole data set. A swap of two fields is one mistake. Duplicates are asked for separately, and cost nothing.
+- A duplicate's first mistakes are ordinary ones, and come out of the budget. One that runs out of allowed mistakes is kept with those that it could take, no other is drawn in its place, and what it couldn't use stays in the budget.
+- The least counts listed mistakes, and only sets a duplicate apart from its clean record. It can still end up equal to another duplicate, or to an original that got the same mistakes.
 - Mistakes depend on one another in two ways: a mistake works on what earlier ones left, and a rule's weight can depend on which rules have already hit the record.
 - A mistake never brings back a value that its field has held. Any other counts, even if it hides an earlier one: Arne → Arnne → Anne → Ane lists three mistakes, two fields can be swapped back once each has a typo, and a blank wipes out earlier typos in its field.
 - The budget can't be spent when the records, as they've ended up, can take no more. Mistakes aren't planned ahead, so an early blank can cause a shortfall that other random numbers would avoid.
@@ -28,6 +33,8 @@
 - Each wrong choice that's allowed is equally likely, however often it's listed. One only empties a field whose list has the empty value.
 - A misfit is listed once, however many duplicates its record has, and even if a mistake then mends it.
 - Choices, and the characters that stand for themselves in a mask or a layout, match exact text, as a table does. A backslash in a layout stands for itself.
+- A `#`, `@`, backslash, Y, M or D with an accent on it isn't special in a mask or a layout. So the keycap emoji #️⃣, or a Y with a separate accent, stands for itself.
+- A bound outside the years 1 to 9999 isn't a real date, so the plan is refused. The year 0000 never fits a date's format either.
 - A character is what a person sees as one, so a typo never splits an emoji or parts a letter from its accent. A loose accent or half of a flag is a character too, and may join the one that a typo puts next to it. Half a flag that lands before a whole one takes its first half.
 - Words are parted by any of Unicode's white space, such as a tab or a no-break space. The pieces of a table's group are parted only by ASCII's, so any other can be a piece.
 - A table matches exact text: case matters, and so does how an accent is encoded. A keyboard table has both cases, whichever its rows are written in, by Unicode's default rules, so Turkish İ and ı need `add`. A key with no case, such as 1, is mistaken for its neighbors as they're written.
@@ -41,4 +48,4 @@
 - A field that's named more than once in a rule's `fields` is drawn that much more often, which is the way to weight a rule's fields. It doesn't make the rule itself likelier, and a field is never swapped with itself.
 - With no records, the plan's field names aren't checked, those of its formats included, and the whole budget and all duplicates are short.
 - Groups follow where a record came from. Two clean records that are equal still have separate groups.
-- A choice among n things takes one random number modulo n, and a choice of one takes none. For a rule, n is the sum of the weights. A record, rule, field or place that turns out to offer nothing, or nothing that fits, has still used its number. A shuffle takes about one for each record. Dice go on from where the last call left them. Only a seed's low 64 bits count.
+- A choice among n things takes one random number modulo n, and a choice of one takes none. For a rule, n is the sum of the weights. A record, rule, field or place that turns out to offer nothing, or nothing that fits, has still used its number. So has a duplicate that's drawn for a first mistake and turns out to have its least. A shuffle takes about one for each record. Dice go on from where the last call left them. Only a seed's low 64 bits count.
