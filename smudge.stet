@@ -182,7 +182,8 @@ pub fn undo(record: Record, mistakes: [Mistake]) -> Record fails Mismatch {
   edits.undo(record, mistakes)
 }
 
-// Gives each mistake to a random record that can take one, and returns how many are left over.
+// Brings the duplicates up to their least, and then spreads the rest of the budget over all the
+// records. Returns how many mistakes are left over.
 fn spend_budget(edit drafts: [Draft], origins: [Origin], plan: Plan, edit dice: Dice) -> Size
     fails OutOfNumbers {
   proved require origins.size == drafts.size
@@ -208,25 +209,43 @@ fn spend_budget(edit drafts: [Draft], origins: [Origin], plan: Plan, edit dice: 
     every at, each_draft in drafts { is_finished(each_draft, origins[at], plan) }
   }
 
-  // Only a record's own mistakes affect what it can take, so one that can take no more is done.
-  var open = List.filled_by(drafts.size, at => at), unspent = plan.budget
+  least = plan.min_mistakes_per_duplicate
+  var open = List<Size>.filled_by(drafts.size, at => at), unspent = plan.budget
+  if least > 0 {
+    duplicates = open.filter(at => origins[at].is_duplicate)
+    limit = min(least, plan.max_mistakes_per_record else least)
+    unspent = spread(unspent, edit drafts, duplicates, limit, plan, edit dice)
+
+    // If any budget is left, a duplicate that's still short can take no more. Finding that out can
+    // be slow, so it isn't tried again.
+    open.retain(at => not origins[at].is_duplicate or drafts[at].mistakes.size >= least)
+  }
+
   if plan.spares_originals { open.retain(at => origins[at].is_duplicate) }
+  spread(unspent, edit drafts, open, plan.max_mistakes_per_record, plan, edit dice)
+}
+
+// Gives each mistake to a random one of the open drafts that's under the limit and can take one,
+// and returns how many are left over.
+fn spread(
+  budget: Size,
+  edit drafts: [Draft],
+  take open: List<Size>,
+  limit: Size?,
+  plan: Plan,
+  edit dice: Dice,
+) -> Size fails OutOfNumbers {
+  // Only a record's own mistakes affect what it can take, so one that can take no more is done.
+  var unspent = budget
   while unspent > 0 and not open.is_empty() {
     decreases unspent + open.size
 
     // Each unit of the budget is either a listed mistake or still unspent.
-    invariant mistake_count(drafts) + unspent == mistake_count(old drafts) + plan.budget
-    invariant every at in open {
-      0 <= at < drafts.size and (origins[at].is_duplicate or not plan.spares_originals)
-    }
-
-    invariant every at, each_draft in drafts {
-      open.has(at) or is_finished(each_draft, origins[at], plan)
-    }
+    invariant mistake_count(drafts) + unspent == mistake_count(old drafts) + budget
 
     pick = dice.below(open.size)
     edit chosen = drafts[open[pick]]
-    is_full = plan.max_mistakes_per_record is some(limit) and chosen.mistakes.size >= limit
+    is_full = limit is some(most) and chosen.mistakes.size >= most
     if not is_full and add_mistake(edit chosen, plan.rules, plan.formats, edit dice) {
       unspent -= 1
     } else {

@@ -18,6 +18,9 @@ pub data Plan {
   duplicates: Size = 0,
   // The most extra copies that one clean record gets, or none for no limit.
   max_duplicates_per_record: Size? = none,
+  // How many mistakes each duplicate gets before the rest of the budget is spent. They come out of
+  // the budget, and `max_mistakes_per_record` still holds.
+  min_mistakes_per_duplicate: Size = 0,
   // If true, only duplicates are damaged, so each group keeps one clean record.
   spares_originals: Bool = false,
   // If false, the originals come first and in order, which gives a tool part of the answer.
