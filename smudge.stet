@@ -47,6 +47,9 @@ pub data Dirty is Json {
   // The clean values that don't fit their formats, in order of record and then of its fields. The
   // default lets JSON that was saved before there were formats be read.
   misfits: List<Misfit> = [],
+  // The positions of the duplicates that have fewer mistakes than the plan's least, in rising
+  // order. This default is for older JSON too.
+  duplicates_below_min: List<Size> = [],
 }
 
 pub data Answer is Json {
@@ -173,7 +176,8 @@ pub fn corrupt(clean: [Record], plan: Plan, edit dice: Dice) -> Dirty fails Plan
   groups = groups_of(answers, clean.size)
   duplicate_shortfall = clean.size + plan.duplicates - origins.size
   misfits = find_misfits(clean, plan.formats)
-  Dirty { records, answers, groups, shortfall, duplicate_shortfall, misfits }
+  duplicates_below_min = duplicates_below(plan.min_mistakes_per_duplicate, answers)
+  Dirty { records, answers, groups, shortfall, duplicate_shortfall, misfits, duplicates_below_min }
 }
 
 // Returns a dirty record as it was before its mistakes. Fails if a field doesn't hold what its
@@ -295,6 +299,16 @@ fn groups_of(answers: [Answer], count: Size) -> List<List<Size>> {
   }
 
   groups
+}
+
+// The positions of the duplicates that have fewer mistakes than the least.
+fn duplicates_below(least: Size, answers: [Answer]) -> List<Size> {
+  var positions = List<Size>()
+  for at, answer in answers {
+    if answer.is_duplicate and answer.mistakes.size < least { positions.push(at) }
+  }
+
+  positions
 }
 
 spec fn Answer.describes(self, finished: Draft, origin: Origin) -> Bool {

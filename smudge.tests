@@ -127,6 +127,22 @@ test "JSON that was saved before there were formats can still be read" {
   expect json.decode<Dirty>(saved).misfits.is_empty()
 }
 
+test "the duplicates that are below the least are saved too" {
+  dirty = run(Plan { rules: [], budget: 0, duplicates: 2, min_mistakes_per_duplicate: 1 })
+  expect dirty.duplicates_below_min.size == 2 and json.decode<Dirty>(json.encode(dirty)) == dirty
+}
+
+test "JSON that was saved before there was a least can still be read" {
+  saved = """
+    \{"records":[\{"a":"x"},\{"a":"x"}],
+    "answers":[\{"source":0,"is_duplicate":false,"mistakes":[]},
+    \{"source":0,"is_duplicate":true,"mistakes":[]}],
+    "groups":[[0,1]],"shortfall":0,"duplicate_shortfall":0,"misfits":[\{"source":0,"field":"a"}]}
+    """
+  dirty = json.decode<Dirty>(saved)
+  expect dirty.groups == [[0, 1]] and dirty.duplicates_below_min.is_empty()
+}
+
 test "a failure's message names what's wrong" {
   expect "{PlanError.unknown_field("ID")}" == `the plan names the field "ID", which no record has`
   expect "{PlanError.unknown_rule("x")}"

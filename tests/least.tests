@@ -31,6 +31,7 @@ test "a budget that just covers the least goes to the duplicates alone" (seed: I
   plan = plan_for([repeat], duplicates: 1000, least: 2, budget: 2000)
   dirty = run(named(["Ann", "Bob", "Eva"]), Plan { ..plan, is_shuffled: each(false, true) }, seed)
   expect dirty.records.size == 1003 and dirty.shortfall == 0
+  expect dirty.duplicates_below_min.is_empty()
   expect dirty.answers.all(
     answer => answer.mistakes.size == if answer.is_duplicate { 2 } else { 0 }
   )
@@ -58,7 +59,7 @@ test "a duplicate that can take no mistake is kept, and leaves its share to othe
   dirty = run(named(["Ann", ""]), plan, seed)
   copies = dirty.groups.map(group => group.filter(at => dirty.answers[at].is_duplicate))
   expect copies.map(group => group.map(at => mistake_counts(dirty)[at])) == [[4], [0]]
-  expect dirty.shortfall == 0
+  expect dirty.shortfall == 0 and dirty.duplicates_below_min == copies[1]
 }
 
 test "a swap counts as one of the first mistakes" (seed: Int) {
@@ -68,6 +69,7 @@ test "a swap counts as one of the first mistakes" (seed: Int) {
   rules = [Rule { name: "swap", kind: :swap_fields }]
   dirty = run([clean], plan_for(rules, duplicates: 1, least: least, budget: 3), seed)
   expect dirty.records == [swapped, swapped] and dirty.shortfall == 1
+  expect dirty.duplicates_below_min == if least == 2 { [1] } else { [] }
 }
 
 test "the first mistakes follow dependencies" (seed: Int) {
@@ -85,6 +87,7 @@ test "the first mistakes follow dependencies" (seed: Int) {
   made = dirty.answers.map(answer => answer.mistakes.map(mistake => mistake.rule).join(", "))
   expect made == ["", "slip, wipe", "slip, wipe", "slip, wipe"]
   expect dirty.records == named(["Ann", "", "", ""]) and dirty.shortfall == 0
+  expect dirty.duplicates_below_min.is_empty()
 }
 
 test "the first mistakes keep to formats, unless their rule ignores them" (seed: Int) {
@@ -97,15 +100,18 @@ test "the first mistakes keep to formats, unless their rule ignores them" (seed:
 
   kept = run([clean], plan, seed)
   expect kept.records == [clean, clean] and kept.shortfall == 1
+  expect kept.duplicates_below_min == [1]
 
   ignored = run([clean], Plan { ..plan, rules: [Rule { ..omit, ignores_formats: true }] }, seed)
   expect ignored.records[0] == clean and ignored.shortfall == 0
   expect ["2345", "1345", "1245", "1235", "1234"].has(ignored.records[1]["zip"])
+  expect ignored.duplicates_below_min.is_empty()
 }
 
 test "the least doesn't apply to originals" (seed: Int) {
   dirty = run(named(["Ann", ""]), plan_for([repeat], duplicates: 0, least: 1, budget: 2), seed)
   expect mistake_counts(dirty) == [2, 0] and dirty.shortfall == 0
+  expect dirty.duplicates_below_min.is_empty()
 }
 
 test "a record's limit outranks the least" (seed: Int) {
@@ -113,6 +119,7 @@ test "a record's limit outranks the least" (seed: Int) {
   plan = plan_for([repeat], duplicates: 2, least: 3, budget: 9)
   dirty = run(named(["Ann"]), Plan { ..plan, max_mistakes_per_record: limit }, seed)
   expect mistake_counts(dirty) == [limit, limit, limit] and dirty.shortfall == 9 - 3 * limit
+  expect dirty.duplicates_below_min == [1, 2]
 }
 
 test "a budget that's too small goes to any duplicate that has fewer than the least" {
@@ -121,9 +128,21 @@ test "a budget that's too small goes to any duplicate that has fewer than the le
   expect tally.all((counts, count) => is_about(count, if counts[1] == 1 { 1500 } else { 750 }))
 }
 
+test "duplicates that the budget didn't reach are listed, and aren't a shortfall" (seed: Int) {
+  dirty = run(named(["Ann"]), plan_for([repeat], duplicates: 5, least: 1, budget: 3), seed)
+  expect dirty.shortfall == 0 and dirty.duplicates_below_min.size == 2
+  expect dirty.duplicates_below_min.all(at => at > 0 and dirty.records[at]["name"] == "Ann")
+}
+
+test "with no least, even an exact copy isn't listed" {
+  dirty = run(named(["Ann"]), Plan { rules: [repeat], budget: 0, duplicates: 2 }, 1)
+  expect dirty.duplicates_below_min.is_empty()
+}
+
 test "the least and the budget can be as large as their type allows" (seed: Int) {
   rules = [Rule { name: "blank", kind: :blank }]
   dirty =
     run(named(["Ann"]), plan_for(rules, duplicates: 300, least: 1 << 56, budget: 1 << 56), seed)
   expect mistake_counts(dirty) == List.filled(301, 1) and dirty.shortfall == (1 << 56) - 301
+  expect dirty.duplicates_below_min == List<Size>.filled_by(300, at => at + 1)
 }
