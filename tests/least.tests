@@ -146,3 +146,10 @@ test "the least and the budget can be as large as their type allows" (seed: Int)
   expect mistake_counts(dirty) == List.filled(301, 1) and dirty.shortfall == (1 << 56) - 301
   expect dirty.duplicates_below_min == List<Size>.filled_by(300, at => at + 1)
 }
+
+// Each search draws this rule, which takes a number because its weight is above 1.
+test "a duplicate that has run out isn't searched again" {
+  plan = plan_for([Rule { ..repeat, weight: 2 }], duplicates: 1, least: 1, budget: 1)
+  var dice = Dice.of_numbers([0])
+  expect corrupt(named([""]), Plan { ..plan, spares_originals: true }, edit dice).shortfall == 1
+}

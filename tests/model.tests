@@ -195,6 +195,7 @@ fn any_plan(edit rng: random.Rng, kinds: [Kind]) -> Plan {
     max_duplicates_per_record: if rng.chance(0.3) { rng.below(2) } else { none },
     spares_originals: rng.chance(0.3),
     is_shuffled: rng.chance(0.5),
+    min_mistakes_per_duplicate: if rng.chance(0.5) { rng.between(1, 5) } else { 0 },
   }
 }
 
@@ -208,6 +209,14 @@ fn check_world(clean: [Record], plan: Plan, pairs: [Pair], forms: Forms, edit di
   }
 
   expect dirty.misfits.map(misfit => (Int(misfit.source), misfit.field)) == misfits
+
+  // Whether any record got a mistake that has to wait for the duplicates' first ones.
+  least = plan.min_mistakes_per_duplicate
+  went_on = dirty.answers.any(answer => {
+    if answer.is_duplicate { answer.mistakes.size > least } else { not answer.mistakes.is_empty() }
+  })
+
+  var below_least = List<Size>()
   for at, answer in dirty.answers {
     var history = History { versions: [clean[answer.source]], rules: [] }
     var record = clean[answer.source]
@@ -226,13 +235,16 @@ fn check_world(clean: [Record], plan: Plan, pairs: [Pair], forms: Forms, edit di
     }
 
     expect record.entry_list() == dirty.records[at].entry_list()
+    is_below = answer.is_duplicate and history.rules.size < least
+    if is_below { below_least.push(at) }
     if plan.spares_originals and not answer.is_duplicate {
       expect answer.mistakes.is_empty()
-    } else if dirty.shortfall > 0 {
+    } else if dirty.shortfall > 0 or is_below and went_on {
       expect plan.rules.all(rule => possible(rule, plan, pairs, forms, history).is_empty())
     }
   }
 
+  expect dirty.duplicates_below_min == below_least
   for group in dirty.groups {
     expect group.count(at => not dirty.answers[at].is_duplicate) == 1
     if plan.max_duplicates_per_record is some(limit) { expect group.size - 1 <= limit }

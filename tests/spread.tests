@@ -74,6 +74,25 @@ test "duplicates take their share of the mistakes, or all of them if originals a
   expect counts.sum() == count and is_even(counts)
 }
 
+test "first mistakes that run short are spread over all the duplicates" {
+  plan = Plan {
+    ..in_order,
+    budget: 1500,
+    duplicates: count,
+    min_mistakes_per_duplicate: each(1, 3),
+  }
+
+  counts = mistake_counts(run(plain_records(), plan, Dice.seeded(1)))[count..]
+  expect counts.sum() == 1500 and is_even(counts)
+}
+
+test "the rest of the budget falls on originals and duplicates alike" {
+  plan = Plan { ..in_order, budget: 5 * count, duplicates: count, min_mistakes_per_duplicate: 3 }
+  answers = run(plain_records(), plan, Dice.seeded(1)).answers
+  extra = answers.map(answer => answer.mistakes.size - if answer.is_duplicate { 3 } else { 0 })
+  expect extra.min() == 0 and extra.sum() == 2 * count and is_even(extra)
+}
+
 test "after the default shuffle, a position says nothing about a record" {
   plan = Plan { rules: [], budget: 0, duplicates: count }
   answers = run(plain_records(), plan, Dice.seeded(1)).answers
