@@ -57,12 +57,13 @@ fn is_even(counts: [Int]) -> Bool {
   counts.chunks(counts.size / 10).all(tenth => (tenth.sum() - share).abs() <= share / 10)
 }
 
-fn run(case: Str, clean: [Record], plan: Plan, shortfall: Size) {
+fn run(case: Str, clean: [Record], plan: Plan, shortfall: Size, below_min: Size = 0) {
   var dice = Dice.seeded(1)
   start = Clock.monotonic()
   dirty = smudge.corrupt(clean, plan, edit dice)
   Console.print("{case}: {Clock.monotonic() - start}")
   if dirty.shortfall != shortfall { fail WrongResult { case } }
+  if dirty.duplicates_below_min.size != below_min { fail WrongResult { case } }
   for at, answer in dirty.answers {
     if smudge.undo(dirty.records[at], answer.mistakes) != clean[answer.source] {
       fail WrongResult { case }
@@ -97,6 +98,17 @@ fn main() {
 
   blanks = Plan { ..plan, rules: [Rule { name: "blank", kind: :blank }], budget: 1_000_000_000 }
   run("a budget that can't be spent", records(100_000, 6, "Mill Lane"), blanks, 999_500_000)
+
+  // In the second, each record runs out after five blanks, so no duplicate reaches its least.
+  with_least = Plan { ..plan, budget: 300_000, duplicates: 100_000, min_mistakes_per_duplicate: 2 }
+  run("many duplicates with a least", records(100_000, 6, "Mill Lane"), with_least, 0)
+  run(
+    "a least that can't be reached",
+    records(100_000, 6, "Mill Lane"),
+    Plan { ..blanks, duplicates: 50_000, min_mistakes_per_duplicate: 1_000_000_000 },
+    999_250_000,
+    below_min: 50_000,
+  )
 
   rules = every_rule() + [
     Rule { name: "day and month", kind: :swap_day_and_month },
