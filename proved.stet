@@ -44,3 +44,16 @@ pub fn dirty_values_load(
   proof was_written(SpecMap.of(dirty.records[at]), answer.mistakes, field)
   format.fits(value) or clean[answer.source].get(field) == value
 }
+
+// With a least, a duplicate that isn't listed as below it is never an exact copy of its clean
+// record.
+pub fn exact_copies_are_listed(clean: [Record], plan: Plan, edit dice: Dice, at: Size) -> Bool {
+  claim result
+
+  if plan.min_mistakes_per_duplicate == 0 { return true }
+  dirty = corrupt(clean, plan, edit dice) catch _ { return true }
+  answer = dirty.answers.get(at) else return true
+  if not answer.is_duplicate or dirty.duplicates_below_min.has(at) { return true }
+  field = answer.mistakes[0].edits[0].field
+  dirty.records[at].get(field) != clean[answer.source].get(field)
+}

@@ -90,16 +90,25 @@ pub fn corrupt(clean: [Record], plan: Plan, edit dice: Dice) -> Dirty fails Plan
 
   // There's only a shortfall if each record is spared, is at its limit or has no mistake left.
   claim if succeeds and result.shortfall > 0 {
+    every at, answer in result.answers { can_take_no_more(result.records[at], answer, plan) }
+  }
+
+  // If an original has a mistake, or a duplicate has more than the least, then no duplicate with
+  // fewer could be given one.
+  claim if succeeds
+      and any answer in result.answers { answer.mistakes.size > due(plan, answer.is_duplicate) } {
     every at, answer in result.answers {
-      not has_room(plan, answer.is_duplicate, answer.mistakes.size + 1)
-        or is_exhausted(
-          result.records[at],
-          answer.mistakes,
-          plan.rules,
-          Set.of(plan.protected),
-          plan.formats,
-        )
+      answer.mistakes.size >= due(plan, answer.is_duplicate)
+        or can_take_no_more(result.records[at], answer, plan)
     }
+  }
+
+  // The list has just the duplicates with fewer mistakes than the least, in rising order.
+  claim if succeeds {
+    result.duplicates_below_min == range_list(0, result.answers.size).filter(at => {
+      result.answers[at].is_duplicate
+        and result.answers[at].mistakes.size < plan.min_mistakes_per_duplicate
+    })
   }
 
   claim if succeeds and plan.max_mistakes_per_record is some(limit) {
@@ -213,6 +222,15 @@ fn spend_budget(edit drafts: [Draft], origins: [Origin], plan: Plan, edit dice: 
     every at, each_draft in drafts { is_finished(each_draft, origins[at], plan) }
   }
 
+  claim if succeeds and any at, each_draft in drafts {
+    each_draft.mistakes.size > due(plan, origins[at].is_duplicate)
+  } {
+    every at, each_draft in drafts {
+      each_draft.mistakes.size >= due(plan, origins[at].is_duplicate)
+        or is_finished(each_draft, origins[at], plan)
+    }
+  }
+
   least = plan.min_mistakes_per_duplicate
   var open = List<Size>.filled_by(drafts.size, at => at), unspent = plan.budget
   if least > 0 {
@@ -239,6 +257,37 @@ fn spread(
   plan: Plan,
   edit dice: Dice,
 ) -> Size fails OutOfNumbers {
+  proved require every at in open { at < drafts.size }
+
+  claim every at, each_draft in drafts { each_draft.has_same_start((old drafts)[at]) }
+  claim if (old dice).is_seeded() { succeeds and dice.is_seeded() }
+  claim if succeeds {
+    mistake_count(drafts) + result == mistake_count(old drafts) + budget
+  }
+
+  claim if succeeds { result <= budget }
+  claim if succeeds {
+    every at, each_draft in drafts {
+      identical(each_draft, (old drafts)[at])
+        or budget > 0
+          and (old open).has(at)
+          and (old drafts)[at].mistakes.size < each_draft.mistakes.size
+          and each_draft.mistakes.size <= (limit else each_draft.mistakes.size)
+    }
+  }
+
+  claim if succeeds {
+    every at, each_draft in drafts {
+      if are_allowed((old drafts)[at].mistakes, plan.rules, plan.formats) {
+        are_allowed(each_draft.mistakes, plan.rules, plan.formats)
+      }
+    }
+  }
+
+  claim if succeeds and result > 0 {
+    every at in old open { is_full_or_exhausted(drafts[at], limit, plan) }
+  }
+
   // Only a record's own mistakes affect what it can take, so one that can take no more is done.
   var unspent = budget
   while unspent > 0 and not open.is_empty() {
@@ -246,6 +295,10 @@ fn spread(
 
     // Each unit of the budget is either a listed mistake or still unspent.
     invariant mistake_count(drafts) + unspent == mistake_count(old drafts) + budget
+    invariant every at in open { (old open).has(at) }
+    invariant every at in old open {
+      open.has(at) or is_full_or_exhausted(drafts[at], limit, plan)
+    }
 
     pick = dice.below(open.size)
     edit chosen = drafts[open[pick]]
@@ -303,8 +356,16 @@ fn groups_of(answers: [Answer], count: Size) -> List<List<Size>> {
 
 // The positions of the duplicates that have fewer mistakes than the least.
 fn duplicates_below(least: Size, answers: [Answer]) -> List<Size> {
+  claim result == range_list(0, answers.size).filter(at => {
+    answers[at].is_duplicate and answers[at].mistakes.size < least
+  })
+
   var positions = List<Size>()
   for at, answer in answers {
+    invariant positions == range_list(0, at).filter(earlier => {
+      answers[earlier].is_duplicate and answers[earlier].mistakes.size < least
+    })
+
     if answer.is_duplicate and answer.mistakes.size < least { positions.push(at) }
   }
 
@@ -339,6 +400,22 @@ proof fn same_counts(answers: [Answer], origins: [Origin], source: Size) {
 spec fn has_room(plan: Plan, is_duplicate: Bool, count: Int) -> Bool {
   if plan.spares_originals and not is_duplicate { return count == 0 }
   count <= (plan.max_mistakes_per_record else count)
+}
+
+// How many mistakes an original, or a duplicate, is due before the rest of the budget is spent.
+spec fn due(plan: Plan, is_duplicate: Bool) -> Int {
+  if is_duplicate { plan.min_mistakes_per_duplicate } else { 0 }
+}
+
+// Whether a dirty record is spared, is at its limit or has no mistake left.
+spec fn can_take_no_more(dirty: Record, answer: Answer, plan: Plan) -> Bool {
+  not has_room(plan, answer.is_duplicate, answer.mistakes.size + 1)
+    or is_exhausted(dirty, answer.mistakes, plan.rules, Set.of(plan.protected), plan.formats)
+}
+
+spec fn is_full_or_exhausted(draft: Draft, limit: Size?, plan: Plan) -> Bool {
+  limit is some(most) and draft.mistakes.size >= most
+    or is_exhausted(draft.record, draft.mistakes, plan.rules, draft.protected, plan.formats)
 }
 
 // Whether a draft may take no more mistakes, or has none left to take.
