@@ -103,6 +103,14 @@ pub fn corrupt(clean: [Record], plan: Plan, edit dice: Dice) -> Dirty fails Plan
     }
   }
 
+  // If the budget covers every duplicate's least, one only has fewer if it can take no more.
+  claim if succeeds and plan.budget >= total_due(plan, result.answers) {
+    every at, answer in result.answers {
+      answer.mistakes.size >= due(plan, answer.is_duplicate)
+        or can_take_no_more(result.records[at], answer, plan)
+    }
+  }
+
   // The list has just the duplicates with fewer mistakes than the least, in rising order.
   claim if succeeds {
     result.duplicates_below_min == range_list(0, result.answers.size).filter(at => {
@@ -182,6 +190,7 @@ pub fn corrupt(clean: [Record], plan: Plan, edit dice: Dice) -> Dirty fails Plan
     same_counts(answers, origins, source)
   }
 
+  proof none_is_short_unless_one_is_over(answers, plan)
   groups = groups_of(answers, clean.size)
   duplicate_shortfall = clean.size + plan.duplicates - origins.size
   misfits = find_misfits(clean, plan.formats)
@@ -405,6 +414,18 @@ spec fn has_room(plan: Plan, is_duplicate: Bool, count: Int) -> Bool {
 // How many mistakes an original, or a duplicate, is due before the rest of the budget is spent.
 spec fn due(plan: Plan, is_duplicate: Bool) -> Int {
   if is_duplicate { plan.min_mistakes_per_duplicate } else { 0 }
+}
+
+spec fn total_due(plan: Plan, answers: [Answer]) -> Int {
+  answers.sum(answer => due(plan, answer.is_duplicate))
+}
+
+proof fn none_is_short_unless_one_is_over(answers: [Answer], plan: Plan) {
+  claim if every answer in answers { answer.mistakes.size <= due(plan, answer.is_duplicate) } {
+    answers.sum(answer => answer.mistakes.size) <= total_due(plan, answers)
+      and (answers.sum(answer => answer.mistakes.size) < total_due(plan, answers)
+        or every answer in answers { answer.mistakes.size == due(plan, answer.is_duplicate) })
+  }
 }
 
 // Whether a dirty record is spared, is at its limit or has no mistake left.
