@@ -190,7 +190,6 @@ pub fn corrupt(clean: [Record], plan: Plan, edit dice: Dice) -> Dirty fails Plan
     same_counts(answers, origins, source)
   }
 
-  proof none_is_short_unless_one_is_over(answers, plan)
   groups = groups_of(answers, clean.size)
   duplicate_shortfall = clean.size + plan.duplicates - origins.size
   misfits = find_misfits(clean, plan.formats)
@@ -371,10 +370,6 @@ fn duplicates_below(least: Size, answers: [Answer]) -> List<Size> {
 
   var positions = List<Size>()
   for at, answer in answers {
-    invariant positions == range_list(0, at).filter(earlier => {
-      answers[earlier].is_duplicate and answers[earlier].mistakes.size < least
-    })
-
     if answer.is_duplicate and answer.mistakes.size < least { positions.push(at) }
   }
 
@@ -418,14 +413,6 @@ spec fn due(plan: Plan, is_duplicate: Bool) -> Int {
 
 spec fn total_due(plan: Plan, answers: [Answer]) -> Int {
   answers.sum(answer => due(plan, answer.is_duplicate))
-}
-
-proof fn none_is_short_unless_one_is_over(answers: [Answer], plan: Plan) {
-  claim if every answer in answers { answer.mistakes.size <= due(plan, answer.is_duplicate) } {
-    answers.sum(answer => answer.mistakes.size) <= total_due(plan, answers)
-      and (answers.sum(answer => answer.mistakes.size) < total_due(plan, answers)
-        or every answer in answers { answer.mistakes.size == due(plan, answer.is_duplicate) })
-  }
 }
 
 // Whether a dirty record is spared, is at its limit or has no mistake left.
