@@ -53,8 +53,9 @@ A `Record` is a `Map<Text, Text>`. Records needn't all have the same fields.
 | `protected` | `[]` | Fields that never change, even if a rule names them. A duplicate has them too, so hide a protected id from the tool that you test |
 | `formats` | none | A `Format` for any field, by its name. See Formats, below |
 | `max_mistakes_per_record` | no limit | |
-| `duplicates` | `0` | How many extra copies to make of random records. Each starts clean, and may stay so |
+| `duplicates` | `0` | How many extra copies to make of random records. Each starts clean, and may stay so unless you give a least |
 | `max_duplicates_per_record` | no limit | |
+| `min_mistakes_per_duplicate` | `0` | The least number of mistakes for each duplicate. See A least for each duplicate, below |
 | `spares_originals` | `false` | Damage only the duplicates |
 | `is_shuffled` | `true` | If false, the originals come first, in order |
 
@@ -88,6 +89,16 @@ Make a table with `Confusions.of_groups(["1 l I"])`, `Confusions.of_keyboard(["q
 The random numbers are `Dice.seeded(seed)`, or `Dice.of_numbers(numbers)` for a list of your own. Give it numbers of 32 bits or more: each is taken modulo the number of options, so numbers below 256 would only ever pick the first 256 records.
 
 Each mistake draws a record, then a rule by weight, then a field and a place in it. It works on whatever the earlier mistakes left, and never takes a field back to a value that it has held. It can still hide an earlier mistake, as a blank does, so a record may look less damaged than its list of mistakes says. `field_state: :clean` on every rule prevents that.
+
+## A least for each duplicate
+By chance, some duplicates get no mistake, and any matching tool finds those. With `min_mistakes_per_duplicate`, each duplicate gets that many first. They're ordinary mistakes, and come out of the budget, so make it at least `duplicates` times the least. The rest is spent as usual, and a duplicate is as likely to get more as any other record.
+
+A duplicate can still end up with fewer. It's kept, and **the result's `duplicates_below_min` lists it**, so that you can leave it out of a score. That happens in three ways:
+- It runs out of allowed mistakes, as one whose fields are all empty does. What it couldn't use stays in the budget.
+- `max_mistakes_per_record` is below the least. The limit wins, so every duplicate is listed.
+- The budget runs out first. Each mistake has then gone to a random duplicate that had fewer than the least, so some may have none. That isn't a `shortfall`.
+
+The least sets a duplicate apart from its clean record. It can still end up equal to another duplicate, or to an original that isn't spared and got the same mistakes.
 
 ## Formats
 Real mistakes have usually got past an entry form. Give a field a format, and a mistake is only made if what it writes there fits, so a swap has to suit both fields. One that wouldn't fit costs no budget.
@@ -132,10 +143,11 @@ A clean value that doesn't fit is no error, but **look at the result's `misfits`
 | `shortfall` | The part of the budget that couldn't be spent |
 | `duplicate_shortfall` | The duplicates that couldn't be made |
 | `misfits` | The clean values that don't fit their formats, protected ones included. Each has its record's position, `source`, and its `field`. They're in order of record and then of its fields, and a field that a record lacks isn't one |
+| `duplicates_below_min` | The positions in `records` of the duplicates that have fewer mistakes than `min_mistakes_per_duplicate`, in rising order. It's empty in JSON that was saved before there was a least |
 
 `corrupt` fails with a `PlanError` if the plan names a field that no record has, depends on a rule that it doesn't have or uses a rule's name twice, and with `OutOfNumbers` if your list runs out. It also fails with the `PlanError` `:bad_format(field, fault)`, even with no records, for a bad layout, no masks or choices, a mask that ends in a lone backslash, a backwards range or a bound that isn't a real date. `undo` fails with a `Mismatch` if a field doesn't hold what its edit left. It can't tell another record's mistakes from this one's if they left the same values, as two blanks do.
 
-A million records of six fields, with half a million duplicates and three million mistakes, take about 9 seconds and 2.4 GB. A mistake costs more in a long value, since its edit holds the whole value twice, and in a record that already has thousands.
+A million records of six fields, with half a million duplicates and three million mistakes, take about 9 seconds and 2.4 GB, and about a fifth longer with a least of 4. A mistake costs more in a long value, since its edit holds the whole value twice, and in a record that already has thousands.
 
 With a format on each of five fields, 100,000 records with 50,000 duplicates and 300,000 mistakes take about 2 seconds. To find that nothing fits, a rule has to try everything, each time that it's drawn. For a value that's at or over its length, that takes under a millisecond at 250 characters, but up to half a second at 10,000, and it grows with the square. So does the search among fields whose different values can't be swapped, which takes 0.1 seconds for 1,000.
 
@@ -152,11 +164,13 @@ Whenever it returns:
 - The misfits have every clean value that doesn't fit, and no other.
 - A `:swap_fields` mistake exchanges two fields' values, and a `:wrong_choice` writes one of its field's choices. Any other is one of the slips that the package lists for its kind and that value.
 - The mistakes and the shortfall add up to the budget. There's a shortfall only if every record is spared, is at its limit, or has no swap, choice or listed slip left that a rule and the formats allow and that would give a field a new value.
+- If an original has a mistake, or a duplicate has more than the least, then each duplicate with fewer than the least is at its limit or has nothing left, in that same sense. That also holds whenever the budget covers the least for every duplicate that was made.
+- `duplicates_below_min` has every duplicate with fewer mistakes than the least, in rising order, and no other record. With a least of 1 or more, a duplicate that it doesn't list differs from its clean record.
 - The extra records and their shortfall add up to the duplicates that were asked for, and they're short only if every record is at its limit.
 - Each group lists exactly the dirty records that came from its clean one, and exactly one of them isn't marked as a duplicate.
 - The same records, with their fields in the same order, and the same plan and dice give the same result again.
 
-The proofs stop at the list of a value's slips, such as every way to omit a letter of "Arne". They take it from the code, so a slip that was missing from it could still cause a needless shortfall. And a shortfall is about the records as they ended up: other random numbers might have spent more.
+The proofs stop at the list of a value's slips, such as every way to omit a letter of "Arne". They take it from the code, so a slip that was missing from it could still cause a needless shortfall, or leave a duplicate below the least. And both are about the records as they ended up: other random numbers might have spent more.
 
 They also start from a `Format` as it was built. "Fits" has its own definition, apart from the code, with the calendar, the ranges and the rule for empty values. But that `Format.masks`, `Format.date` and the rest read their arguments rightly is only tested, and counting characters is left to Stet's `unicode`.
 
@@ -164,8 +178,9 @@ They also start from a `Format` as it was built. "Fits" has its own definition, 
 - Against a plain model: each kind lists all the slips that it should and no others. That covers every value of up to three characters from an awkward alphabet, and longer random ones with random tables. They include empty pieces, characters of several code points and several kinds of white space. The model and the package both rely on Stet's `unicode` to find where a character ends.
 - Against a model of formats, on random ones: which values fit, that each kind makes just the mistakes that do, swaps of day and month included, and the order of the misfits.
 - Against a digest from before there were formats: a plan without them gives the same records, answers and groups, in eight runs that cover the older kinds.
-- By counting: mistakes, duplicates and the shuffle are spread evenly over the data set, every rule, field and place can be drawn, and mistakes follow the weights of rules and of fields that are named more than once. Rules with no mistake that fits don't count, and each wrong choice is equally likely.
+- Against a digest from before there was a least: a plan whose least is 0 gives the same records, answers and groups, in 32 runs with and without formats, limits, spared originals and a shuffle.
+- By counting: mistakes, duplicates and the shuffle are spread evenly over the data set, every rule, field and place can be drawn, and mistakes follow the weights of rules and of fields that are named more than once. Rules with no mistake that fits don't count, and each wrong choice is equally likely. A budget that's too small for the least is spread evenly over the duplicates, and what's left after the least favors neither them nor the originals.
 - On random cases: no mistake makes a value grow out of hand, a repeat adds just one character, the search for a mistake without formats takes only a few random numbers for each field, and a keyboard's keys are mistaken for just those that they touch.
-- By examples: the tables that are made from groups, the order of unshuffled records, which formats are faulty, which name a `PlanError` gives, and how a list of numbers is used up.
+- By examples: the tables that are made from groups, the order of unshuffled records, which formats are faulty, which name a `PlanError` gives, how a list of numbers is used up, and that older JSON still reads.
 
 Positions in lists and text are checked at run time, and the proofs don't rule out a panic there.
