@@ -152,7 +152,9 @@ A million records of six fields, with half a million duplicates and three millio
 With a format on each of five fields, 100,000 records with 50,000 duplicates and 300,000 mistakes take about 2 seconds. To find that nothing fits, a rule has to try everything, each time that it's drawn. For a value that's at or over its length, that takes under a millisecond at 250 characters, but up to half a second at 10,000, and it grows with the square. So does the search among fields whose different values can't be swapped, which takes 0.1 seconds for 1,000.
 
 ## What's proved
-For any records, plan and random numbers, `corrupt` comes to an end. It fails with a `PlanError` exactly when the plan has one of the faults above, though field names aren't checked if there are no records, and spotting the fault in a format is only tested. Otherwise, with seeded dice, it doesn't fail.
+These hold for any records, plan and random numbers. Read them with "Where the proofs stop", below.
+
+`corrupt` comes to an end. It fails with a `PlanError` exactly when the plan has one of the faults above, except that field names aren't checked if there are no records. With a valid plan and seeded dice, it doesn't fail.
 
 Whenever it returns:
 - `undo` turns each dirty record back into its original, exactly.
@@ -161,18 +163,21 @@ Whenever it returns:
 - Every mistake has an edit, every edit gives its field a value that it has never held, and every edited field ends up different from the original.
 - Every mistake keeps to its rule's `fields` and `field_state`, and the rule's weight was above 0 at the time, given its `dependencies`.
 - Every value that a mistake writes fits its field's format, unless its rule ignores formats. If no rule does, a dirty value that doesn't fit came that way in the clean record.
-- The misfits have every clean value that doesn't fit, and no other.
-- A `:swap_fields` mistake exchanges two fields' values, and a `:wrong_choice` writes one of its field's choices. Any other is one of the slips that the package lists for its kind and that value.
-- The mistakes and the shortfall add up to the budget. There's a shortfall only if every record is spared, is at its limit, or has no swap, choice or listed slip left that a rule and the formats allow and that would give a field a new value.
-- If an original has a mistake, or a duplicate has more than the least, then each duplicate with fewer than the least is at its limit or has nothing left, in that same sense. That also holds whenever the budget covers the least for every duplicate that was made.
+- `misfits` has every clean value that doesn't fit, and no other.
+- A `:swap_fields` mistake exchanges two fields' values, and a `:wrong_choice` writes one of its field's choices.
+- The mistakes and the shortfall add up to the budget. There's a shortfall only if no record can take another mistake: each is spared, is at its limit, or has no allowed mistake left.
+- Duplicates get their least first. No original has a mistake, and no duplicate has more than the least, while a duplicate with fewer could take another.
+- If the budget covers the least for every duplicate that was made, each has its least or can't take another mistake.
 - `duplicates_below_min` has every duplicate with fewer mistakes than the least, in rising order, and no other record. With a least of 1 or more, a duplicate that it doesn't list differs from its clean record.
-- The extra records and their shortfall add up to the duplicates that were asked for, and they're short only if every record is at its limit.
+- The duplicates that were made and `duplicate_shortfall` add up to the number that you asked for. They're short only if every record has as many as it may.
 - Each group lists exactly the dirty records that came from its clean one, and exactly one of them isn't marked as a duplicate.
 - The same records, with their fields in the same order, and the same plan and dice give the same result again.
 
-The proofs stop at the list of a value's slips, such as every way to omit a letter of "Arne". They take it from the code, so a slip that was missing from it could still cause a needless shortfall, or leave a duplicate below the least. And both are about the records as they ended up: other random numbers might have spent more.
-
-They also start from a `Format` as it was built. "Fits" has its own definition, apart from the code, with the calendar, the ranges and the rule for empty values. But that `Format.masks`, `Format.date` and the rest read their arguments rightly is only tested, and counting characters is left to Stet's `unicode`.
+### Where the proofs stop
+- **What the other kinds of mistake do is only tested.** The package lists a value's slips for each kind, such as every way to omit a letter of "Arne". It's proved that a mistake comes from that list, but not that the list is right or complete. A wrong slip would be a mistake of the wrong kind, and a missing one could cause a needless shortfall, or leave a duplicate below the least.
+- **Making a format is only tested:** that `Format.masks`, `Format.date` and the rest read their arguments rightly, and spot the faults in them. Whether a value fits the format that they made is proved, though counting characters is left to Stet's `unicode`.
+- **"Can't take another mistake" is about a record as it ended up.** After an early blank, say, other random numbers might have given it more.
+- **They don't rule out a panic or a long wait.** Positions in lists and text are checked at run time.
 
 ## What's only tested
 - Against a plain model: each kind lists all the slips that it should and no others. That covers every value of up to three characters from an awkward alphabet, and longer random ones with random tables. They include empty pieces, characters of several code points and several kinds of white space. The model and the package both rely on Stet's `unicode` to find where a character ends.
@@ -182,5 +187,3 @@ They also start from a `Format` as it was built. "Fits" has its own definition, 
 - By counting: mistakes, duplicates and the shuffle are spread evenly over the data set, every rule, field and place can be drawn, and mistakes follow the weights of rules and of fields that are named more than once. Rules with no mistake that fits don't count, and each wrong choice is equally likely. A budget that's too small for the least is spread evenly over the duplicates, and what's left after the least favors neither them nor the originals.
 - On random cases: no mistake makes a value grow out of hand, a repeat adds just one character, the search for a mistake without formats takes only a few random numbers for each field, and a keyboard's keys are mistaken for just those that they touch.
 - By examples: the tables that are made from groups, the order of unshuffled records, which formats are faulty, which name a `PlanError` gives, how a list of numbers is used up, and that older JSON still reads.
-
-Positions in lists and text are checked at run time, and the proofs don't rule out a panic there.
