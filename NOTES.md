@@ -1,8 +1,7 @@
 # Notes
 
 ## Open questions about the spec
-- **What if the least for a duplicate is above `max_mistakes_per_record`?** Taken as the limit winning, since rule 7 must always hold. The plan isn't refused. Each duplicate stops at the limit, all of them are listed as having fewer than the least, and the rest of the budget goes to the originals, unless they're spared.
-- **Who gets the mistakes if the budget can't give every duplicate its least?** Taken as chance: each goes to a random duplicate that still has fewer and can take one, as rule 9 has it. So some may reach the least while others get none. Those left with fewer are listed, and there's no shortfall, since the budget was spent. Dealing them in rounds would leave fewer exact copies, but list more duplicates.
+None.
 
 ## Rules that must always hold
 1. Undoing a dirty record's listed edits gives me its original, exactly.
@@ -23,6 +22,8 @@
 ## Other rules that a user would notice
 - The budget counts the mistakes in the whole data set. A swap of two fields is one mistake. Duplicates are asked for separately, and cost nothing.
 - A duplicate's first mistakes are ordinary ones, and come out of the budget. One that runs out of allowed mistakes is kept with those that it could take, no other is drawn in its place, and what it couldn't use stays in the budget.
+- A least above `max_mistakes_per_record` isn't refused, and the limit wins. Each duplicate stops at the limit, all of them are listed as having fewer than the least, and the rest of the budget goes to the originals, unless they're spared.
+- A budget that's too small for every least is dealt by chance: each mistake goes to a random duplicate that still has fewer and can take one. So some may reach the least while others get none. Those left with fewer are listed, and there's no shortfall.
 - The least counts listed mistakes, and only sets a duplicate apart from its clean record. It can still end up equal to another duplicate, or to an original that got the same mistakes.
 - Mistakes depend on one another in two ways: a mistake works on what earlier ones left, and a rule's weight can depend on which rules have already hit the record.
 - A mistake never brings back a value that its field has held. Any other counts, even if it hides an earlier one: Arne → Arnne → Anne → Ane lists three mistakes, two fields can be swapped back once each has a typo, and a blank wipes out earlier typos in its field.
