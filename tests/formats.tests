@@ -7,6 +7,7 @@ import smudge {
 const blank = Rule { name: "blank", kind: :blank }
 const omit = Rule { name: "omit", kind: :omit }
 const repeat = Rule { name: "repeat", kind: :repeat }
+const transpose = Rule { name: "transpose", kind: :transpose }
 const day_and_month = Rule { name: "day and month", kind: :swap_day_and_month }
 const swap_fields = Rule { name: "swap", kind: :swap_fields }
 const wrong_choice = Rule { name: "wrong choice", kind: :wrong_choice }
@@ -103,7 +104,7 @@ test "a mistake that wouldn't fit isn't made, and a required field isn't blanked
 
 test "a transposed date is still a date in its range, and each such date comes up" {
   born = Format.date("YYYY-MM-DD", earliest: "1900-01-01", latest: "2020-12-31")
-  plan = plan_for("born", born, [Rule { name: "transpose", kind: :transpose }], 1)
+  plan = plan_for("born", born, [transpose], 1)
   var seen = Set<Text>()
   for seed in 0..100 {
     dirty = run(column("born", ["1990-01-31"]), plan, seed)
@@ -238,4 +239,32 @@ test "there's no wrong choice in a field that isn't a choice" {
     (column("sex", ["M"]), Rule { ..wrong_choice, ignores_formats: each(false, true) })
   expect run(clean, plan_for("sex", Format.masks(["M", "F"]), [rule], 1)).shortfall == 1
   expect run(clean, Plan { rules: [rule], budget: 1 }).shortfall == 1
+}
+
+test "a # beside an invisible sign is a digit" (seed: Int) {
+  for (mask, before, after, misfits) in [
+    ("###\u{200c}ام", "123\u{200c}ام", "213\u{200c}ام", 0),
+    ("###\u{200c}ام", "12#\u{200c}ام", "12#\u{200c}ام", 1),
+    ("##\u{200c}ام", "12\u{200c}ام", "12\u{200c}ام", 0),  // A typo moves the half-space with the 2.
+    ("\u{600}###", "\u{600}123", "\u{600}132", 0),
+  ] {
+    dirty = run(column("x", [before]), plan_for("x", Format.masks([mask]), [transpose], 1), seed)
+    expect values_of(dirty) == [after] and dirty.misfits.size == misfits
+    expect dirty.shortfall == Int(after == before)
+  }
+}
+
+test "the # of a keycap stands for itself" {
+  clean = column("x", ["#\u{fe0f}\u{20e3}12", "5\u{fe0f}\u{20e3}12"])
+  dirty = run(clean, plan_for("x", Format.masks(["#\u{fe0f}\u{20e3}##"]), [transpose], 1))
+  expect dirty.misfits == [Misfit { source: 1, field: "x" }]
+}
+
+test "a layout's D may have a half-space after it, but not an accent" (seed: Int) {
+  clean = column("born", ["2001/03/04\u{200c}ام"])
+  persian = plan_for("born", Format.date("YYYY/MM/DD\u{200c}ام"), [day_and_month], 1)
+  expect values_of(run(clean, persian, seed)) == ["2001/04/03\u{200c}ام"]
+
+  accented = plan_for("born", Format.date("YYYY/MM/DD\u{301}"), [day_and_month], 1)
+  expect run(clean, accented) fails PlanError.bad_format("born", :bad_layout)
 }
