@@ -1,3 +1,5 @@
+import unicode
+
 test "the whole value has to match one of the masks" {
   format = Format.masks(["#####", "#####-####", "@# é"])
   expect format.fits(each("01239", "12345-6789", "A1 é", "z1 é"))
@@ -23,6 +25,29 @@ test "a sign with an accent is another character, which stands for itself" {
   keycap = "#\u{fe0f}\u{20e3}"
   expect Format.masks([keycap]).fits(keycap)
   expect not Format.masks([keycap]).fits("1\u{fe0f}\u{20e3}")
+}
+
+// The planes that are left out have only ideographs and private use, or nothing yet.
+test "of all that can be beside a sign, only a combining mark after it changes its meaning" {
+  set_time_limit(120s)
+  plane = each(0, 1, 14)
+  for code in plane * 0x10000..(plane + 1) * 0x10000 {
+    other = Char.of(u32(code)) else continue
+    if "#@\\YMD".contains("{other}") { continue }
+    is_mark = unicode.category(other).label.starts_with("M")
+    for (sign, filled) in [("#", "7"), ("@", "x"), (`\`, "")] {
+      mask = Format.masks(["{other}{sign}{other}"])
+      expect mask.fits("{other}{if is_mark { sign } else { filled }}{other}")
+      expect not mask.fits("{other}{if is_mark { filled } else { sign }}{other}")
+    }
+
+    expect Format.masks(["{other}#\\#{other}"]).fits("{other}7#{other}")
+    expect Format.date("{other}YYYYMMDD").fits("{other}20010425")
+    expect Format.date("YYYY{other}MM{other}DD{other}").fits("2001{other}04{other}25{other}")
+      == not is_mark
+    expect Format.date("YYYYMMDD Y{other}M{other}D{other}").fault()
+      == if is_mark { none } else { FormatFault.bad_layout }
+  }
 }
 
 test "any mask that ends in a lone backslash is a fault" {

@@ -55,13 +55,14 @@ pub fn Form.day_month_swaps(self, value: Str) -> List<Text> {
 
 fn fills_mask(mask: [Char], value: [Char]) -> Bool {
   if mask.is_empty() or value.is_empty() { return mask.is_empty() and value.is_empty() }
-  if mask[0] == '\\' {
+  has_mark = mask.get(1) is some(next) and unicode.category(next).label.starts_with("M")
+  if mask[0] == '\\' and not has_mark {
     return mask[1] == value[0] and fills_mask(mask[2..], value[1..])
   }
 
   is_right = match mask[0] {
-    '#' => value[0] is '0'..='9'
-    '@' => value[0] is 'a'..='z' | 'A'..='Z'
+    '#' if not has_mark => value[0] is '0'..='9'
+    '@' if not has_mark => value[0] is 'a'..='z' | 'A'..='Z'
     else => value[0] == mask[0]
   }
 
@@ -110,9 +111,19 @@ const mask_parts: List<(Text, Text)> = [
   (`\#`, "#"),
   (`\a`, "a"),
   (`\\`, `\`),
+  ("\u{200c}", "\u{200c}"),
+  ("\u{600}", "\u{600}"),
+  ("#\u{301}", "#\u{301}"),
+  ("\\\u{301}", "\\\u{301}"),
 ]
 
-const layouts: List<Text> = ["YYYYMMDD", "DD-MM-YYYY", "MMéDD#YYYY", "1YYYY DDMM"]
+const layouts: List<Text> = [
+  "YYYYMMDD",
+  "DD-MM-YYYY",
+  "MMéDD#YYYY",
+  "1YYYY DDMM",
+  "\u{600}YYYYMMDD\u{200c}",
+]
 
 // These are in order.
 const days: List<Day> = [
