@@ -34,7 +34,7 @@ None.
 - Each wrong choice that's allowed is equally likely, however often it's listed. One only empties a field whose list has the empty value.
 - A misfit is listed once, however many duplicates its record has, and even if a mistake then mends it.
 - Choices, and the characters that stand for themselves in a mask or a layout, match exact text, as a table does. A backslash in a layout stands for itself.
-- A `#`, `@`, backslash, Y, M or D with an accent on it isn't special in a mask or a layout. So the keycap emoji #️⃣, or a Y with a separate accent, stands for itself.
+- A mask's `#`, `@` or backslash, or a layout's Y, M or D, stands for itself if a combining mark (Unicode's category M) comes straight after it, as in the keycap emoji #️⃣. Nothing else beside one changes its meaning, except a mask's backslash before it.
 - A bound outside the years 1 to 9999 isn't a real date, so the plan is refused. The year 0000 never fits a date's format either.
 - A character is what a person sees as one, so a typo never splits an emoji or parts a letter from its accent. A loose accent or half of a flag is a character too, and may join the one that a typo puts next to it. Half a flag that lands before a whole one takes its first half.
 - Words are parted by any of Unicode's white space, such as a tab or a no-break space. The pieces of a table's group are parted only by ASCII's, so any other can be a piece.

@@ -1,8 +1,7 @@
 // Layouts such as "DD/MM/YYYY", and the dates that are written in them.
 
 import time { Date }
-import unicode
-import ./masks { Mask, Slot }
+import ./masks { Mask, Slot, parts_of }
 
 // Its mask has a digit for each Y, M and D. The positions are in bytes.
 pub data Layout { mask: Mask, year_at: Size, month_at: Size, day_at: Size }
@@ -13,12 +12,12 @@ pub data Layout { mask: Mask, year_at: Size, month_at: Size, day_at: Size }
 // Reads a layout, or returns none unless it has YYYY, MM and DD once each and no other Y, M or D.
 pub fn Layout.read(text: Str) -> Layout? {
   var slots = List<Slot>(), places = Map<Text, List<Size>>()
-  for character in unicode.graphemes(text) {
-    if character is "Y" | "M" | "D" {
-      places.get_or_insert(character, []).push(slots.size)
+  for (part, is_marked) in parts_of(text) {
+    if not is_marked and part is "Y" | "M" | "D" {
+      places.get_or_insert(part, []).push(slots.size)
       slots.push(:digit)
     } else {
-      for byte in character.bytes { slots.push(:exactly(byte)) }
+      for byte in part.bytes { slots.push(:exactly(byte)) }
     }
   }
 
