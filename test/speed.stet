@@ -1,0 +1,60 @@
+// Runs plans in which a record has a great many fields or slips to choose from, or very few that
+// fit, and fails if one is slow.
+
+import codec
+import json
+import sha256
+import smudge { Confusions, Dice, Dirty, Kind, Plan, Record, Rule }
+
+data WrongResult { case: Text }
+data TooSlow { case: Text, time: Duration }
+
+fn run(case: Str, clean: [Record], plan: Plan, limit: Duration = 10s) -> Dirty {
+  var dice = Dice.seeded(1)
+  start = Clock.monotonic()
+  dirty = smudge.corrupt(clean, Plan { ..plan, is_shuffled: false }, edit dice)
+  time = Clock.monotonic() - start
+  Console.print("{case}: {time}")
+  if time > limit { fail TooSlow { case, time } }
+  dirty
+}
+
+fn rules_of(kinds: [Kind]) -> List<Rule> {
+  List.filled_by(kinds.size, at => Rule { name: "rule {at}", kind: kinds[at] })
+}
+
+// The digests were taken from a search that listed every field and slip, and drew them one by one.
+fn run_pinned(case: Str, clean: [Record], plan: Plan, digest: Str) -> Dirty {
+  dirty = run(case, clean, plan)
+  var made = sha256.Sha256.new()
+  made.add(json.encode(dirty.answers))
+  if dirty.shortfall > 0 or not codec.hex(made.digest()).starts_with(digest) {
+    fail WrongResult { case }
+  }
+
+  dirty
+}
+
+fn addresses() -> List<Record> {
+  List.filled_by(1000, row => Map.of_pairs([
+    ("address", "{row} Station Road, Little Walden, Essex"),
+  ]))
+}
+
+// A table in which this piece may be any of 50,000 words.
+fn dictionary(piece: Str) -> Confusions {
+  var table = Confusions()
+  for at in 0..50_000 { table.add(piece, "word{at}") }
+  table
+}
+
+fn words_from_a_dictionary() {
+  plan = Plan { rules: rules_of([:confuse(dictionary(""))]), budget: 3000 }
+  _ = run_pinned("a dictionary", addresses(), plan, "ccf353faa3ab9839")
+
+  // Its 50 million slips would take seconds, and gigabytes, to list.
+  long: Record = Map.of_pairs([("address", "a".repeat(1000))])
+  _ = run("a dictionary and a long value", [long], Plan { ..plan, budget: 1 }, limit: 500ms)
+}
+
+fn main() { words_from_a_dictionary() }
