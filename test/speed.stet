@@ -3,8 +3,9 @@
 
 import codec
 import json
+import random
 import sha256
-import smudge { Confusions, Dice, Dirty, Kind, Plan, Record, Rule }
+import smudge { Confusions, Dice, Dirty, Format, Kind, Plan, Record, Rule }
 
 data WrongResult { case: Text }
 data TooSlow { case: Text, time: Duration }
@@ -57,4 +58,24 @@ fn words_from_a_dictionary() {
   _ = run("a dictionary and a long value", [long], Plan { ..plan, budget: 1 }, limit: 500ms)
 }
 
-fn main() { words_from_a_dictionary() }
+// A mistake shouldn't cost more for the alternatives that aren't drawn.
+fn large_tables(edit rng: random.Rng) {
+  for piece in ["", "e", " ", "Road"] {
+    table = dictionary(piece)
+    for kind in [Kind.confuse(table), :stray(table)] {
+      var plan = Plan { rules: rules_of([kind]), budget: 300 }
+      if rng.chance(0.5) { plan.formats["address"] = Format.length(200) }
+      if rng.chance(0.5) {
+        plan.rules.push(Rule { name: "transpose", kind: :transpose })
+      }
+
+      _ = run("a large table for \"{piece}\"", addresses(), plan, limit: 1s)
+    }
+  }
+}
+
+fn main() {
+  var rng = random.new(1)
+  large_tables(edit rng)
+  words_from_a_dictionary()
+}
