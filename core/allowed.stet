@@ -40,8 +40,10 @@ pub spec fn is_of_kind(edits: [Edit], kind: Kind, formats: Formats) -> Bool {
 
   [change] = edits else return false
   if kind is :wrong_choice { return is_listed(change.field, change.after, formats) }
-  if kind.splices(change.before, formats.get(change.field)) returns splices {
-    any splice in splices { splice.spelled() == change.after }
+  if kind.slips(change.before, formats.get(change.field)) returns slips {
+    any number in 0..slips.size {
+      slips.at(number) returns _ and slips.at(number).spelled() == change.after
+    }
   }
 }
 
@@ -135,9 +137,11 @@ pub spec fn offers_no_slip(
     return offers_no_choice(rule, field, dirty, mistakes, formats)
   }
 
-  if rule.kind.splices(value, formats.get(field)) returns splices {
-    every splice in splices {
-      not offers(rule, field, splice.spelled(), dirty, mistakes, formats)
+  if rule.kind.slips(value, formats.get(field)) returns slips {
+    every number in 0..slips.size {
+      if slips.at(number) returns splice {
+        not offers(rule, field, splice.spelled(), dirty, mistakes, formats)
+      }
     }
   }
 }

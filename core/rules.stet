@@ -9,7 +9,8 @@ import ./dice { Dice, OutOfNumbers }
 import ./draft { Draft }
 import ./edits { Record }
 import ./formats { Format, Formats }
-import ./typos
+import ./pool { Pool }
+import ./typos { Slips }
 
 pub type Kind =
   | confuse(Confusions)  // "Arne" becomes "Ame".
@@ -139,9 +140,9 @@ fn try_rule(edit draft: Draft, rule: Rule, formats: Formats, edit dice: Dice) ->
         not offers_swap(rule, field, other, draft.record, draft.mistakes, formats)
       }
 
-      spec pool = fields
+      spec left = fields
       prove every tried in targets {
-        pool.has(tried) or every other in targets {
+        left.has(tried) or every other in targets {
           not offers_swap(rule, other, tried, draft.record, draft.mistakes, formats)
         }
       }
@@ -151,22 +152,10 @@ fn try_rule(edit draft: Draft, rule: Rule, formats: Formats, edit dice: Dice) ->
       if try_choices(edit draft, rule, field, formats, edit dice) { return true }
     } else {
       value = copy draft.record[field]
-      var splices = rule.kind.splices(value, formats.get(field))
-      spec all = splices
-      while dice.draw(edit splices) is some(splice) {
-        invariant identical(draft, old draft)
-        invariant every other in splices { all.has(other) }
-        invariant every other in all {
-          splices.has(other)
-            or not offers(rule, field, other.spelled(), draft.record, draft.mistakes, formats)
-        }
-
-        if try_value(edit draft, rule, field, splice.build(), formats) {
-          prove is_of_kind(draft.mistakes[draft.mistakes.size - 1].edits, rule.kind, formats)
-          return true
-        }
-
-        prove not offers(rule, field, splice.spelled(), draft.record, draft.mistakes, formats)
+      slips = rule.kind.slips(value, formats.get(field))
+      var pool = Pool(slips.size)
+      while pool.draw(edit dice) is some(number) {
+        if try_value(edit draft, rule, field, slips.at(number).build(), formats) { return true }
       }
     }
   }
@@ -296,7 +285,7 @@ fn Rule.targets(self, draft: Draft) -> List<Text> {
 }
 
 // The ways that this kind of mistake can spoil one value by itself, whether or not they'd fit.
-internal fn Kind.splices(self, value: Str, format: read Format?) -> List<typos.Splice> {
+internal fn Kind.slips(self, value: Str, format: read Format?) -> Slips {
   match self {
     :confuse(table) => typos.confusions(value, table)
     :stray(table) => typos.strays(value, table)
@@ -308,8 +297,8 @@ internal fn Kind.splices(self, value: Str, format: read Format?) -> List<typos.S
     :swap_day_and_month => if format is some(known) {
       typos.day_month_swaps(value, known)
     } else {
-      []
+      Slips(value)
     }
-    :swap_fields | :wrong_choice => []
+    :swap_fields | :wrong_choice => Slips(value)
   }
 }

@@ -5,12 +5,50 @@ import unicode
 import ./confusions { Confusions }
 import ./formats { Format }
 
-// A spoiled value that hasn't been built yet, since most never are. It borrows the two ends that
-// it keeps.
-pub type Splice { head: Str, middle: Text, tail: Str }
+// The ways that one kind of mistake can spoil a value, numbered from 0. A table may have a whole
+// dictionary for each place in it, so only the places are listed.
+pub type Slips { value: Str, spots: List<Spot> = [], pub readonly size: Size = 0 }
+
+// The value's bytes from start to end, what may happen to them, and the number of its first slip.
+type Spot { start: Size, end: Size, change: Change, first: Size }
+
+type Change =
+  | becomes(Text)
+  | becomes_any(read Set<Text>)
+  | gains_any(read Set<Text>)  // One that isn't empty goes just before it, or just after.
+
+pub fn Slips.new(value: Str) -> Slips { Slips { value } }
+
+fn Slips.add(edit self, start: Size, end: Size, take change: Change) {
+  count = match change {
+    :becomes(_) => 1
+    :becomes_any(texts) => texts.size
+    :gains_any(texts) => 2 * (texts.size - Int(texts.has("")))
+  }
+
+  @spots.push(Spot { start, end, change, first: @size })
+  @size += count
+}
+
+pub fn Slips.at(self, number: Size) -> Splice {
+  spot = @spots[@spots.partition_point(each_spot => each_spot.first <= number) - 1]
+  nth = number - spot.first
+  match spot.change {
+    :becomes(text) => Splice(@value, spot.start, spot.end, text)
+    :becomes_any(texts) => Splice(@value, spot.start, spot.end, texts.key_at(nth))
+    :gains_any(texts) => {
+      is_past_empty = texts.position("") is some(empty) and empty <= nth / 2
+      gap = if nth % 2 == 0 { spot.start } else { spot.end }
+      Splice(@value, gap, gap, texts.key_at(nth / 2 + Int(is_past_empty)))
+    }
+  }
+}
+
+// A spoiled value that hasn't been built yet. It borrows its three parts.
+pub type Splice { head: Str, middle: Str, tail: Str }
 
 // Replaces the value's bytes from start to end.
-fn Splice.new(value: Str, start: Int, end: Int, take middle: Text) -> Splice {
+fn Splice.new(value: Str, start: Int, end: Int, middle: Str) -> Splice {
   Splice { head: value[..start], middle, tail: value[end..] }
 }
 
@@ -24,57 +62,51 @@ pub fn Splice.build(self) -> Text {
 }
 
 // A piece is replaced by one that it's mistaken for.
-pub fn confusions(value: Str, table: Confusions) -> List<Splice> {
+pub fn confusions(value: Str, table: Confusions) -> Slips { matches(value, table, is_stray: false) }
+
+// A piece stays, and one that it's mistaken for is typed just before or after it.
+pub fn strays(value: Str, table: Confusions) -> Slips { matches(value, table, is_stray: true) }
+
+// The slips at each of the table's pieces that the value has.
+fn matches(value: Str, table: Confusions, is_stray: Bool) -> Slips {
   bounds = character_bounds(value)
   var is_bound = List.filled(value.size + 1, false)
   for at in bounds { is_bound[at] = true }
 
-  var splices = List<Splice>()
+  var slips = Slips(value)
   for start in bounds {
     for size in table.piece_sizes {
       end = start + size
       if end > value.size { break }
       if not is_bound[end] { continue }
-      alternatives = table.alternatives.get(value[start..end]) else continue
-      for text in alternatives { splices.push(Splice(value, start, end, text)) }
+      texts = table.alternatives.get(value[start..end]) else continue
+      slips.add(start, end, if is_stray { :gains_any(texts) } else { :becomes_any(texts) })
     }
   }
 
-  splices
-}
-
-// A piece stays, and one that it's mistaken for is typed just before or after it.
-pub fn strays(value: Str, table: Confusions) -> List<Splice> {
-  var splices = List<Splice>()
-  for found in confusions(value, table) {
-    if found.middle.is_empty() { continue }
-    splices.push(Splice { ..found, tail: value[found.head.size..] })
-    splices.push(Splice { ..found, head: value[..value.size - found.tail.size] })
-  }
-
-  splices
+  slips
 }
 
 // A character is left out. The only one never is, since that would be a blank and not a typo.
-pub fn omissions(value: Str) -> List<Splice> {
-  var splices = List<Splice>()
+pub fn omissions(value: Str) -> Slips {
+  var slips = Slips(value)
   for (start, end) in run_starts(value) {
-    if end - start < value.size { splices.push(Splice(value, start, end, "")) }
+    if end - start < value.size { slips.add(start, end, :becomes("")) }
   }
 
-  splices
+  slips
 }
 
 // A character is typed twice. One that would join its own copy never is, since the next repeat
 // would double the pair, and so on until memory ran out.
-pub fn repeats(value: Str) -> List<Splice> {
-  var splices = List<Splice>()
+pub fn repeats(value: Str) -> Slips {
+  var slips = Slips(value)
   for (start, end) in run_starts(value) {
     character = value[start..end]
-    if not joins_own_copy(character) { splices.push(Splice(value, start, start, character)) }
+    if not joins_own_copy(character) { slips.add(start, start, :becomes(character)) }
   }
 
-  splices
+  slips
 }
 
 // Whether two of these in a row would be one character, as two loose accents are.
@@ -83,7 +115,7 @@ fn joins_own_copy(character: Str) -> Bool {
 }
 
 // Two neighboring characters change places.
-pub fn transpositions(value: Str) -> List<Splice> {
+pub fn transpositions(value: Str) -> Slips {
   bounds = character_bounds(value)
   var pieces = List<(Int, Int)>()
   for at in 1..bounds.size { pieces.push((bounds[at - 1], bounds[at])) }
@@ -91,7 +123,7 @@ pub fn transpositions(value: Str) -> List<Splice> {
 }
 
 // Two neighboring words change places, and the white space between them stays where it is.
-pub fn word_swaps(value: Str) -> List<Splice> {
+pub fn word_swaps(value: Str) -> Slips {
   bounds = character_bounds(value)
   var words = List<(Int, Int)>()
   for at in 1..bounds.size {
@@ -108,31 +140,31 @@ pub fn word_swaps(value: Str) -> List<Splice> {
 }
 
 // The day and the month change places, in a date that fits its format.
-pub fn day_month_swaps(value: Str, format: Format) -> List<Splice> {
-  :date(layout, _, _) = format.shape else return []
-  if value.is_empty() or not format.fits(value) { return [] }
+pub fn day_month_swaps(value: Str, format: Format) -> Slips {
+  :date(layout, _, _) = format.shape else return Slips(value)
+  if value.is_empty() or not format.fits(value) { return Slips(value) }
   (first, second) = (min(layout.day_at, layout.month_at), max(layout.day_at, layout.month_at))
   exchanges(value, [(first, first + 2), (second, second + 2)])
 }
 
 // The whole value is lost.
-pub fn blanks(value: Str) -> List<Splice> {
-  if value.is_empty() { [] } else { [Splice(value, 0, value.size, "")] }
+pub fn blanks(value: Str) -> Slips {
+  var slips = Slips(value)
+  if not value.is_empty() { slips.add(0, value.size, :becomes("")) }
+  slips
 }
 
 // Swaps each piece with the next, unless they're the same.
-fn exchanges(value: Str, pieces: [(Int, Int)]) -> List<Splice> {
-  var splices = List<Splice>()
+fn exchanges(value: Str, pieces: [(Int, Int)]) -> Slips {
+  var slips = Slips(value)
   for at in 1..pieces.size {
     (start, gap_start) = pieces[at - 1]
     (gap_end, end) = pieces[at]
     (left, gap, right) = (value[start..gap_start], value[gap_start..gap_end], value[gap_end..end])
-    if left != right {
-      splices.push(Splice(value, start, end, "{right}{gap}{left}"))
-    }
+    if left != right { slips.add(start, end, :becomes("{right}{gap}{left}")) }
   }
 
-  splices
+  slips
 }
 
 // The first character of each run of equal ones. To omit or repeat any other gives the same value.

@@ -1,0 +1,39 @@
+// Draws numbers without putting them back, and without first listing them all.
+
+import ./dice { Dice, OutOfNumbers }
+
+// The numbers that haven't been drawn yet. They come out just as `Dice.draw` would take them from
+// a list, which seeds depend on.
+pub type Pool {
+  pub readonly size: Size,
+  // Until they're listed, each position holds its own number, unless it's in `moved`.
+  moved: Map<Size, Size> = Map(),
+  listed: List<Size> = [],
+}
+
+// A pool of the numbers from 0 to size - 1.
+pub fn Pool.new(size: Size) -> Pool { Pool { size } }
+
+// Removes a random number and returns it, or returns none if the pool is empty.
+pub fn Pool.draw(edit self, edit dice: Dice) -> Size? fails OutOfNumbers {
+  if @size == 0 { return none }
+
+  // A draw from a list is quicker, which pays for making one once a search has gone on this long.
+  if @listed.is_empty() and @moved.size >= @size / 32 { @listed = @numbers() }
+  at = dice.below(@size)
+  (drawn, last) = (@number_at(at), @number_at(@size - 1))
+  if at < @listed.size { @listed[at] = last } else { @moved[at] = last }
+  @size -= 1
+  drawn
+}
+
+fn Pool.numbers(self) -> List<Size> {
+  var numbers = List<Size>.filled_by(@size, at => at)
+  for at, number in @moved {
+    if at < @size { numbers[at] = number }
+  }
+
+  numbers
+}
+
+fn Pool.number_at(self, at: Size) -> Size { @listed.get(at) else @moved.get(at) else at }

@@ -1,0 +1,12 @@
+test "a pool gives what a list would, from the same numbers" (seed: Int) {
+  size = each(0, 1, 2, 31, 32, 33, 64, 500)
+  var pool = Pool(size), list = List<Size>.filled_by(size, at => at)
+  var dice = Dice.seeded(seed), same_dice = Dice.seeded(seed)
+  for _ in 0..=size { expect pool.draw(edit dice) == same_dice.draw(edit list) }
+  expect dice.below(1 << 60) == same_dice.below(1 << 60)
+}
+
+test "a pool that's too large to list can still be drawn from" {
+  var pool = Pool(1 << 50), dice = Dice.of_numbers([7, 7, 7])
+  expect List.filled_by(3, _ => pool.draw(edit dice)) == [7, (1 << 50) - 1, (1 << 50) - 2]
+}
