@@ -5,7 +5,8 @@ import codec
 import json
 import random
 import sha256
-import smudge { Confusions, Dice, Dirty, Format, Kind, Plan, Record, Rule }
+import smudge { Confusions, Dice, Dirty, Format, Formats, Kind, Plan, Record, Rule }
+import unicode
 
 data WrongResult { case: Text }
 data TooSlow { case: Text, time: Duration }
@@ -74,8 +75,27 @@ fn large_tables(edit rng: random.Rng) {
   }
 }
 
+const russian_note = "Клиент звонил по поводу счета и просил перезвонить в понедельник. "
+const russian_keys = Confusions.of_keyboard(["йцукенгшщзхъ", "фывапролджэ", "ячсмитьбю"])
+
+// The text, over and over, cut off at this many characters.
+fn cut_off(text: Str, length: Size) -> Text {
+  unicode.first_graphemes(text.repeat(length / unicode.grapheme_count(text) + 1), length)
+}
+
+fn notes_at_their_limit(count: Size, limit: Size, budget: Size, digest: Str) {
+  case = "notes at a limit of {limit}"
+  record: Record = Map.of_pairs([("name", "Иванов"), ("note", cut_off(russian_note, limit))])
+  formats: Formats = Map.of_pairs([("note", Format.length(limit))])
+  plan = Plan { rules: rules_of([:stray(russian_keys)]), budget, formats }
+  dirty = run_pinned(case, List.filled(count, record), plan, digest)
+  if dirty.records.any(made => made["note"] != record["note"]) { fail WrongResult { case } }
+}
+
 fn main() {
   var rng = random.new(1)
   large_tables(edit rng)
   words_from_a_dictionary()
+  notes_at_their_limit(200, 4000, 400, "290e154f1f195a7f")
+  notes_at_their_limit(10_000, 255, 30_000, "83b2ef9674208565")
 }

@@ -67,6 +67,15 @@ test "the one slip that fits is found among many that don't" (seed: Int) {
   expect values_of(dirty) == [only] and dirty.shortfall == 1
 }
 
+test "a stray that joins a character fits a value that's at its limit" {
+  table = Confusions.of_pairs([("n", "m"), ("e", "\u{301}")])
+  plan = plan_for("x", Format.length(4), [Rule { name: "stray", kind: :stray(table) }], 1)
+  made = List.filled_by(400, seed => values_of(run(column("x", ["Anne"]), plan, seed))[0])
+  after = made.count(value => value == "Anne\u{301}")
+  expect 170 <= after <= 230  // That's three standard deviations.
+  expect made.count(value => value == "Ann\u{301}e") == 400 - after
+}
+
 test "what a rule that ignores formats has spoiled is only edited into a value that fits" (
   seed: Int,
 ) {
