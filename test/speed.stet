@@ -92,8 +92,49 @@ fn notes_at_their_limit(count: Size, limit: Size, budget: Size, digest: Str) {
   if dirty.records.any(made => made["note"] != record["note"]) { fail WrongResult { case } }
 }
 
+fn pick<T: Copy>(edit rng: random.Rng, items: [T]) -> T { items[rng.below(items.size)] }
+
+// Some text, and a row of keys that can be found in it.
+const scripts: List<(Text, Text)> = [
+  ("The client rang about the bill.\r\n", "etaoinshrdlu"),
+  (russian_note, "оеаинтсрвл"),
+  ("Le cafe\u{301} a e\u{301}te\u{301} paye\u{301} 🇫🇷 👩\u{200d}🔬. ", "ae\u{301}cfpty"),
+  ("ग्राहक ने बिल के बारे में फोन किया और कल जगत् ", "कलनहरजग"),
+  ("고객이 청구서에 대해 전화했습니다. ", "고객이청구서에"),
+]
+
+// Finding that a slip is too long shouldn't take a count of the whole value. No two notes are the
+// same, and some records have nothing else to damage.
+fn long_values_at_their_limits(edit rng: random.Rng) {
+  for (text, row) in scripts {
+    keys = Confusions.of_keyboard([row])
+    for kind in [Kind.stray(keys), :repeat, :confuse(keys), :omit, :transpose, :swap_words] {
+      // Only a value that's already too long has no room for the last four.
+      limit = 4000
+        - if kind is :stray(_) | :repeat { rng.below(2) } else { pick(edit rng, [2, 500]) }
+      clean: List<Record> = List.filled_by(20, at => Map.of_pairs([
+        ("name", if rng.chance(0.5) { row } else { "" }),
+        ("note", cut_off("{at} {text}", 4000)),
+      ]))
+
+      formats: Formats = Map.of_pairs([("note", Format.length(limit))])
+      plan = Plan { rules: rules_of([kind]), budget: 40, formats }
+      _ = run("{row} at a limit of {limit}", clean, plan, limit: 1s)
+    }
+  }
+
+  for limit in [37, 42, 60] {
+    formats: Formats = Map.of_pairs([("address", Format.length(limit))])
+    table = dictionary("")
+    kind = pick(edit rng, [Kind.confuse(table), :stray(table)])
+    plan = Plan { rules: rules_of([kind]), budget: 3000, formats }
+    _ = run("a dictionary at a limit of {limit}", addresses(), plan)
+  }
+}
+
 fn main() {
   var rng = random.new(1)
+  long_values_at_their_limits(edit rng)
   large_tables(edit rng)
   words_from_a_dictionary()
   notes_at_their_limit(200, 4000, 400, "290e154f1f195a7f")
