@@ -1,6 +1,7 @@
 // The caller's random numbers, and the choices that are made with them.
 
 import random
+import ./leaps
 
 // Where the random numbers come from.
 pub type Dice { source: Source }
@@ -45,6 +46,17 @@ pub fn Dice.below(edit self, count: Int) -> Int fails OutOfNumbers {
   }
 
   Int(number % u64(count))
+}
+
+// Uses up this many numbers. A search that's known to find nothing skips those that it would have
+// drawn, so that later choices don't depend on what was known.
+pub fn Dice.skip(edit self, count: Size) fails OutOfNumbers {
+  claim if (old self).is_seeded() { succeeds and @is_seeded() }
+
+  match edit @source {
+    :generator(rng) => leaps.advance(edit rng, count)
+    :listed(queue) => for _ in 0..count { _ = queue.pop_front() else fail OutOfNumbers {} }
+  }
 }
 
 // Removes a random item from the pool and returns it, or returns none if the pool is empty.
