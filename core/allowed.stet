@@ -6,8 +6,10 @@ import unicode
 import ./dates { Layout }
 import ./edits { Edit, Mistake, Record }
 import ./formats { Format, Formats }
+import ./lengths { Ruler }
 import ./masks { Mask }
 import ./rules { Kind, Rule }
+import ./typos { Slips }
 
 // Whether each mistake was allowed by a rule, given the ones that came before it in its record.
 pub spec fn are_allowed(mistakes: [Mistake], rules: [Rule], formats: Formats) -> Bool {
@@ -139,11 +141,29 @@ pub spec fn offers_no_slip(
 
   if rule.kind.slips(value, formats.get(field)) returns slips {
     every number in 0..slips.size {
-      if slips.at(number) returns splice {
-        not offers(rule, field, splice.spelled(), dirty, mistakes, formats)
-      }
+      is_ruled_out(rule, field, slips, number, formats)
+        or if slips.at(number) returns splice {
+          not offers(rule, field, splice.spelled(), dirty, mistakes, formats)
+        }
     }
   }
+}
+
+// Whether the rule has to keep this field to a length, and a ruler says that the slip is too long.
+// This takes the ruler's word, so that's only tested, by core/lengths.tests.
+pub spec fn is_ruled_out(
+  rule: Rule,
+  field: Str,
+  slips: Slips,
+  number: Size,
+  formats: Formats,
+) -> Bool {
+  format = formats.get(field) else return false
+  :length(limit) = format.shape else return false
+  not rule.ignores_formats
+    and if Ruler(slips, limit) returns ruler {
+      ruler.rules_out_all or if ruler.rules_out(number) returns is_out { is_out }
+    }
 }
 
 pub spec fn offers_no_choice(

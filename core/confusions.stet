@@ -5,9 +5,22 @@ import unicode
 // What each piece of text may be mistaken for. A piece may have any number of characters, as "rn"
 // and "m" do. An empty one stands for the gap between two characters, or at either end.
 pub type Confusions {
-  internal readonly alternatives: Map<Text, Set<Text>>,
+  internal readonly alternatives: Map<Text, Alternatives>,
   // The sizes in bytes that its pieces have, each once and in rising order.
   pub readonly piece_sizes: List<Size>,
+}
+
+// What one piece may be mistaken for.
+pub data Alternatives {
+  texts: Set<Text> = Set(),
+  // The fewest characters that one of them adds between two letters, leaving out an empty one.
+  shortest: Int? = none,
+}
+
+fn Alternatives.add(edit self, text: Str) {
+  if not @texts.add(text) or text.is_empty() { return }
+  length = unicode.grapheme_count("a{text}a") - 2
+  @shortest = min(length, @shortest else length)
 }
 
 pub fn Confusions.new() -> Confusions { Confusions { alternatives: Map(), piece_sizes: [] } }
@@ -75,12 +88,12 @@ fn capital_of(key: Str) -> Text {
 // Lets a piece be mistaken for an alternative. Nothing is ever mistaken for itself.
 pub fn Confusions.add(edit self, piece: Str, alternative: Str) {
   if piece == alternative { return }
-  @alternatives.get_or_insert(piece, Set()).add(alternative)
+  @alternatives.get_or_insert(piece, Alternatives {}).add(alternative)
   at = @piece_sizes.partition_point(size => size < piece.size)
   if @piece_sizes.get(at) != piece.size { @piece_sizes.insert(at, piece.size) }
 }
 
 // Returns what a piece may be mistaken for, in the order that they were added.
 pub fn Confusions.alternatives_to(self, piece: Str) -> List<Text> {
-  if @alternatives.get(piece) is some(found) { found.keys() } else { [] }
+  if @alternatives.get(piece) is some(found) { found.texts.keys() } else { [] }
 }

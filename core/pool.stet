@@ -14,6 +14,9 @@ pub type Pool {
 // A pool of the numbers from 0 to size - 1.
 pub fn Pool.new(size: Size) -> Pool { Pool { size } }
 
+// How many random numbers it takes to draw all of a pool of this size. The last draw takes none.
+pub fn draws_to_empty(size: Size) -> Size { max(size - 1, 0) }
+
 // Removes a random number and returns it, or returns none if the pool is empty.
 pub fn Pool.draw(edit self, edit dice: Dice) -> Size? fails OutOfNumbers {
   if @size == 0 { return none }

@@ -9,7 +9,8 @@ import ./dice { Dice, OutOfNumbers }
 import ./draft { Draft }
 import ./edits { Record }
 import ./formats { Format, Formats }
-import ./pool { Pool }
+import ./lengths { Ruler }
+import ./pool { Pool, draws_to_empty }
 import ./typos { Slips }
 
 pub type Kind =
@@ -151,13 +152,33 @@ fn try_rule(edit draft: Draft, rule: Rule, formats: Formats, edit dice: Dice) ->
     } else if rule.kind is :wrong_choice {
       if try_choices(edit draft, rule, field, formats, edit dice) { return true }
     } else {
-      value = copy draft.record[field]
-      slips = rule.kind.slips(value, formats.get(field))
-      var pool = Pool(slips.size)
-      while pool.draw(edit dice) is some(number) {
-        if try_value(edit draft, rule, field, slips.at(number).build(), formats) { return true }
-      }
+      if try_slips(edit draft, rule, field, formats, edit dice) { return true }
     }
+  }
+
+  false
+}
+
+// Draws from the value's slips until one is allowed, so each allowed one is equally likely.
+fn try_slips(edit draft: Draft, rule: Rule, field: Str, formats: Formats, edit dice: Dice) -> Bool
+    fails OutOfNumbers {
+  value = copy draft.record[field]
+  format = formats.get(field)
+  slips = rule.kind.slips(value, format)
+  var pool = Pool(slips.size)
+
+  // The first draw usually serves, so the value isn't measured for that.
+  first = pool.draw(edit dice) else return false
+  if try_value(edit draft, rule, field, slips.at(first).build(), formats) { return true }
+  ruler = rule.ruler(slips, format)
+  if ruler is some(known) and known.rules_out_all {
+    dice.skip(draws_to_empty(pool.size))
+    return false
+  }
+
+  while pool.draw(edit dice) is some(number) {
+    if ruler is some(known) and known.rules_out(number) { continue }
+    if try_value(edit draft, rule, field, slips.at(number).build(), formats) { return true }
   }
 
   false
@@ -258,6 +279,12 @@ fn Rule.may_swap(self, left: Str, right: Str, record: Record, formats: Formats) 
 
   formats.is_empty()
     or @may_write(left, record[right], formats) and @may_write(right, record[left], formats)
+}
+
+// A ruler for these slips, if the rule has to keep them to a length.
+fn Rule.ruler(self, slips: read Slips, format: read Format?) -> Ruler? {
+  :length(limit) = (try format).shape else return none
+  if @ignores_formats { none } else { Ruler(slips, limit) }
 }
 
 fn Rule.weight_in(self, draft: Draft) -> u32 {

@@ -2,50 +2,58 @@
 // parted from its accent.
 
 import unicode
-import ./confusions { Confusions }
+import ./confusions { Alternatives, Confusions }
 import ./formats { Format }
 
 // The ways that one kind of mistake can spoil a value, numbered from 0. A table may have a whole
 // dictionary for each place in it, so only the places are listed.
-pub type Slips { value: Str, spots: List<Spot> = [], pub readonly size: Size = 0 }
+pub type Slips {
+  pub readonly value: Str,
+  pub readonly spots: List<Spot> = [],
+  pub readonly size: Size = 0,
+}
 
-// The value's bytes from start to end, what may happen to them, and the number of its first slip.
-type Spot { start: Size, end: Size, change: Change, first: Size }
+// The value's bytes from start to end, and what may happen to them. It has `size` slips, which are
+// numbered from `first`.
+pub data Spot { start: Size, end: Size, change: Change, first: Size, size: Size }
 
-type Change =
+pub type Change =
   | becomes(Text)
-  | becomes_any(read Set<Text>)
-  | gains_any(read Set<Text>)  // One that isn't empty goes just before it, or just after.
+  | becomes_any(read Alternatives)
+  | gains_any(read Alternatives)  // One that isn't empty goes just before it, or just after.
 
 pub fn Slips.new(value: Str) -> Slips { Slips { value } }
 
 fn Slips.add(edit self, start: Size, end: Size, take change: Change) {
-  count = match change {
+  size = match change {
     :becomes(_) => 1
-    :becomes_any(texts) => texts.size
-    :gains_any(texts) => 2 * (texts.size - Int(texts.has("")))
+    :becomes_any(found) => found.texts.size
+    :gains_any(found) => 2 * (found.texts.size - Int(found.texts.has("")))
   }
 
-  @spots.push(Spot { start, end, change, first: @size })
-  @size += count
+  @spots.push(Spot { start, end, change, first: @size, size })
+  @size += size
 }
 
 pub fn Slips.at(self, number: Size) -> Splice {
   spot = @spots[@spots.partition_point(each_spot => each_spot.first <= number) - 1]
-  nth = number - spot.first
-  match spot.change {
-    :becomes(text) => Splice(@value, spot.start, spot.end, text)
-    :becomes_any(texts) => Splice(@value, spot.start, spot.end, texts.key_at(nth))
-    :gains_any(texts) => {
-      is_past_empty = texts.position("") is some(empty) and empty <= nth / 2
-      gap = if nth % 2 == 0 { spot.start } else { spot.end }
-      Splice(@value, gap, gap, texts.key_at(nth / 2 + Int(is_past_empty)))
+  spot.splice(@value, number - spot.first)
+}
+
+pub fn Spot.splice(self, value: Str, nth: Size) -> Splice {
+  match @change {
+    :becomes(text) => Splice(value, @start, @end, text)
+    :becomes_any(found) => Splice(value, @start, @end, found.texts.key_at(nth))
+    :gains_any(found) => {
+      is_past_empty = found.texts.position("") is some(empty) and empty <= nth / 2
+      gap = if nth % 2 == 0 { @start } else { @end }
+      Splice(value, gap, gap, found.texts.key_at(nth / 2 + Int(is_past_empty)))
     }
   }
 }
 
 // A spoiled value that hasn't been built yet. It borrows its three parts.
-pub type Splice { head: Str, middle: Str, tail: Str }
+pub data Splice { head: Str, middle: Str, tail: Str }
 
 // Replaces the value's bytes from start to end.
 fn Splice.new(value: Str, start: Int, end: Int, middle: Str) -> Splice {
@@ -79,8 +87,8 @@ fn matches(value: Str, table: Confusions, is_stray: Bool) -> Slips {
       end = start + size
       if end > value.size { break }
       if not is_bound[end] { continue }
-      texts = table.alternatives.get(value[start..end]) else continue
-      slips.add(start, end, if is_stray { :gains_any(texts) } else { :becomes_any(texts) })
+      found = table.alternatives.get(value[start..end]) else continue
+      slips.add(start, end, if is_stray { :gains_any(found) } else { :becomes_any(found) })
     }
   }
 
@@ -180,7 +188,7 @@ fn run_starts(value: Str) -> List<(Int, Int)> {
 }
 
 // The offset at which each character starts, and then the value's size.
-fn character_bounds(value: Str) -> List<Int> {
+pub fn character_bounds(value: Str) -> List<Int> {
   var bounds: List<Int> = [0], at = 0
   for character in unicode.graphemes(value) {
     at += character.size
