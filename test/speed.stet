@@ -132,6 +132,17 @@ fn long_values_at_their_limits(edit rng: random.Rng) {
   }
 }
 
+fn genes(count: Size) -> List<Record> {
+  List.filled_by(count, row => {
+    Map.of_pairs(List.filled_by(20_000, at => ("gene{at}", "{100 + (row + at) % 900}.25")))
+  })
+}
+
+fn wide_records() {
+  plan = Plan { rules: rules_of([:transpose, :omit]), budget: 200_000 }
+  _ = run_pinned("wide records", genes(100), plan, "7febd695448390d4")
+}
+
 fn main() {
   var rng = random.new(1)
   long_values_at_their_limits(edit rng)
@@ -139,4 +150,5 @@ fn main() {
   words_from_a_dictionary()
   notes_at_their_limit(200, 4000, 400, "290e154f1f195a7f")
   notes_at_their_limit(10_000, 255, 30_000, "83b2ef9674208565")
+  wide_records()
 }
