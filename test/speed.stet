@@ -5,7 +5,7 @@ import codec
 import json
 import random
 import sha256
-import smudge { Confusions, Dice, Dirty, Format, Formats, Kind, Plan, Record, Rule }
+import smudge { Confusions, Dice, Dirty, FieldState, Format, Formats, Kind, Plan, Record, Rule }
 import unicode
 
 data WrongResult { case: Text }
@@ -143,8 +143,28 @@ fn wide_records() {
   _ = run_pinned("wide records", genes(100), plan, "7febd695448390d4")
 }
 
+// A mistake shouldn't cost more for the fields that aren't drawn, however its rule narrows them.
+fn wide_records_with_any_rule(edit rng: random.Rng) {
+  clean = genes(10)
+  names = clean[0].keys()
+  digits = Confusions.of_keyboard(["1234567890"])
+  for kind in [Kind.confuse(digits), :repeat, :blank, :swap_fields] {
+    for field_state in FieldState.all {
+      fields = if rng.chance(0.5) { rng.sample(names, 15_000) + names[..5000] } else { none }
+      plan = Plan {
+        rules: rules_of([:transpose]) + [Rule { name: "any", kind, fields, field_state }],
+        budget: 20_000,
+        protected: rng.sample(names, pick(edit rng, [0, 1, 5000])),
+      }
+
+      _ = run("wide records, {field_state} fields", clean, plan, limit: 2s)
+    }
+  }
+}
+
 fn main() {
   var rng = random.new(1)
+  wide_records_with_any_rule(edit rng)
   long_values_at_their_limits(edit rng)
   large_tables(edit rng)
   words_from_a_dictionary()
