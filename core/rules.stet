@@ -163,14 +163,13 @@ fn try_rule(edit draft: Draft, rule: Rule, formats: Formats, edit dice: Dice) ->
 fn try_slips(edit draft: Draft, rule: Rule, field: Str, formats: Formats, edit dice: Dice) -> Bool
     fails OutOfNumbers {
   value = copy draft.record[field]
-  format = formats.get(field)
-  slips = rule.kind.slips(value, format)
+  slips = rule.kind.slips(value, formats.get(field))
   var pool = Pool(slips.size)
 
   // The first draw usually serves, so the value isn't measured for that.
   first = pool.draw(edit dice) else return false
   if try_value(edit draft, rule, field, slips.at(first).build(), formats) { return true }
-  ruler = rule.ruler(slips, format)
+  ruler = rule.ruler(slips, formats.get(field))
   if ruler is some(known) and known.rules_out_all {
     dice.skip(draws_to_empty(pool.size))
     return false
