@@ -13,6 +13,7 @@ import ./core/lineup { Origin, line_up }
 import ./core/misfits as unfit { find_misfits }
 import ./core/plan as plans
 import ./core/rules { add_mistake }
+import ./core/targets { Kept, slots_of }
 
 pub type Record = edits.Record
 pub type Plan = plans.Plan
@@ -296,6 +297,9 @@ fn spread(
     every at in old open { is_full_or_exhausted(drafts[at], limit, plan) }
   }
 
+  slots = plan.rules.map(rule => slots_of(rule))
+  var kept = List.filled(drafts.size, Kept())
+
   // Only a record's own mistakes affect what it can take, so one that can take no more is done.
   var unspent = budget
   while unspent > 0 and not open.is_empty() {
@@ -311,7 +315,15 @@ fn spread(
     pick = dice.below(open.size)
     edit chosen = drafts[open[pick]]
     is_full = limit is some(most) and chosen.mistakes.size >= most
-    if not is_full and add_mistake(edit chosen, plan.rules, plan.formats, edit dice) {
+    if not is_full
+        and add_mistake(
+          edit chosen,
+          edit kept[open[pick]],
+          plan.rules,
+          slots,
+          plan.formats,
+          edit dice,
+        ) {
       unspent -= 1
     } else {
       _ = open.swap_remove(pick)

@@ -127,7 +127,10 @@ pub fn Draft.can_set(self, field: Str, value: Str) -> Bool {
   claim result == (not @protected.has(field) and is_new(field, value, @record, @mistakes))
 
   current = @record.get(field) else return false
-  not @protected.has(field) and value != current and not has_held(@mistakes, field, value)
+  if @protected.has(field) or value == current { return false }
+
+  // A wide record may have thousands of mistakes, and none of them is in a field that's clean.
+  @mistakes.is_empty() or @original.get(field) == current or not has_held(@mistakes, field, value)
 }
 
 fn has_held(mistakes: [Mistake], field: Str, value: Str) -> Bool {

@@ -2,7 +2,6 @@
 // rests on how Unicode joins code points, which no proof can see, so lengths.tests checks it.
 
 import unicode
-import ./confusions { Alternatives }
 import ./typos { Slips, Splice, Spot, character_bounds }
 
 pub type Ruler {

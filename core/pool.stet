@@ -30,7 +30,14 @@ pub fn Pool.draw(edit self, edit dice: Dice) -> Size? fails OutOfNumbers {
   drawn
 }
 
-fn Pool.numbers(self) -> List<Size> {
+// Keeps just the numbers that pass the test, in their order.
+pub fn Pool.retain(edit self, is_kept: pure fn(Size) -> Bool) {
+  @listed = @numbers().filter(is_kept)
+  @size = @listed.size
+}
+
+pub fn Pool.numbers(self) -> List<Size> {
+  if not @listed.is_empty() { return @listed[..@size] }
   var numbers = List<Size>.filled_by(@size, at => at)
   for at, number in @moved {
     if at < @size { numbers[at] = number }

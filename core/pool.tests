@@ -1,8 +1,14 @@
-test "a pool gives what a list would, from the same numbers" (seed: Int) {
+test "a pool gives what a list would, from the same numbers" (seed: Int, thinned_at: u8) {
   size = each(0, 1, 2, 31, 32, 33, 64, 500)
   var pool = Pool(size), list = List<Size>.filled_by(size, at => at)
   var dice = Dice.seeded(seed), same_dice = Dice.seeded(seed)
-  for _ in 0..=size { expect pool.draw(edit dice) == same_dice.draw(edit list) }
+  for turn in 0..=size {
+    expect pool.draw(edit dice) == same_dice.draw(edit list) and pool.numbers() == list
+    if turn != thinned_at { continue }
+    pool.retain(number => number % 3 > 0)
+    list.retain(number => number % 3 > 0)
+  }
+
   expect dice.below(1 << 60) == same_dice.below(1 << 60)
 }
 

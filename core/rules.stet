@@ -11,6 +11,7 @@ import ./edits { Record }
 import ./formats { Format, Formats }
 import ./lengths { Ruler }
 import ./pool { Pool, draws_to_empty }
+import ./targets as targeting { Kept, Slots, Targets, is_worth_keeping, take_targets }
 import ./typos { Slips }
 
 pub type Kind =
@@ -50,8 +51,14 @@ pub data Dependency { after: Text, weight: u32 }
 // Makes one mistake, or returns false if no rule can make any. It draws a rule, a field and then a
 // place in the value, and sets aside each that turns out to offer nothing. So the weights hold
 // among the rules that can apply, and the search ends whatever the dice say.
-pub fn add_mistake(edit draft: Draft, rules: [Rule], formats: Formats, edit dice: Dice) -> Bool
-    fails OutOfNumbers {
+pub fn add_mistake(
+  edit draft: Draft,
+  edit kept: Kept,
+  rules: [Rule],
+  slots: [Slots],
+  formats: Formats,
+  edit dice: Dice,
+) -> Bool fails OutOfNumbers {
   claim if succeeds { draft.mistakes.size == old draft.mistakes.size + Int(result) }
   claim draft.has_same_start(old draft)
   claim if (old dice).is_seeded() { succeeds and dice.is_seeded() }
@@ -78,15 +85,30 @@ pub fn add_mistake(edit draft: Draft, rules: [Rule], formats: Formats, edit dice
         or is_done(rule, draft.record, draft.mistakes, draft.protected, formats)
     }
 
-    if try_rule(edit draft, rules[at], formats, edit dice) { return true }
+    rule = rules[at]
+    targets = take_targets(edit kept, at, rule, slots[at], draft)
+    is_made = if rule.kind is :swap_fields {
+      try_swaps(edit draft, rule, targets, formats, edit dice)
+    } else {
+      try_fields(edit draft, rule, targets, formats, edit dice)
+    }
+
+    if is_worth_keeping(rule, draft.original) { kept[at] = targets }
+    if is_made { return true }
     weights[at] = 0
   }
 
   false
 }
 
-fn try_rule(edit draft: Draft, rule: Rule, formats: Formats, edit dice: Dice) -> Bool
-    fails OutOfNumbers {
+// Draws fields until one can be spoiled by itself.
+fn try_fields(
+  edit draft: Draft,
+  rule: Rule,
+  targets: Targets,
+  formats: Formats,
+  edit dice: Dice,
+) -> Bool fails OutOfNumbers {
   claim if succeeds { draft.mistakes.size == old draft.mistakes.size + Int(result) }
   claim draft.has_same_start(old draft)
   claim if (old dice).is_seeded() { succeeds and dice.is_seeded() }
@@ -100,60 +122,55 @@ fn try_rule(edit draft: Draft, rule: Rule, formats: Formats, edit dice: Dice) ->
       and keeps_to(draft.mistakes[draft.mistakes.size - 1], rule, old draft.mistakes, formats)
   }
 
-  var fields = rule.targets(draft)
-  spec targets = fields
-  while dice.draw(edit fields) is some(field) {
-    decreases fields.size
-    invariant identical(draft, old draft)
-    invariant every other in fields { targets.has(other) }
-
-    // A field that's no longer in the pool has nothing to offer.
-    invariant every tried in targets {
-      fields.has(tried)
-        or if rule.kind is :swap_fields {
-          every other in targets {
-            not offers_swap(rule, tried, other, draft.record, draft.mistakes, formats)
-          }
-        } else {
-          offers_no_slip(rule, tried, draft.record, draft.mistakes, formats)
-        }
-    }
-
-    prove covers(rule, field, draft.mistakes)
-    if rule.kind is :swap_fields {
-      // The fields that were drawn before have been tried with this one already.
-      var partners = copy fields
-      while dice.draw(edit partners) is some(partner) {
-        invariant identical(draft, old draft)
-        invariant every other in partners { targets.has(other) }
-        invariant every other in fields {
-          partners.has(other)
-            or not offers_swap(rule, field, other, draft.record, draft.mistakes, formats)
-        }
-
-        if rule.may_swap(field, partner, draft.record, formats)
-            and draft.try_swap(rule.name, field, partner) {
-          return true
-        }
-      }
-
-      prove every other in targets {
-        not offers_swap(rule, field, other, draft.record, draft.mistakes, formats)
-      }
-
-      spec left = fields
-      prove every tried in targets {
-        left.has(tried) or every other in targets {
-          not offers_swap(rule, other, tried, draft.record, draft.mistakes, formats)
-        }
-      }
-
-      drop_partnerless(edit fields, draft.record[field], draft, rule, formats)
-    } else if rule.kind is :wrong_choice {
+  var pool = Pool(targets.count())
+  while pool.draw(edit dice) is some(at) {
+    field = targets.field(at, rule, draft.original)
+    if rule.kind is :wrong_choice {
       if try_choices(edit draft, rule, field, formats, edit dice) { return true }
     } else {
       if try_slips(edit draft, rule, field, formats, edit dice) { return true }
     }
+  }
+
+  false
+}
+
+// Draws fields, and partners for each, until two can be swapped.
+fn try_swaps(
+  edit draft: Draft,
+  rule: Rule,
+  targets: Targets,
+  formats: Formats,
+  edit dice: Dice,
+) -> Bool fails OutOfNumbers {
+  claim if succeeds { draft.mistakes.size == old draft.mistakes.size + Int(result) }
+  claim draft.has_same_start(old draft)
+  claim if (old dice).is_seeded() { succeeds and dice.is_seeded() }
+  claim if succeeds and not result {
+    identical(draft, old draft)
+      and is_done(rule, draft.record, draft.mistakes, draft.protected, formats)
+  }
+
+  claim if succeeds and result {
+    identical(draft.mistakes[..draft.mistakes.size - 1], old draft.mistakes)
+      and keeps_to(draft.mistakes[draft.mistakes.size - 1], rule, old draft.mistakes, formats)
+  }
+
+  var pool = Pool(targets.count())
+  while pool.draw(edit dice) is some(at) {
+    field = targets.field(at, rule, draft.original)
+
+    // The fields that were drawn before have been tried with this one already.
+    var partners = copy pool
+    while partners.draw(edit dice) is some(other) {
+      partner = targets.field(other, rule, draft.original)
+      if rule.may_swap(field, partner, draft.record, formats)
+          and draft.try_swap(rule.name, field, partner) {
+        return true
+      }
+    }
+
+    drop_partnerless(edit pool, targets, draft.record[field], draft, rule, formats)
   }
 
   false
@@ -237,26 +254,19 @@ fn try_value(edit draft: Draft, rule: Rule, field: Str, value: Str, formats: For
 // Drops the fields that hold this value and can't swap with any other in the pool. Many may hold
 // it, as in a form that's mostly empty, and to draw partners for each in turn would try every pair.
 fn drop_partnerless(
-  edit fields: List<Text>,
+  edit pool: Pool,
+  targets: Targets,
   value: Str,
   draft: Draft,
   rule: Rule,
   formats: Formats,
 ) {
-  claim fields.size <= old fields.size
-  claim every kept in fields { (old fields).has(kept) }
-  claim every field in old fields {
-    fields.has(field) or every other in old fields {
-      draft.protected.has(field)
-        or draft.protected.has(other)
-        or not offers_swap(rule, field, other, draft.record, draft.mistakes, formats)
-    }
-  }
-
+  fields = pool.numbers().map(at => targets.field(at, rule, draft.original))
   takers =
     fields.filter(field => draft.can_set(field, value) and rule.may_write(field, value, formats))
   offered = Set.of(takers.map(taker => draft.record[taker]))
-  fields.retain(field => {
+  pool.retain(at => {
+    field = targets.field(at, rule, draft.original)
     draft.record[field] != value
       or offered.any(offer => draft.can_set(field, offer) and rule.may_write(field, offer, formats))
   })
@@ -291,23 +301,6 @@ fn Rule.weight_in(self, draft: Draft) -> u32 {
 
   met = @dependencies.first_where(dependency => draft.has_mistake_by(dependency.after))
   met?.weight else @weight
-}
-
-// The fields of this record that the rule may damage, each as often as the rule names it.
-fn Rule.targets(self, draft: Draft) -> List<Text> {
-  claim every field: Text {
-    result.has(field) == may_damage(self, field, draft.record, draft.mistakes, draft.protected)
-  }
-
-  var fields = @fields else draft.record.keys()
-  fields.retain(field => draft.record.has(field) and not draft.protected.has(field))
-  match @field_state {
-    :either => {}
-    :clean => fields.retain(field => not draft.is_damaged(field))
-    :damaged => fields.retain(field => draft.is_damaged(field))
-  }
-
-  fields
 }
 
 // The ways that this kind of mistake can spoil one value by itself, whether or not they'd fit.

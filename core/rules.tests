@@ -1,15 +1,22 @@
 import ./edits { Mistake }
 import ./formats { Format }
+import ./targets { slots_of }
 
 const ann: Record = Map.of_pairs([("id", "7"), ("first", "Ann"), ("last", "Lee"), ("note", "")])
 const only_id: Set<Text> = Set.of(["id"])
+
+// Makes one mistake, knowing nothing from any earlier search.
+fn add_one(edit draft: Draft, rules: [Rule], formats: Formats, edit dice: Dice) -> Bool {
+  var kept = Kept()
+  add_mistake(edit draft, edit kept, rules, rules.map(rule => slots_of(rule)), formats, edit dice)
+}
 
 // Makes one mistake in each of many drafts, and counts them by a key.
 fn tally(rules: [Rule], key: fn(Draft) -> Text) -> Map<Text, Int> {
   var counts = Map<Text, Int>(), dice = Dice.seeded(1)
   for _ in 0..2000 {
     var draft = Draft(ann, only_id)
-    expect add_mistake(edit draft, rules, Map(), edit dice)
+    expect add_one(edit draft, rules, Map(), edit dice)
     counts.increment(key(draft))
   }
 
@@ -19,7 +26,7 @@ fn tally(rules: [Rule], key: fn(Draft) -> Text) -> Map<Text, Int> {
 test "the numbers choose a rule, a field and a place" {
   rules = [Rule { name: "blank", kind: :blank }, Rule { name: "repeat", kind: :repeat }]
   var draft = Draft(ann, only_id), dice = Dice.of_numbers([1, 1, 0])
-  expect add_mistake(edit draft, rules, Map(), edit dice)
+  expect add_one(edit draft, rules, Map(), edit dice)
   expect draft.record.values() == ["7", "Ann", "LLee", ""]
 }
 
@@ -67,7 +74,7 @@ test "a field that's named more than once is in more swaps, but never with itsel
 test "finding that a wide record has nothing to swap doesn't try every pair" {
   empty_form: Record = Map.of_pairs(List.filled_by(1000, at => ("field {at}", "")))
   var draft = Draft(empty_form, only_id), dice = Dice.of_numbers(List.filled(2000, u64(7)))
-  expect not add_mistake(edit draft, [Rule { name: "swap", kind: :swap_fields }], Map(), edit dice)
+  expect not add_one(edit draft, [Rule { name: "swap", kind: :swap_fields }], Map(), edit dice)
 }
 
 test "finding that weighted fields have nothing to swap doesn't try every pair" {
@@ -75,22 +82,22 @@ test "finding that weighted fields have nothing to swap doesn't try every pair" 
   rules = [Rule { name: "swap", kind: :swap_fields, fields }]
   var draft = Draft(ann, only_id), dice = Dice.of_numbers(List.filled(2000, u64(7)))
   expect draft.try_swap("swap", "first", "last")
-  expect not add_mistake(edit draft, rules, Map(), edit dice)
+  expect not add_one(edit draft, rules, Map(), edit dice)
 }
 
 test "a record runs out of mistakes, even with dice that always say the same" {
   rules = [Rule { name: "blank", kind: :blank }]
   var draft = Draft(ann, only_id), dice = Dice.of_numbers(List.filled(9, u64(each(0..6))))
-  expect add_mistake(edit draft, rules, Map(), edit dice)
-    and add_mistake(edit draft, rules, Map(), edit dice)
-  expect not add_mistake(edit draft, rules, Map(), edit dice)
+  expect add_one(edit draft, rules, Map(), edit dice)
+    and add_one(edit draft, rules, Map(), edit dice)
+  expect not add_one(edit draft, rules, Map(), edit dice)
   expect draft.record.values() == ["7", "", "", ""]
 }
 
 // Makes mistakes in one draft until it has `count` or can take no more.
 fn mistakes_by(rules: [Rule], count: Int, seed: Int) -> List<Mistake> {
   var draft = Draft(ann, only_id), dice = Dice.seeded(seed)
-  while draft.mistakes.size < count and add_mistake(edit draft, rules, Map(), edit dice) {}
+  while draft.mistakes.size < count and add_one(edit draft, rules, Map(), edit dice) {}
   draft.mistakes
 }
 
@@ -153,10 +160,5 @@ test "finding that formats rule out every swap of equal values doesn't try every
   record: Record = Map.of_pairs(List.filled_by(1000, at => ("field {at}", "{at % 2}")))
   formats = Map.of(record.keys(), field => (field, Format.choice([record[field]])))
   var draft = Draft(record, only_id), dice = Dice.of_numbers(List.filled(2000, u64(7)))
-  expect not add_mistake(
-    edit draft,
-    [Rule { name: "swap", kind: :swap_fields }],
-    formats,
-    edit dice,
-  )
+  expect not add_one(edit draft, [Rule { name: "swap", kind: :swap_fields }], formats, edit dice)
 }

@@ -6,7 +6,9 @@ import ../core/confusions { Confusions }
 import ../core/dice { Dice }
 import ../core/draft { Draft }
 import ../core/edits { Record }
+import ../core/formats { Formats }
 import ../core/rules { FieldState, Kind, Rule, add_mistake }
+import ../core/targets { Kept, slots_of }
 
 const width = 100
 const values: List<Text> = ["", "0", "1", "0 1"]
@@ -22,6 +24,12 @@ const kinds: List<Kind> = [
   :blank,
   :swap_fields,
 ]
+
+// Makes one mistake, knowing nothing from any earlier search.
+fn add_one(edit draft: Draft, rules: [Rule], formats: Formats, edit dice: Dice) -> Bool {
+  var kept = Kept()
+  add_mistake(edit draft, edit kept, rules, rules.map(rule => slots_of(rule)), formats, edit dice)
+}
 
 fn pick<T: Copy>(edit rng: random.Rng, items: [T]) -> T { items[rng.below(items.size)] }
 
@@ -51,12 +59,12 @@ test "any rule finds a mistake, or gives up, in a few steps for each field" (see
   var draft = Draft(clean, protected)
   earlier = any_rule(edit rng, pick(edit rng, kinds))
   for _ in 0..pick(edit rng, [0, 1, width - 1, width]) {
-    if not add_mistake(edit draft, [earlier], Map(), edit dice) { break }
+    if not add_one(edit draft, [earlier], Map(), edit dice) { break }
   }
 
   numbers = List.filled_by(10 * width, _ => rng.next())
   for kind in kinds {
     var attempt = copy draft, counted = Dice.of_numbers(numbers)
-    expect add_mistake(edit attempt, [any_rule(edit rng, kind)], Map(), edit counted) succeeds
+    expect add_one(edit attempt, [any_rule(edit rng, kind)], Map(), edit counted) succeeds
   }
 }
