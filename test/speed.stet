@@ -162,6 +162,34 @@ fn wide_records_with_any_rule(edit rng: random.Rng) {
   }
 }
 
+const keyboard = Confusions.of_keyboard(["qwertyuiop", "asdfghjkl", "zxcvbnm"])
+
+const opinions: List<Text> = [
+  "Strongly disagree",
+  "Somewhat disagree",
+  "Neither agree nor disagree",
+  "Somewhat agree",
+  "Strongly agree",
+]
+
+// Records of 100 fields, with a value for each record and field.
+fn survey(count: Size, answer: fn(Size, Size) -> Text) -> List<Record> {
+  List.filled_by(count, row => {
+    Map.of_pairs(List.filled_by(100, at => ("question {at}", answer(row, at))))
+  })
+}
+
+fn survey_with_typo_rules() {
+  case = "a survey with typo rules"
+  clean = survey(10_000, (row, at) => opinions[(row + at) % 5])
+  formats = Map.of(clean[0].keys(), field => (field, Format.choice(opinions)))
+  rules = rules_of([:confuse(keyboard), :stray(keyboard), :omit, :transpose, :wrong_choice])
+  dirty = run_pinned(case, clean, Plan { rules, budget: 100_000, formats }, "ead3cda76df843db")
+  if dirty.answers.any(answer => answer.mistakes.any(mistake => mistake.rule != "rule 4")) {
+    fail WrongResult { case }
+  }
+}
+
 fn main() {
   var rng = random.new(1)
   wide_records_with_any_rule(edit rng)
@@ -171,4 +199,5 @@ fn main() {
   notes_at_their_limit(200, 4000, 400, "290e154f1f195a7f")
   notes_at_their_limit(10_000, 255, 30_000, "83b2ef9674208565")
   wide_records()
+  survey_with_typo_rules()
 }

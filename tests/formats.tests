@@ -67,6 +67,11 @@ test "the one slip that fits is found among many that don't" (seed: Int) {
   expect values_of(dirty) == [only] and dirty.shortfall == 1
 }
 
+test "a typo can turn one choice into another" (seed: Int) {
+  plan = plan_for("x", Format.choice(["form", "from", "farm"]), [transpose], 1)
+  expect values_of(run(column("x", ["form"]), plan, seed)) == ["from"]
+}
+
 test "a stray that joins a character fits a value that's at its limit" {
   table = Confusions.of_pairs([("n", "m"), ("e", "\u{301}")])
   plan = plan_for("x", Format.length(4), [Rule { name: "stray", kind: :stray(table) }], 1)
