@@ -190,8 +190,46 @@ fn survey_with_typo_rules() {
   }
 }
 
+// A rule that has found nothing in a field, or in one of its choices, shouldn't search it again.
+fn rules_that_seldom_apply(edit rng: random.Rng) {
+  typos = rules_of([:confuse(keyboard), :stray(keyboard), :omit, :repeat, :transpose, :swap_words])
+  for repeats in [1, 2, 8] {
+    for has_comment in [false, true] {
+      choices =
+        List.filled_by(100, at => opinions.map(opinion => "{opinion} (Q{at}) ".repeat(repeats)))
+      clean = survey(1000, (_, at) => pick(edit rng, choices[at]))
+      var formats =
+        Map.of_pairs(List.filled_by(100, at => ("question {at}", Format.choice(choices[at]))))
+      if has_comment { formats.swap_remove("question 99") }
+      rules = typos.map(rule => Rule { ..rule, weight: pick(edit rng, [u32(1), 20]) })
+        + [Rule { name: "wrong choice", kind: :wrong_choice }]
+      _ = run(
+        "a survey with {repeats}-part choices",
+        clean,
+        Plan { rules, budget: 10_000, formats },
+        limit: 3s,
+      )
+    }
+  }
+
+  // No two of these values are the same.
+  codes = survey(1000, (row, at) => "ref-{(100 * row + at).zero_pad(6)}")
+  formats = Map.of(codes[0].keys(), field => (field, Format.masks(["ref-######"])))
+  _ = run("a form of codes", codes, Plan { rules: typos, budget: 10_000, formats }, limit: 3s)
+
+  // These have no letters, words or choices.
+  rules = typos + [Rule { name: "wrong choice", kind: :wrong_choice }]
+  _ = run(
+    "wide records, rules that never apply",
+    genes(10),
+    Plan { rules, budget: 20_000 },
+    limit: 3s,
+  )
+}
+
 fn main() {
   var rng = random.new(1)
+  rules_that_seldom_apply(edit rng)
   wide_records_with_any_rule(edit rng)
   long_values_at_their_limits(edit rng)
   large_tables(edit rng)
