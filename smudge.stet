@@ -12,8 +12,8 @@ import ./core/formats
 import ./core/lineup { Origin, line_up }
 import ./core/misfits as unfit { find_misfits }
 import ./core/plan as plans
-import ./core/rules { add_mistake }
-import ./core/targets { Kept, slots_of }
+import ./core/rules { add_mistake, notes_on }
+import ./core/targets { Kept }
 
 pub type Record = edits.Record
 pub type Plan = plans.Plan
@@ -297,8 +297,7 @@ fn spread(
     every at in old open { is_full_or_exhausted(drafts[at], limit, plan) }
   }
 
-  slots = plan.rules.map(rule => slots_of(rule))
-  var kept = List.filled(drafts.size, Kept())
+  var kept = List.filled(drafts.size, Kept()), notes = notes_on(plan.rules)
 
   // Only a record's own mistakes affect what it can take, so one that can take no more is done.
   var unspent = budget
@@ -320,7 +319,7 @@ fn spread(
           edit chosen,
           edit kept[open[pick]],
           plan.rules,
-          slots,
+          edit notes,
           plan.formats,
           edit dice,
         ) {

@@ -46,28 +46,21 @@ pub fn Draft.has_mistake_by(self, rule: Str) -> Bool {
   @mistakes.any(mistake => mistake.rule == rule)
 }
 
-// Gives a field a new value, and lists that as a mistake. Returns false, and does nothing, if the
-// field can't take that value.
-pub fn Draft.try_set(edit self, rule: Str, field: Str, value: Str) -> Bool {
-  claim result == (old self).can_set(field, value)
-  claim result == (not @protected.has(field) and is_new(field, value, old @record, old @mistakes))
-  claim result or identical(self, old self)
-  claim @mistakes.size == old @mistakes.size + Int(result)
-  claim if result {
-    identical(
-      @mistakes,
-      old @mistakes
-        + [Mistake { rule, edits: [Edit { field, before: (old @record)[field], after: value }] }],
-    )
-  }
+// Gives a field a new value, and lists that as a mistake.
+pub fn Draft.set(edit self, rule: Str, field: Str, take value: Text) {
+  proved require not @protected.has(field) and is_new(field, value, @record, @mistakes)
 
-  if not @can_set(field, value) { return false }
+  claim identical(
+    @mistakes,
+    old @mistakes
+      + [Mistake { rule, edits: [Edit { field, before: (old @record)[field], after: old value }] }],
+  )
+
   change = Edit { field, before: @record[field], after: value }
   spec earlier = SpecMap.of(@record)
   apply(edit @record, change)
   prove identical(reverted(SpecMap.of(@record), [change]), some(earlier))
   @mistakes.push(Mistake { rule, edits: [change] })
-  true
 }
 
 // Exchanges two fields' values, and lists that as one mistake. Returns false, and does nothing,

@@ -3,6 +3,13 @@ import ./edits { undo }
 const ann: Record = Map.of_pairs([("id", "7"), ("first", "Ann"), ("last", "Lee"), ("nick", "Ann")])
 const only_id: Set<Text> = Set.of(["id"])
 
+// Returns false, and does nothing, if the field can't take the value.
+fn Draft.try_set(edit self, rule: Str, field: Str, value: Str) -> Bool {
+  if not @can_set(field, value) { return false }
+  @set(rule, field, value)
+  true
+}
+
 test "each mistake works on what the last one left, and is listed" {
   var draft = Draft(ann, only_id)
   expect draft.try_set("typo", "first", "Amn")

@@ -9,10 +9,10 @@ import ./dice { Dice, OutOfNumbers }
 import ./draft { Draft }
 import ./edits { Record }
 import ./formats { Format, Formats }
-import ./lengths { Ruler }
-import ./pool { Pool, draws_to_empty }
-import ./targets as targeting { Kept, Slots, Targets, is_worth_keeping, take_targets }
+import ./pool { Pool }
+import ./targets as targeting { Kept, Slots, Targets, is_worth_keeping, slots_of, take_targets }
 import ./typos { Slips }
+import ./values { DeadEnds, find_value }
 
 pub type Kind =
   | confuse(Confusions)  // "Arne" becomes "Ame".
@@ -48,6 +48,13 @@ pub type FieldState = either | clean | damaged
 // A rule's weight in a record once the rule named `after` has made a mistake there.
 pub data Dependency { after: Text, weight: u32 }
 
+// What's known about a rule, in whichever record it's drawn.
+pub data RuleNotes { slots: Slots, dead_ends: DeadEnds }
+
+pub fn notes_on(rules: [Rule]) -> List<RuleNotes> {
+  rules.map(rule => RuleNotes { slots: slots_of(rule), dead_ends: Map() })
+}
+
 // Makes one mistake, or returns false if no rule can make any. It draws a rule, a field and then a
 // place in the value, and sets aside each that turns out to offer nothing. So the weights hold
 // among the rules that can apply, and the search ends whatever the dice say.
@@ -55,7 +62,7 @@ pub fn add_mistake(
   edit draft: Draft,
   edit kept: Kept,
   rules: [Rule],
-  slots: [Slots],
+  edit notes: [RuleNotes],
   formats: Formats,
   edit dice: Dice,
 ) -> Bool fails OutOfNumbers {
@@ -86,11 +93,11 @@ pub fn add_mistake(
     }
 
     rule = rules[at]
-    targets = take_targets(edit kept, at, rule, slots[at], draft)
+    targets = take_targets(edit kept, at, rule, notes[at].slots, draft)
     is_made = if rule.kind is :swap_fields {
       try_swaps(edit draft, rule, targets, formats, edit dice)
     } else {
-      try_fields(edit draft, rule, targets, formats, edit dice)
+      try_fields(edit draft, rule, targets, formats, edit notes[at].dead_ends, edit dice)
     }
 
     if is_worth_keeping(rule, draft.original) { kept[at] = targets }
@@ -107,6 +114,7 @@ fn try_fields(
   rule: Rule,
   targets: Targets,
   formats: Formats,
+  edit dead_ends: DeadEnds,
   edit dice: Dice,
 ) -> Bool fails OutOfNumbers {
   claim if succeeds { draft.mistakes.size == old draft.mistakes.size + Int(result) }
@@ -125,10 +133,9 @@ fn try_fields(
   var pool = Pool(targets.count())
   while pool.draw(edit dice) is some(at) {
     field = targets.field(at, rule, draft.original)
-    if rule.kind is :wrong_choice {
-      if try_choices(edit draft, rule, field, formats, edit dice) { return true }
-    } else {
-      if try_slips(edit draft, rule, field, formats, edit dice) { return true }
+    if find_value(rule, field, draft, formats, edit dead_ends, edit dice) is :found(value) {
+      draft.set(rule.name, field, value)
+      return true
     }
   }
 
@@ -176,81 +183,6 @@ fn try_swaps(
   false
 }
 
-// Draws from the value's slips until one is allowed, so each allowed one is equally likely.
-fn try_slips(edit draft: Draft, rule: Rule, field: Str, formats: Formats, edit dice: Dice) -> Bool
-    fails OutOfNumbers {
-  value = copy draft.record[field]
-  slips = rule.kind.slips(value, formats.get(field))
-  var pool = Pool(slips.size)
-
-  // The first draw usually serves, so the value isn't measured for that.
-  first = pool.draw(edit dice) else return false
-  if try_value(edit draft, rule, field, slips.at(first).build(), formats) { return true }
-  ruler = rule.ruler(slips, formats.get(field))
-  if ruler is some(known) and known.rules_out_all {
-    dice.skip(draws_to_empty(pool.size))
-    return false
-  }
-
-  while pool.draw(edit dice) is some(number) {
-    if ruler is some(known) and known.rules_out(number) { continue }
-    if try_value(edit draft, rule, field, slips.at(number).build(), formats) { return true }
-  }
-
-  false
-}
-
-// Draws from the field's choices until one is allowed, so each allowed one is equally likely.
-fn try_choices(edit draft: Draft, rule: Rule, field: Str, formats: Formats, edit dice: Dice) -> Bool
-    fails OutOfNumbers {
-  proved require not draft.protected.has(field)
-
-  claim if succeeds { draft.mistakes.size == old draft.mistakes.size + Int(result) }
-  claim draft.has_same_start(old draft)
-  claim if (old dice).is_seeded() { succeeds and dice.is_seeded() }
-  claim if succeeds and not result {
-    identical(draft, old draft)
-      and offers_no_choice(rule, field, draft.record, draft.mistakes, formats)
-  }
-
-  claim if succeeds
-      and result
-      and rule.kind is :wrong_choice
-      and covers(rule, field, old draft.mistakes) {
-    identical(draft.mistakes[..draft.mistakes.size - 1], old draft.mistakes)
-      and keeps_to(draft.mistakes[draft.mistakes.size - 1], rule, old draft.mistakes, formats)
-  }
-
-  format = formats.get(field) else return false
-  :choice(choices) = format.shape else return false
-
-  // The list may be long, and then the first draw nearly always serves, so it's not copied for
-  // that.
-  first = dice.below(choices.size)
-  if try_value(edit draft, rule, field, choices.key_at(first), formats) { return true }
-  var rest = choices.keys()
-  _ = rest.swap_remove(first)
-  while dice.draw(edit rest) is some(choice) {
-    invariant identical(draft, old draft)
-    invariant every other in rest { choices.has(other) }
-    invariant every other in choices {
-      rest.has(other) or not offers(rule, field, other, draft.record, draft.mistakes, formats)
-    }
-
-    if try_value(edit draft, rule, field, choice, formats) { return true }
-  }
-
-  false
-}
-
-fn try_value(edit draft: Draft, rule: Rule, field: Str, value: Str, formats: Formats) -> Bool {
-  claim result
-    == (not draft.protected.has(field)
-      and offers(rule, field, value, old draft.record, old draft.mistakes, formats))
-
-  rule.may_write(field, value, formats) and draft.try_set(rule.name, field, value)
-}
-
 // Drops the fields that hold this value and can't swap with any other in the pool. Many may hold
 // it, as in a form that's mostly empty, and to draw partners for each in turn would try every pair.
 fn drop_partnerless(
@@ -273,7 +205,7 @@ fn drop_partnerless(
 }
 
 // Whether the formats let this rule write this value in this field.
-inline fn Rule.may_write(self, field: Str, value: Str, formats: Formats) -> Bool {
+internal inline fn Rule.may_write(self, field: Str, value: Str, formats: Formats) -> Bool {
   claim result == suits(self, field, value, formats)
 
   formats.is_empty() or @ignores_formats or (formats.get(field)?.fits(value) else true)
@@ -288,12 +220,6 @@ fn Rule.may_swap(self, left: Str, right: Str, record: Record, formats: Formats) 
 
   formats.is_empty()
     or @may_write(left, record[right], formats) and @may_write(right, record[left], formats)
-}
-
-// A ruler for these slips, if the rule has to keep them to a length.
-fn Rule.ruler(self, slips: read Slips, format: read Format?) -> Ruler? {
-  :length(limit) = (try format).shape else return none
-  if @ignores_formats { none } else { Ruler(slips, limit) }
 }
 
 fn Rule.weight_in(self, draft: Draft) -> u32 {

@@ -1,14 +1,13 @@
 import ./edits { Mistake }
 import ./formats { Format }
-import ./targets { slots_of }
 
 const ann: Record = Map.of_pairs([("id", "7"), ("first", "Ann"), ("last", "Lee"), ("note", "")])
 const only_id: Set<Text> = Set.of(["id"])
 
 // Makes one mistake, knowing nothing from any earlier search.
 fn add_one(edit draft: Draft, rules: [Rule], formats: Formats, edit dice: Dice) -> Bool {
-  var kept = Kept()
-  add_mistake(edit draft, edit kept, rules, rules.map(rule => slots_of(rule)), formats, edit dice)
+  var kept = Kept(), notes = notes_on(rules)
+  add_mistake(edit draft, edit kept, rules, edit notes, formats, edit dice)
 }
 
 // Makes one mistake in each of many drafts, and counts them by a key.
@@ -131,9 +130,12 @@ test "a dependency's weight replaces the rule's own" {
   }
 
   var draft = Draft(ann, only_id)
-  expect draft.try_set("other", "first", "Amn") and rule.weight_in(draft) == 2
-  expect draft.try_set("typo", "first", "Amm") and rule.weight_in(draft) == 9
-  expect draft.try_set("other", "last", "Le") and rule.weight_in(draft) == 9
+  draft.set("other", "first", "Amn")
+  expect rule.weight_in(draft) == 2
+  draft.set("typo", "first", "Amm")
+  expect rule.weight_in(draft) == 9
+  draft.set("other", "last", "Le")
+  expect rule.weight_in(draft) == 9
 }
 
 test "a dependency is only met by the rule with exactly that name" {
@@ -141,7 +143,7 @@ test "a dependency is only met by the rule with exactly that name" {
   (made_by, after) = (names[each(0..7)], names[each(0..7)])
   rule = Rule { name: "omit", kind: :omit, dependencies: [Dependency { after, weight: 9 }] }
   var draft = Draft(ann, only_id)
-  expect draft.try_set(made_by, "first", "Amn")
+  draft.set(made_by, "first", "Amn")
   expect rule.weight_in(draft) == if made_by == after { 9 } else { 1 }
 }
 

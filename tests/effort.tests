@@ -7,8 +7,8 @@ import ../core/dice { Dice }
 import ../core/draft { Draft }
 import ../core/edits { Record }
 import ../core/formats { Formats }
-import ../core/rules { FieldState, Kind, Rule, add_mistake }
-import ../core/targets { Kept, slots_of }
+import ../core/rules { FieldState, Kind, Rule, add_mistake, notes_on }
+import ../core/targets { Kept }
 
 const width = 100
 const values: List<Text> = ["", "0", "1", "0 1"]
@@ -27,8 +27,8 @@ const kinds: List<Kind> = [
 
 // Makes one mistake, knowing nothing from any earlier search.
 fn add_one(edit draft: Draft, rules: [Rule], formats: Formats, edit dice: Dice) -> Bool {
-  var kept = Kept()
-  add_mistake(edit draft, edit kept, rules, rules.map(rule => slots_of(rule)), formats, edit dice)
+  var kept = Kept(), notes = notes_on(rules)
+  add_mistake(edit draft, edit kept, rules, edit notes, formats, edit dice)
 }
 
 fn pick<T: Copy>(edit rng: random.Rng, items: [T]) -> T { items[rng.below(items.size)] }
