@@ -12,7 +12,7 @@ import ./formats { Format, Formats }
 import ./pool { Pool }
 import ./targets as targeting { Kept, Slots, Targets, is_worth_keeping, slots_of, take_targets }
 import ./typos { Slips }
-import ./values { DeadEnds, find_value }
+import ./values { DeadEnds }
 
 pub type Kind =
   | confuse(Confusions)  // "Arne" becomes "Ame".
@@ -93,50 +93,20 @@ pub fn add_mistake(
     }
 
     rule = rules[at]
-    targets = take_targets(edit kept, at, rule, notes[at].slots, draft)
+    var targets = take_targets(edit kept, at, rule, edit notes[at], draft, formats)
     is_made = if rule.kind is :swap_fields {
       try_swaps(edit draft, rule, targets, formats, edit dice)
+    } else if targets.find_edit(rule, draft, formats, edit notes[at].dead_ends, edit dice)
+        is some((field, value)) {
+      draft.set(rule.name, field, value)
+      true
     } else {
-      try_fields(edit draft, rule, targets, formats, edit notes[at].dead_ends, edit dice)
+      false
     }
 
     if is_worth_keeping(rule, draft.original) { kept[at] = targets }
     if is_made { return true }
     weights[at] = 0
-  }
-
-  false
-}
-
-// Draws fields until one can be spoiled by itself.
-fn try_fields(
-  edit draft: Draft,
-  rule: Rule,
-  targets: Targets,
-  formats: Formats,
-  edit dead_ends: DeadEnds,
-  edit dice: Dice,
-) -> Bool fails OutOfNumbers {
-  claim if succeeds { draft.mistakes.size == old draft.mistakes.size + Int(result) }
-  claim draft.has_same_start(old draft)
-  claim if (old dice).is_seeded() { succeeds and dice.is_seeded() }
-  claim if succeeds and not result {
-    identical(draft, old draft)
-      and is_done(rule, draft.record, draft.mistakes, draft.protected, formats)
-  }
-
-  claim if succeeds and result {
-    identical(draft.mistakes[..draft.mistakes.size - 1], old draft.mistakes)
-      and keeps_to(draft.mistakes[draft.mistakes.size - 1], rule, old draft.mistakes, formats)
-  }
-
-  var pool = Pool(targets.count())
-  while pool.draw(edit dice) is some(at) {
-    field = targets.field(at, rule, draft.original)
-    if find_value(rule, field, draft, formats, edit dead_ends, edit dice) is :found(value) {
-      draft.set(rule.name, field, value)
-      return true
-    }
   }
 
   false

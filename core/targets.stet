@@ -1,16 +1,26 @@
-// The fields that a rule may damage in one record. Listing them for each mistake would take most of
-// the time in a wide record, so there the list is kept, and brought up to date when it's next used.
+// The fields that a rule may damage in one record, and which of them have nothing to offer. Finding
+// that out for each mistake would take most of the time in a wide record, so there it's kept, and
+// brought up to date when the rule is next drawn.
 //
 // A field is known by its slot: a position in the rule's `fields`, or in the record if that's none.
 
+import ./dice { Dice, OutOfNumbers }
 import ./draft { Draft }
 import ./edits { Record }
-import ./rules { Rule }
+import ./formats { Formats }
+import ./pool { Pool, draws_to_empty }
+import ./rules { Rule, RuleNotes }
+import ./values { DeadEnds, find_value }
 
 pub type Targets {
   // The slots that the rule may damage, in rising order.
   open: List<u32>,
-  // How many of the record's mistakes that takes into account.
+  // For each slot where a search found nothing, the count of random numbers that it used.
+  costs: List<Size?> = [],
+  total_cost: Size = 0,
+  // Whether every open slot is one of those.
+  is_barren: Bool = false,
+  // How many of the record's mistakes all that takes into account.
   seen: Size,
 }
 
@@ -33,7 +43,14 @@ pub fn slots_of(rule: Rule) -> Slots {
 }
 
 // Takes out the list that was kept for the rule at this position, or makes one.
-pub fn take_targets(edit kept: Kept, at: Size, rule: Rule, slots: Slots, draft: Draft) -> Targets {
+pub fn take_targets(
+  edit kept: Kept,
+  at: Size,
+  rule: Rule,
+  edit notes: RuleNotes,
+  draft: Draft,
+  formats: Formats,
+) -> Targets {
   var targets = kept.swap_remove(at) else return Targets(rule, draft)
   missed = draft.mistakes[targets.seen..]
   if missed.size > slot_count(rule, draft.original) / 2 { return Targets(rule, draft) }
@@ -41,9 +58,11 @@ pub fn take_targets(edit kept: Kept, at: Size, rule: Rule, slots: Slots, draft: 
     for change in mistake.edits {
       if rule.fields is none {
         slot = draft.original.position(change.field) else panic("a mistake adds no field")
-        targets.refresh(slot, rule, draft)
-      } else if slots.get(change.field) is some(named) {
-        for slot in named { targets.refresh(slot, rule, draft) }
+        targets.refresh(slot, rule, draft, formats, edit notes.dead_ends)
+      } else if notes.slots.get(change.field) is some(named) {
+        for slot in named {
+          targets.refresh(slot, rule, draft, formats, edit notes.dead_ends)
+        }
       }
     }
   }
@@ -65,11 +84,77 @@ fn Targets.new(rule: Rule, draft: Draft) -> Targets {
   Targets { open, seen: draft.mistakes.size }
 }
 
-fn Targets.refresh(edit self, slot: Size, rule: Rule, draft: Draft) {
+// Takes in a change to this slot's field.
+fn Targets.refresh(
+  edit self,
+  slot: Size,
+  rule: Rule,
+  draft: Draft,
+  formats: Formats,
+  edit dead_ends: DeadEnds,
+) {
+  if @costs.get(slot) is some(some(cost)) {
+    @total_cost -= cost
+    @costs[slot] = none
+  }
+
   at = @open.partition_point(other => other < slot)
-  is_listed = @open.get(at) == u32(slot)
-  if is_open(slot, rule, draft) == is_listed { return }
-  if is_listed { _ = @open.remove(at) } else { @open.insert(at, u32(slot)) }
+  was_open = @open.get(at) == u32(slot)
+  if not is_open(slot, rule, draft) {
+    if was_open { _ = @open.remove(at) }
+    return
+  }
+
+  if not was_open { @open.insert(at, u32(slot)) }
+  if not @is_barren { return }
+
+  // If this field has nothing to offer either, none need be drawn. Any dice will do to find out.
+  var dice = Dice.seeded(0)
+  field = field_in(slot, rule, draft.original)
+  outcome = find_value(rule, field, draft, formats, edit dead_ends, edit dice) catch _ {
+    panic("seeded dice never run out")
+  }
+
+  if outcome is :nothing(cost) { @set_cost(slot, cost) } else { @is_barren = false }
+}
+
+// Draws fields until one can be spoiled by itself, and returns it with its new value.
+pub fn Targets.find_edit(
+  edit self,
+  rule: Rule,
+  draft: Draft,
+  formats: Formats,
+  edit dead_ends: DeadEnds,
+  edit dice: Dice,
+) -> (Text, Text)? fails OutOfNumbers {
+  if @is_barren {
+    dice.skip(draws_to_empty(@open.size) + @total_cost)
+    return none
+  }
+
+  var pool = Pool(@open.size)
+  while pool.draw(edit dice) is some(at) {
+    slot = @open[at]
+    if @costs.get(slot) is some(some(cost)) {
+      dice.skip(cost)
+      continue
+    }
+
+    field = field_in(slot, rule, draft.original)
+    match take find_value(rule, field, draft, formats, edit dead_ends, edit dice) {
+      :found(value) => return (field, value)
+      :nothing(cost) => if is_worth_keeping(rule, draft.original) { @set_cost(slot, cost) }
+    }
+  }
+
+  @is_barren = true
+  none
+}
+
+fn Targets.set_cost(edit self, slot: Size, cost: Size) {
+  @costs.grow_to(slot + 1, none)
+  @costs[slot] = cost
+  @total_cost += cost
 }
 
 // How many there are. A field counts as often as the rule names it.
