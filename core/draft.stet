@@ -63,31 +63,25 @@ pub fn Draft.set(edit self, rule: Str, field: Str, take value: Text) {
   @mistakes.push(Mistake { rule, edits: [change] })
 }
 
-// Exchanges two fields' values, and lists that as one mistake. Returns false, and does nothing,
-// unless each field can take the other's value.
-pub fn Draft.try_swap(edit self, rule: Str, left: Str, right: Str) -> Bool {
-  claim result
-    == (not @protected.has(left)
-      and not @protected.has(right)
-      and can_swap(left, right, old @record, old @mistakes))
-  claim result or identical(self, old self)
-  claim @mistakes.size == old @mistakes.size + Int(result)
-  claim if result {
-    spec was = old @record
-    spec swap = Mistake {
-      rule,
-      edits: [
-        Edit { field: left, before: was[left], after: was[right] },
-        Edit { field: right, before: was[right], after: was[left] },
-      ],
-    }
+// Exchanges two fields' values, and lists that as one mistake.
+pub fn Draft.swap(edit self, rule: Str, left: Str, right: Str) {
+  proved require not @protected.has(left)
+    and not @protected.has(right)
+    and can_swap(left, right, @record, @mistakes)
 
-    identical(@mistakes, old @mistakes + [swap])
+  spec was = old @record
+  spec swap = Mistake {
+    rule,
+    edits: [
+      Edit { field: left, before: was[left], after: was[right] },
+      Edit { field: right, before: was[right], after: was[left] },
+    ],
   }
 
-  left_value = @record.get(left) else return false
-  right_value = @record.get(right) else return false
-  if not (@can_set(left, right_value) and @can_set(right, left_value)) { return false }
+  claim identical(@mistakes, old @mistakes + [swap])
+
+  left_value = @record[left]
+  right_value = @record[right]
   edits: List<Edit> = [
     Edit { field: left, before: left_value, after: right_value },
     Edit { field: right, before: right_value, after: left_value },
@@ -100,7 +94,6 @@ pub fn Draft.try_swap(edit self, rule: Str, left: Str, right: Str) -> Bool {
   prove identical(reverted(SpecMap.of(@record), edits), some(earlier))
   @mistakes.push(Mistake { rule, edits })
   prove identical(@mistakes[..@mistakes.size - 1], old @mistakes)
-  true
 }
 
 // Sets the edit's field, in a way that setting it back would undo exactly.
@@ -123,7 +116,8 @@ pub fn Draft.can_set(self, field: Str, value: Str) -> Bool {
   if @protected.has(field) or value == current { return false }
 
   // A wide record may have thousands of mistakes, and none of them is in a field that's clean.
-  @mistakes.is_empty() or @original.get(field) == current or not has_held(@mistakes, field, value)
+  if @mistakes.size > 16 and @original.get(field) == current { return true }
+  not has_held(@mistakes, field, value)
 }
 
 fn has_held(mistakes: [Mistake], field: Str, value: Str) -> Bool {

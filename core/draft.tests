@@ -3,10 +3,18 @@ import ./edits { undo }
 const ann: Record = Map.of_pairs([("id", "7"), ("first", "Ann"), ("last", "Lee"), ("nick", "Ann")])
 const only_id: Set<Text> = Set.of(["id"])
 
-// Returns false, and does nothing, if the field can't take the value.
+// These two return false, and do nothing, if a field can't take its new value.
 fn Draft.try_set(edit self, rule: Str, field: Str, value: Str) -> Bool {
   if not @can_set(field, value) { return false }
   @set(rule, field, value)
+  true
+}
+
+fn Draft.try_swap(edit self, rule: Str, left: Str, right: Str) -> Bool {
+  left_value = @record.get(left) else return false
+  right_value = @record.get(right) else return false
+  if not (@can_set(left, right_value) and @can_set(right, left_value)) { return false }
+  @swap(rule, left, right)
   true
 }
 

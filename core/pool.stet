@@ -6,7 +6,9 @@ import ./dice { Dice, OutOfNumbers }
 // a list, which seeds depend on.
 pub type Pool {
   pub readonly size: Size,
-  // Until they're listed, each position holds its own number, unless it's in `moved`.
+  // Until they're listed, each position holds its own number, unless another has moved there. The
+  // first move has a field to itself, since most searches end with their first draw.
+  first_move: (Size, Size)? = none,
   moved: Map<Size, Size> = Map(),
   listed: List<Size> = [],
 }
@@ -21,11 +23,20 @@ pub fn draws_to_empty(size: Size) -> Size { max(size - 1, 0) }
 pub fn Pool.draw(edit self, edit dice: Dice) -> Size? fails OutOfNumbers {
   if @size == 0 { return none }
 
-  // A draw from a list is quicker, which pays for making one once a search has gone on this long.
-  if @listed.is_empty() and @moved.size >= @size / 32 { @listed = @numbers() }
   at = dice.below(@size)
   (drawn, last) = (@number_at(at), @number_at(@size - 1))
-  if at < @listed.size { @listed[at] = last } else { @moved[at] = last }
+  if at < @listed.size {
+    @listed[at] = last
+  } else if @first_move is none {
+    @first_move = (at, last)
+  } else if @moved.size < @size / 32 {
+    @moved[at] = last
+  } else {
+    // A list is quicker, which pays for making one once a search has gone on this long.
+    @listed = @numbers()
+    @listed[at] = last
+  }
+
   @size -= 1
   drawn
 }
@@ -39,6 +50,7 @@ pub fn Pool.retain(edit self, is_kept: pure fn(Size) -> Bool) {
 pub fn Pool.numbers(self) -> List<Size> {
   if not @listed.is_empty() { return @listed[..@size] }
   var numbers = List<Size>.filled_by(@size, at => at)
+  if @first_move is some((at, number)) and at < @size { numbers[at] = number }
   for at, number in @moved {
     if at < @size { numbers[at] = number }
   }
@@ -46,4 +58,8 @@ pub fn Pool.numbers(self) -> List<Size> {
   numbers
 }
 
-fn Pool.number_at(self, at: Size) -> Size { @listed.get(at) else @moved.get(at) else at }
+fn Pool.number_at(self, at: Size) -> Size {
+  if at < @listed.size { return @listed[at] }
+  (first_at, first_number) = @first_move else return at
+  @moved.get(at) else if at == first_at { first_number } else { at }
+}

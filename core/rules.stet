@@ -1,16 +1,11 @@
 // The mistakes that a caller allows, and how the next one in a record is chosen.
 
-import ./allowed {
-  are_allowed, covers, offers_no_choice, is_done, is_exhausted, is_of_kind, keeps_to, may_damage,
-  offers, offers_no_slip, offers_swap, suits, weight_after,
-}
+import ./allowed { are_allowed, is_done, is_exhausted, offers, weight_after }
 import ./confusions { Confusions }
 import ./dice { Dice, OutOfNumbers }
 import ./draft { Draft }
-import ./edits { Record }
 import ./formats { Format, Formats }
-import ./pool { Pool }
-import ./targets as targeting { Kept, Slots, Targets, is_worth_keeping, slots_of, take_targets }
+import ./targets as targeting { Kept, Slots, is_worth_keeping, slots_of, take_targets }
 import ./typos { Slips }
 import ./values { DeadEnds }
 
@@ -94,102 +89,36 @@ pub fn add_mistake(
 
     rule = rules[at]
     var targets = take_targets(edit kept, at, rule, edit notes[at], draft, formats)
-    is_made = if rule.kind is :swap_fields {
-      try_swaps(edit draft, rule, targets, formats, edit dice)
-    } else if targets.find_edit(rule, draft, formats, edit notes[at].dead_ends, edit dice)
-        is some((field, value)) {
-      draft.set(rule.name, field, value)
-      true
+    found = if rule.kind is :swap_fields {
+      targets.find_swap(rule, draft, formats, edit dice)
     } else {
-      false
+      targets.find_edit(rule, draft, formats, edit notes[at].dead_ends, edit dice)
     }
 
-    if is_worth_keeping(rule, draft.original) { kept[at] = targets }
-    if is_made { return true }
-    weights[at] = 0
-  }
-
-  false
-}
-
-// Draws fields, and partners for each, until two can be swapped.
-fn try_swaps(
-  edit draft: Draft,
-  rule: Rule,
-  targets: Targets,
-  formats: Formats,
-  edit dice: Dice,
-) -> Bool fails OutOfNumbers {
-  claim if succeeds { draft.mistakes.size == old draft.mistakes.size + Int(result) }
-  claim draft.has_same_start(old draft)
-  claim if (old dice).is_seeded() { succeeds and dice.is_seeded() }
-  claim if succeeds and not result {
-    identical(draft, old draft)
-      and is_done(rule, draft.record, draft.mistakes, draft.protected, formats)
-  }
-
-  claim if succeeds and result {
-    identical(draft.mistakes[..draft.mistakes.size - 1], old draft.mistakes)
-      and keeps_to(draft.mistakes[draft.mistakes.size - 1], rule, old draft.mistakes, formats)
-  }
-
-  var pool = Pool(targets.count())
-  while pool.draw(edit dice) is some(at) {
-    field = targets.field(at, rule, draft.original)
-
-    // The fields that were drawn before have been tried with this one already.
-    var partners = copy pool
-    while partners.draw(edit dice) is some(other) {
-      partner = targets.field(other, rule, draft.original)
-      if rule.may_swap(field, partner, draft.record, formats)
-          and draft.try_swap(rule.name, field, partner) {
-        return true
+    if is_worth_keeping(rule, draft.record) { kept[at] = targets }
+    match take found {
+      :set(field, value) => draft.set(rule.name, field, value)
+      :swap(left, right) => draft.swap(rule.name, left, right)
+      :nothing => {
+        weights[at] = 0
+        continue
       }
     }
 
-    drop_partnerless(edit pool, targets, draft.record[field], draft, rule, formats)
+    return true
   }
 
   false
 }
 
-// Drops the fields that hold this value and can't swap with any other in the pool. Many may hold
-// it, as in a form that's mostly empty, and to draw partners for each in turn would try every pair.
-fn drop_partnerless(
-  edit pool: Pool,
-  targets: Targets,
-  value: Str,
-  draft: Draft,
-  rule: Rule,
-  formats: Formats,
-) {
-  fields = pool.numbers().map(at => targets.field(at, rule, draft.original))
-  takers =
-    fields.filter(field => draft.can_set(field, value) and rule.may_write(field, value, formats))
-  offered = Set.of(takers.map(taker => draft.record[taker]))
-  pool.retain(at => {
-    field = targets.field(at, rule, draft.original)
-    draft.record[field] != value
-      or offered.any(offer => draft.can_set(field, offer) and rule.may_write(field, offer, formats))
-  })
-}
-
-// Whether the formats let this rule write this value in this field.
-internal inline fn Rule.may_write(self, field: Str, value: Str, formats: Formats) -> Bool {
-  claim result == suits(self, field, value, formats)
-
-  formats.is_empty() or @ignores_formats or (formats.get(field)?.fits(value) else true)
-}
-
-// Whether they let it exchange these fields' values. With no formats, those aren't looked up.
-fn Rule.may_swap(self, left: Str, right: Str, record: Record, formats: Formats) -> Bool {
-  proved require record.has(left) and record.has(right)
-
+// Whether this value is new to the field, and the formats let this rule write it there.
+internal fn Rule.can_write(self, field: Str, value: Str, draft: Draft, formats: Formats) -> Bool {
   claim result
-    == (suits(self, left, record[right], formats) and suits(self, right, record[left], formats))
+    == (not draft.protected.has(field)
+      and offers(self, field, value, draft.record, draft.mistakes, formats))
 
-  formats.is_empty()
-    or @may_write(left, record[right], formats) and @may_write(right, record[left], formats)
+  (formats.is_empty() or @ignores_formats or (formats.get(field)?.fits(value) else true))
+    and draft.can_set(field, value)
 }
 
 fn Rule.weight_in(self, draft: Draft) -> u32 {

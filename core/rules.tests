@@ -1,4 +1,4 @@
-import ./edits { Mistake }
+import ./edits { Mistake, Record }
 import ./formats { Format }
 
 const ann: Record = Map.of_pairs([("id", "7"), ("first", "Ann"), ("last", "Lee"), ("note", "")])
@@ -80,7 +80,7 @@ test "finding that weighted fields have nothing to swap doesn't try every pair" 
   fields = List<Text>.filled(700, "first") + List<Text>.filled(300, "last")
   rules = [Rule { name: "swap", kind: :swap_fields, fields }]
   var draft = Draft(ann, only_id), dice = Dice.of_numbers(List.filled(2000, u64(7)))
-  expect draft.try_swap("swap", "first", "last")
+  draft.swap("swap", "first", "last")
   expect not add_one(edit draft, rules, Map(), edit dice)
 }
 

@@ -24,10 +24,13 @@ pub type Targets {
   seen: Size,
 }
 
+// A mistake that a rule may make: a field's new value, or two fields to exchange.
+pub type Found = set(Text, Text) | swap(Text, Text) | nothing
+
 // A record's lists, by the position of their rule.
 pub type Kept = Map<Size, Targets>
 
-// The slots of each field that a rule names.
+// The slots of each field that a rule names, if it names enough for its lists to be kept.
 pub type Slots = Map<Text, List<Size>>
 
 // With fewer fields than this, a list isn't worth the memory.
@@ -35,7 +38,7 @@ const wide = 32
 
 pub fn slots_of(rule: Rule) -> Slots {
   var slots = Slots()
-  if rule.fields is some(fields) {
+  if rule.fields is some(fields) and fields.size >= wide {
     for slot, field in fields { slots.get_or_insert(field, []).push(slot) }
   }
 
@@ -51,13 +54,14 @@ pub fn take_targets(
   draft: Draft,
   formats: Formats,
 ) -> Targets {
+  if not is_worth_keeping(rule, draft.record) { return Targets(rule, draft) }
   var targets = kept.swap_remove(at) else return Targets(rule, draft)
   missed = draft.mistakes[targets.seen..]
-  if missed.size > slot_count(rule, draft.original) / 2 { return Targets(rule, draft) }
+  if missed.size > slot_count(rule, draft.record) / 2 { return Targets(rule, draft) }
   for mistake in missed {
     for change in mistake.edits {
       if rule.fields is none {
-        slot = draft.original.position(change.field) else panic("a mistake adds no field")
+        slot = draft.record.position(change.field) else panic("a mistake adds no field")
         targets.refresh(slot, rule, draft, formats, edit notes.dead_ends)
       } else if notes.slots.get(change.field) is some(named) {
         for slot in named {
@@ -76,8 +80,10 @@ pub fn is_worth_keeping(rule: Rule, record: Record) -> Bool {
 }
 
 fn Targets.new(rule: Rule, draft: Draft) -> Targets {
+  count = slot_count(rule, draft.record)
   var open = List<u32>()
-  for slot in 0..slot_count(rule, draft.original) {
+  open.reserve(count)
+  for slot in 0..count {
     if is_open(slot, rule, draft) { open.push(u32(slot)) }
   }
 
@@ -110,7 +116,7 @@ fn Targets.refresh(
 
   // If this field has nothing to offer either, none need be drawn. Any dice will do to find out.
   var dice = Dice.seeded(0)
-  field = field_in(slot, rule, draft.original)
+  field = field_in(slot, rule, draft.record)
   outcome = find_value(rule, field, draft, formats, edit dead_ends, edit dice) catch _ {
     panic("seeded dice never run out")
   }
@@ -118,7 +124,7 @@ fn Targets.refresh(
   if outcome is :nothing(cost) { @set_cost(slot, cost) } else { @is_barren = false }
 }
 
-// Draws fields until one can be spoiled by itself, and returns it with its new value.
+// Draws fields until one can be spoiled by itself.
 pub fn Targets.find_edit(
   edit self,
   rule: Rule,
@@ -126,10 +132,10 @@ pub fn Targets.find_edit(
   formats: Formats,
   edit dead_ends: DeadEnds,
   edit dice: Dice,
-) -> (Text, Text)? fails OutOfNumbers {
+) -> Found fails OutOfNumbers {
   if @is_barren {
     dice.skip(draws_to_empty(@open.size) + @total_cost)
-    return none
+    return :nothing
   }
 
   var pool = Pool(@open.size)
@@ -140,15 +146,15 @@ pub fn Targets.find_edit(
       continue
     }
 
-    field = field_in(slot, rule, draft.original)
+    field = field_in(slot, rule, draft.record)
     match take find_value(rule, field, draft, formats, edit dead_ends, edit dice) {
-      :found(value) => return (field, value)
-      :nothing(cost) => if is_worth_keeping(rule, draft.original) { @set_cost(slot, cost) }
+      :found(value) => return :set(field, value)
+      :nothing(cost) => if is_worth_keeping(rule, draft.record) { @set_cost(slot, cost) }
     }
   }
 
   @is_barren = true
-  none
+  :nothing
 }
 
 fn Targets.set_cost(edit self, slot: Size, cost: Size) {
@@ -157,18 +163,57 @@ fn Targets.set_cost(edit self, slot: Size, cost: Size) {
   @total_cost += cost
 }
 
-// How many there are. A field counts as often as the rule names it.
-pub fn Targets.count(self) -> Size { @open.size }
+// Draws fields, and partners for each, until two can be swapped.
+pub fn Targets.find_swap(self, rule: Rule, draft: Draft, formats: Formats, edit dice: Dice) -> Found
+    fails OutOfNumbers {
+  var pool = Pool(@open.size)
+  while pool.draw(edit dice) is some(at) {
+    field = field_in(@open[at], rule, draft.record)
+    value = draft.record[field]
 
-pub fn Targets.field(self, at: Size, rule: Rule, record: Record) -> Str {
-  from rule, record
+    // The fields that were drawn before have been tried with this one already.
+    var partners = copy pool
+    while partners.draw(edit dice) is some(other) {
+      partner = field_in(@open[other], rule, draft.record)
+      if rule.can_write(partner, value, draft, formats)
+          and rule.can_write(field, draft.record[partner], draft, formats) {
+        return :swap(field, partner)
+      }
+    }
 
-  field_in(@open[at], rule, record)
+    @drop_partnerless(edit pool, value, rule, draft, formats)
+  }
+
+  :nothing
+}
+
+// Drops the fields that hold this value and can't swap with any other in the pool. Many may hold
+// it, as in a form that's mostly empty, and to draw partners for each in turn would try every pair.
+fn Targets.drop_partnerless(
+  self,
+  edit pool: Pool,
+  value: Str,
+  rule: Rule,
+  draft: Draft,
+  formats: Formats,
+) {
+  var offered = Set<Text>()
+  for at in pool.numbers() {
+    taker = field_in(@open[at], rule, draft.record)
+    if rule.can_write(taker, value, draft, formats) { offered.add(draft.record[taker]) }
+  }
+
+  pool.retain(at => {
+    field = field_in(@open[at], rule, draft.record)
+    draft.record[field] != value
+      or offered.any(offer => rule.can_write(field, offer, draft, formats))
+  })
 }
 
 fn is_open(slot: Size, rule: Rule, draft: Draft) -> Bool {
-  field = field_in(slot, rule, draft.original)
-  if not draft.record.has(field) or draft.protected.has(field) { return false }
+  field = field_in(slot, rule, draft.record)
+  if rule.fields is not none and not draft.record.has(field) { return false }
+  if draft.protected.has(field) { return false }
   match rule.field_state {
     :either => true
     :clean => not draft.is_damaged(field)

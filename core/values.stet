@@ -15,8 +15,8 @@ pub type Outcome = found(Text) | nothing(Size)
 // choices. Many records hold each choice, so it's only searched once.
 pub type DeadEnds = Map<Text, Map<Text, Size>>
 
-// With fewer slips than this, a search is about as quick as remembering it.
-const many_slips = 16
+// With fewer slips left than this, it's quicker to count each in full than to make a ruler.
+const worth_measuring = 4
 
 // Each value that's allowed is as likely as the share of the slips or choices that lead to it.
 pub fn find_value(
@@ -40,10 +40,12 @@ pub fn find_value(
   while pool.draw(edit dice) is some(number) {
     if ruler is some(known) and known.rules_out(number) { continue }
     spoiled = slips.at(number).build()
-    if rule.may_write(field, spoiled, formats) {
+    if rule.ignores_formats or (format?.fits(spoiled) else true) {
       if draft.can_set(field, spoiled) { return :found(spoiled) }
       has_fit = true
-    } else if ruler is none and format?.shape is some(:length(limit)) {
+    } else if ruler is none
+        and pool.size >= worth_measuring
+        and format?.shape is some(:length(limit)) {
       // The first draw usually fits, so the value isn't measured until one hasn't.
       measured = Ruler(slips, limit)
       if measured.rules_out_all {
@@ -56,7 +58,7 @@ pub fn find_value(
   }
 
   numbers = draws_to_empty(slips.size)
-  if not has_fit and slips.size >= many_slips and format?.shape is some(:choice(_)) {
+  if not has_fit and format?.shape is some(:choice(_)) {
     dead_ends.get_or_insert(field, Map())[value] = numbers
   }
 
@@ -70,9 +72,7 @@ fn find_choice(rule: Rule, field: Str, draft: Draft, formats: Formats, edit dice
   var pool = Pool(choices.size)
   while pool.draw(edit dice) is some(at) {
     choice = choices.key_at(at)
-    if rule.may_write(field, choice, formats) and draft.can_set(field, choice) {
-      return :found(choice)
-    }
+    if rule.can_write(field, choice, draft, formats) { return :found(choice) }
   }
 
   :nothing(draws_to_empty(choices.size))
