@@ -20,25 +20,25 @@ pub fn Pool.new(size: Size) -> Pool { Pool { size } }
 pub fn draws_to_empty(size: Size) -> Size { max(size - 1, 0) }
 
 // Removes a random number and returns it, or returns none if the pool is empty.
-pub fn Pool.draw(edit self, edit dice: Dice) -> Size? fails OutOfNumbers {
+pub inline fn Pool.draw(edit self, edit dice: Dice) -> Size? fails OutOfNumbers {
   if @size == 0 { return none }
-
   at = dice.below(@size)
   (drawn, last) = (@number_at(at), @number_at(@size - 1))
-  if at < @listed.size {
-    @listed[at] = last
-  } else if @first_move is none {
-    @first_move = (at, last)
-  } else if @moved.size < @size / 32 {
-    @moved[at] = last
+  if at < @listed.size { @listed[at] = last } else { @move_unlisted(at, last) }
+  @size -= 1
+  drawn
+}
+
+fn Pool.move_unlisted(edit self, at: Size, number: Size) {
+  if @first_move is none {
+    @first_move = (at, number)
+  } else if @moved.size < @size / 128 {
+    @moved[at] = number
   } else {
     // A list is quicker, which pays for making one once a search has gone on this long.
     @listed = @numbers()
-    @listed[at] = last
+    @listed[at] = number
   }
-
-  @size -= 1
-  drawn
 }
 
 // Keeps just the numbers that pass the test, in their order.
@@ -58,7 +58,7 @@ pub fn Pool.numbers(self) -> List<Size> {
   numbers
 }
 
-fn Pool.number_at(self, at: Size) -> Size {
+inline fn Pool.number_at(self, at: Size) -> Size {
   if at < @listed.size { return @listed[at] }
   (first_at, first_number) = @first_move else return at
   @moved.get(at) else if at == first_at { first_number } else { at }

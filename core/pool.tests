@@ -1,5 +1,5 @@
 test "a pool gives what a list would, from the same numbers" (seed: Int, thinned_at: u8) {
-  size = each(0, 1, 2, 31, 32, 33, 64, 500)
+  size = each(0, 1, 2, 3, 128, 130, 600)
   var pool = Pool(size), list = List<Size>.filled_by(size, at => at)
   var dice = Dice.seeded(seed), same_dice = Dice.seeded(seed)
   for turn in 0..=size {

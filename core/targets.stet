@@ -15,10 +15,13 @@ import ./values { DeadEnds, find_value }
 pub type Targets {
   // The slots that the rule may damage, in rising order.
   open: List<u32>,
-  // For each slot where a search found nothing, the count of random numbers that it used.
-  costs: List<Size?> = [],
+  // By slot, whether a search found nothing there, and how many random numbers it used. Each list
+  // ends at its last entry that matters, which keeps the common case of no slips in the CPU's
+  // cache.
+  is_dead_end: List<Bool> = [],
+  costs: List<Size> = [],
   total_cost: Size = 0,
-  // Whether every open slot is one of those.
+  // Whether every open slot is a dead end.
   is_barren: Bool = false,
   // How many of the record's mistakes all that takes into account.
   seen: Size,
@@ -99,10 +102,8 @@ fn Targets.refresh(
   formats: Formats,
   edit dead_ends: DeadEnds,
 ) {
-  if @costs.get(slot) is some(some(cost)) {
-    @total_cost -= cost
-    @costs[slot] = none
-  }
+  if slot < @is_dead_end.size { @is_dead_end[slot] = false }
+  if slot < @costs.size { @total_cost -= replace(edit @costs[slot], 0) }
 
   at = @open.partition_point(other => other < slot)
   was_open = @open.get(at) == u32(slot)
@@ -117,11 +118,19 @@ fn Targets.refresh(
   // If this field has nothing to offer either, none need be drawn. Any dice will do to find out.
   var dice = Dice.seeded(0)
   field = field_in(slot, rule, draft.record)
-  outcome = find_value(rule, field, draft, formats, edit dead_ends, edit dice) catch _ {
+  outcome = find_value(
+    rule,
+    field,
+    draft.record[field],
+    draft,
+    formats,
+    edit dead_ends,
+    edit dice,
+  ) catch _ {
     panic("seeded dice never run out")
   }
 
-  if outcome is :nothing(cost) { @set_cost(slot, cost) } else { @is_barren = false }
+  if outcome is :nothing(cost) { @add_dead_end(slot, cost) } else { @is_barren = false }
 }
 
 // Draws fields until one can be spoiled by itself.
@@ -141,15 +150,18 @@ pub fn Targets.find_edit(
   var pool = Pool(@open.size)
   while pool.draw(edit dice) is some(at) {
     slot = @open[at]
-    if @costs.get(slot) is some(some(cost)) {
-      dice.skip(cost)
+    if @is_dead_end.get(slot) == true {
+      if slot < @costs.size { dice.skip(@costs[slot]) }
       continue
     }
 
     field = field_in(slot, rule, draft.record)
-    match take find_value(rule, field, draft, formats, edit dead_ends, edit dice) {
+
+    // Looking a field up by its name is slow in a wide record.
+    current = if rule.fields is none { draft.record.value_at(slot) } else { draft.record[field] }
+    match take find_value(rule, field, current, draft, formats, edit dead_ends, edit dice) {
       :found(value) => return :set(field, value)
-      :nothing(cost) => if is_worth_keeping(rule, draft.record) { @set_cost(slot, cost) }
+      :nothing(cost) => if is_worth_keeping(rule, draft.record) { @add_dead_end(slot, cost) }
     }
   }
 
@@ -157,8 +169,11 @@ pub fn Targets.find_edit(
   :nothing
 }
 
-fn Targets.set_cost(edit self, slot: Size, cost: Size) {
-  @costs.grow_to(slot + 1, none)
+fn Targets.add_dead_end(edit self, slot: Size, cost: Size) {
+  @is_dead_end.grow_to(slot + 1, false)
+  @is_dead_end[slot] = true
+  if cost == 0 { return }
+  @costs.grow_to(slot + 1, 0)
   @costs[slot] = cost
   @total_cost += cost
 }

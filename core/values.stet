@@ -22,13 +22,13 @@ const worth_measuring = 4
 pub fn find_value(
   rule: Rule,
   field: Str,
+  value: Str,
   draft: Draft,
   formats: Formats,
   edit dead_ends: DeadEnds,
   edit dice: Dice,
 ) -> Outcome fails OutOfNumbers {
   if rule.kind is :wrong_choice { return find_choice(rule, field, draft, formats, edit dice) }
-  value = draft.record[field]
   if dead_ends.get(field)?.get(value) is some(numbers) {
     dice.skip(numbers)
     return :nothing(numbers)
