@@ -12,8 +12,8 @@ import ./core/formats
 import ./core/lineup { Origin, line_up }
 import ./core/misfits as unfit { find_misfits }
 import ./core/plan as plans
-import ./core/rules { add_mistake, notes_on }
-import ./core/targets { Kept }
+import ./core/rules { add_mistake, are_all_true, notes_on }
+import ./core/targets { Kept, were_true_of }
 
 pub type Record = edits.Record
 pub type Plan = plans.Plan
@@ -309,6 +309,11 @@ fn spread(
     invariant every at in open { (old open).has(at) }
     invariant every at in old open {
       open.has(at) or is_full_or_exhausted(drafts[at], limit, plan)
+    }
+
+    invariant kept.size == drafts.size and are_all_true(notes, plan.rules, plan.formats)
+    invariant every at, each_draft in drafts {
+      were_true_of(kept[at], plan.rules, each_draft, plan.formats)
     }
 
     pick = dice.below(open.size)

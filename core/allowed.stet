@@ -41,10 +41,15 @@ pub spec fn is_of_kind(edits: [Edit], kind: Kind, formats: Formats) -> Bool {
   }
 
   [change] = edits else return false
-  if kind is :wrong_choice { return is_listed(change.field, change.after, formats) }
-  if kind.slips(change.before, formats.get(change.field)) returns slips {
+  can_turn(kind, change.field, change.before, change.after, formats)
+}
+
+// Whether a mistake of this kind, in this field alone, could turn the one value into the other.
+pub spec fn can_turn(kind: Kind, field: Str, before: Str, after: Str, formats: Formats) -> Bool {
+  if kind is :wrong_choice { return is_listed(field, after, formats) }
+  if kind.slips(before, formats.get(field)) returns slips {
     any number in 0..slips.size {
-      slips.at(number) returns _ and slips.at(number).spelled() == change.after
+      slips.at(number) returns _ and slips.at(number).spelled() == after
     }
   }
 }
@@ -145,6 +150,15 @@ pub spec fn offers_no_slip(
         or if slips.at(number) returns splice {
           not offers(rule, field, splice.spelled(), dirty, mistakes, formats)
         }
+    }
+  }
+}
+
+// Whether the formats keep this rule from writing any of this value's slips in this field.
+pub spec fn has_no_fit(rule: Rule, field: Str, value: Str, formats: Formats) -> Bool {
+  if rule.kind.slips(value, formats.get(field)) returns slips {
+    every number in 0..slips.size {
+      if slips.at(number) returns splice { not suits(rule, field, splice.spelled(), formats) }
     }
   }
 }

@@ -32,6 +32,19 @@ pub spec fn Draft.has_same_start(self, other: Draft) -> Bool {
   identical(@original, other.original) and identical(@protected, other.protected)
 }
 
+// Whether it's the other after one more mistake, which left the fields that it doesn't list alone.
+pub spec fn Draft.follows(self, other: Draft) -> Bool {
+  last = @mistakes.last() else return false
+  @has_same_start(other)
+    and identical(@mistakes, other.mistakes + [last])
+    and @record.size == other.record.size
+    and (every at in 0..@record.size { @record.key_at(at) == other.record.key_at(at) })
+    and every field: Text {
+      @record.get(field) == other.record.get(field)
+        or any change in last.edits { change.field == field }
+    }
+}
+
 pub fn Draft.new(original: read Record, protected: read Set<Text>) -> Draft {
   Draft { original, protected, record: original, mistakes: [] }
 }
@@ -50,6 +63,7 @@ pub fn Draft.has_mistake_by(self, rule: Str) -> Bool {
 pub fn Draft.set(edit self, rule: Str, field: Str, take value: Text) {
   proved require not @protected.has(field) and is_new(field, value, @record, @mistakes)
 
+  claim @follows(old self)
   claim identical(
     @mistakes,
     old @mistakes
@@ -78,6 +92,7 @@ pub fn Draft.swap(edit self, rule: Str, left: Str, right: Str) {
     ],
   }
 
+  claim @follows(old self)
   claim identical(@mistakes, old @mistakes + [swap])
 
   left_value = @record[left]

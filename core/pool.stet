@@ -12,24 +12,58 @@ pub type Pool {
   moved: Map<Size, Size> = Map(),
   listed: List<Size> = [],
 }
+  claim @listed.is_empty() or @size <= @listed.size
+  claim @first_move is not none or @moved.is_empty()
+
+pub spec fn Pool.has(self, number: Int) -> Bool {
+  any at in 0..@size { @number_at(at) == number }
+}
 
 // A pool of the numbers from 0 to size - 1.
-pub fn Pool.new(size: Size) -> Pool { Pool { size } }
+pub fn Pool.new(size: Size) -> Pool {
+  claim result.size == size
+  claim every number: Size { result.has(number) == (number < size) }
+
+  pool = Pool { size }
+  prove every number in 0..size { pool.number_at(number) == number }
+  pool
+}
 
 // How many random numbers it takes to draw all of a pool of this size. The last draw takes none.
 pub fn draws_to_empty(size: Size) -> Size { max(size - 1, 0) }
 
 // Removes a random number and returns it, or returns none if the pool is empty.
 pub inline fn Pool.draw(edit self, edit dice: Dice) -> Size? fails OutOfNumbers {
+  claim if (old dice).is_seeded() { succeeds and dice.is_seeded() }
+  claim if succeeds { (result is none) == (old @size == 0) }
+  claim if succeeds and result is none { identical(self, old self) }
+  claim if succeeds and result is some(drawn) {
+    @size < old @size
+      and every number: Size { (old self).has(number) == (@has(number) or number == drawn) }
+  }
+
   if @size == 0 { return none }
   at = dice.below(@size)
   (drawn, last) = (@number_at(at), @number_at(@size - 1))
+  spec before = self
   if at < @listed.size { @listed[at] = last } else { @move_unlisted(at, last) }
   @size -= 1
+  prove every other in 0..@size {
+    @number_at(other) == if other == at { last } else { before.number_at(other) }
+  }
+
+  prove at == @size or @number_at(at) == last
   drawn
 }
 
 fn Pool.move_unlisted(edit self, at: Size, number: Size) {
+  proved require @listed.is_empty() and at < @size
+
+  claim @size == old @size
+  claim every other in 0..@size {
+    @number_at(other) == if other == at { number } else { (old self).number_at(other) }
+  }
+
   if @first_move is none {
     @first_move = (at, number)
   } else if @moved.size < @size / 128 {
@@ -43,15 +77,33 @@ fn Pool.move_unlisted(edit self, at: Size, number: Size) {
 
 // Keeps just the numbers that pass the test, in their order.
 pub fn Pool.retain(edit self, is_kept: pure fn(Size) -> Bool) {
-  @listed = @numbers().filter(is_kept)
-  @size = @listed.size
+  claim @size <= old @size
+  claim every number: Size { @has(number) == ((old self).has(number) and is_kept(number)) }
+
+  listed = @numbers().filter(is_kept)
+  self = Pool { size: listed.size, listed }
+  prove every at, number in @listed { @number_at(at) == number }
 }
 
 pub fn Pool.numbers(self) -> List<Size> {
+  claim result.size == @size and every at, number in result { number == @number_at(at) }
+  claim every number: Size { result.has(number) == @has(number) }
+
   if not @listed.is_empty() { return @listed[..@size] }
   var numbers = List<Size>.filled_by(@size, at => at)
   if @first_move is some((at, number)) and at < @size { numbers[at] = number }
   for at, number in @moved {
+    invariant numbers.size == @size and every other, held in numbers {
+      held
+        == if not _rest.has(other) {
+          @number_at(other)
+        } else if @first_move is some((first_at, first_number)) and first_at == other {
+          first_number
+        } else {
+          other
+        }
+    }
+
     if at < @size { numbers[at] = number }
   }
 

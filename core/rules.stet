@@ -1,13 +1,15 @@
 // The mistakes that a caller allows, and how the next one in a record is chosen.
 
-import ./allowed { are_allowed, is_done, is_exhausted, offers, weight_after }
+import ./allowed { are_allowed, is_done, is_exhausted, keeps_to, offers, weight_after }
 import ./confusions { Confusions }
 import ./dice { Dice, OutOfNumbers }
 import ./draft { Draft }
 import ./formats { Format, Formats }
-import ./targets as targeting { Kept, Slots, is_worth_keeping, slots_of, take_targets }
+import ./targets as targeting {
+  Kept, Slots, are_slots_of, is_worth_keeping, slots_of, stays_true, take_targets, were_true_of,
+}
 import ./typos { Slips }
-import ./values { DeadEnds }
+import ./values { DeadEnds, are_dead_ends }
 
 pub type Kind =
   | confuse(Confusions)  // "Arne" becomes "Ame".
@@ -46,7 +48,17 @@ pub data Dependency { after: Text, weight: u32 }
 // What's known about a rule, in whichever record it's drawn.
 pub data RuleNotes { slots: Slots, dead_ends: DeadEnds }
 
+pub spec fn RuleNotes.are_true_of(self, rule: Rule, formats: Formats) -> Bool {
+  are_slots_of(@slots, rule) and are_dead_ends(@dead_ends, rule, formats)
+}
+
+pub spec fn are_all_true(notes: [RuleNotes], rules: [Rule], formats: Formats) -> Bool {
+  notes.size == rules.size and every at, rule in rules { notes[at].are_true_of(rule, formats) }
+}
+
 pub fn notes_on(rules: [Rule]) -> List<RuleNotes> {
+  claim every formats: Formats { are_all_true(result, rules, formats) }
+
   rules.map(rule => RuleNotes { slots: slots_of(rule), dead_ends: Map() })
 }
 
@@ -61,6 +73,12 @@ pub fn add_mistake(
   formats: Formats,
   edit dice: Dice,
 ) -> Bool fails OutOfNumbers {
+  proved require are_all_true(notes, rules, formats) and were_true_of(kept, rules, draft, formats)
+
+  claim if succeeds {
+    are_all_true(notes, rules, formats) and were_true_of(kept, rules, draft, formats)
+  }
+
   claim if succeeds { draft.mistakes.size == old draft.mistakes.size + Int(result) }
   claim draft.has_same_start(old draft)
   claim if (old dice).is_seeded() { succeeds and dice.is_seeded() }
@@ -78,6 +96,7 @@ pub fn add_mistake(
     decreases weights.count(weight => weight > 0)
     invariant identical(draft, old draft)
     invariant if (old dice).is_seeded() { dice.is_seeded() }
+    invariant are_all_true(notes, rules, formats) and were_true_of(kept, rules, draft, formats)
     invariant weights.size == rules.size
       and every i, weight in weights { weight == 0 or weight_after(draft.mistakes, rules[i]) > 0 }
 
@@ -96,6 +115,7 @@ pub fn add_mistake(
     }
 
     if is_worth_keeping(rule, draft.record) { kept[at] = targets }
+    prove were_true_of(kept, rules, draft, formats)
     match take found {
       :set(field, value) => draft.set(rule.name, field, value)
       :swap(left, right) => draft.swap(rule.name, left, right)
@@ -105,6 +125,13 @@ pub fn add_mistake(
       }
     }
 
+    prove draft.follows(old draft)
+    prove every other, listed in kept { listed.was_true_of(rules[other], draft, formats) } by {
+      stays_true(listed, rules[other], old draft, draft, formats)
+    }
+
+    prove keeps_to(draft.mistakes[draft.mistakes.size - 1], rule, old draft.mistakes, formats)
+    prove identical(draft.mistakes[..draft.mistakes.size - 1], old draft.mistakes)
     return true
   }
 

@@ -4,13 +4,14 @@
 //
 // A field is known by its slot: a position in the rule's `fields`, or in the record if that's none.
 
+import ./allowed { can_turn, may_damage, offers, offers_no_slip, offers_swap, was_edited, is_done }
 import ./dice { Dice, OutOfNumbers }
 import ./draft { Draft }
-import ./edits { Record }
+import ./edits { Mistake, Record }
 import ./formats { Formats }
 import ./pool { Pool, draws_to_empty }
 import ./rules { Rule, RuleNotes }
-import ./values { DeadEnds, find_value }
+import ./values { DeadEnds, are_dead_ends, find_value }
 
 pub type Targets {
   // The slots that the rule may damage, in rising order.
@@ -26,23 +27,129 @@ pub type Targets {
   // How many of the record's mistakes all that takes into account.
   seen: Size,
 }
+  claim every at in 0..@open.size {
+    every earlier in 0..at { @open[earlier] < @open[at] }
+  }
+
+// Whether all that it says of this record is true.
+pub spec fn Targets.is_true_of(self, rule: Rule, draft: Draft, formats: Formats) -> Bool {
+  @seen == draft.mistakes.size and @was_true_of(rule, draft, formats)
+}
+
+// Whether it's true of each field that no mistake has edited since.
+pub spec fn Targets.was_true_of(self, rule: Rule, draft: Draft, formats: Formats) -> Bool {
+  @seen <= draft.mistakes.size
+    and (every slot in @open { slot < slot_count(rule, draft.record) })
+    and every slot in 0..slot_count(rule, draft.record) {
+      was_edited(field_in(slot, rule, draft.record), draft.mistakes[@seen..])
+        or @is_right_about(slot, rule, draft, formats)
+    }
+}
+
+spec fn Targets.is_right_about(
+  self,
+  slot: Size,
+  rule: Rule,
+  draft: Draft,
+  formats: Formats,
+) -> Bool {
+  if slot >= slot_count(rule, draft.record) { return false }
+  field = field_in(slot, rule, draft.record)
+  is_listed = any open in @open { open == slot }
+  is_listed == may_damage(rule, field, draft.record, draft.mistakes, draft.protected)
+    and if is_listed and (@is_barren or @is_dead_end.get(slot) == true) {
+      offers_no_slip(rule, field, draft.record, draft.mistakes, formats)
+    }
+}
+
+// A list is still true of the fields that a mistake leaves alone.
+pub proof fn stays_true(
+  targets: Targets,
+  rule: Rule,
+  before: Draft,
+  after: Draft,
+  formats: Formats,
+) {
+  require targets.was_true_of(rule, before, formats) and after.follows(before)
+
+  claim targets.was_true_of(rule, after, formats)
+
+  prove every slot in 0..slot_count(rule, after.record) {
+    was_edited(field_in(slot, rule, after.record), after.mistakes[targets.seen..])
+      or targets.is_right_about(slot, rule, after, formats)
+  } by {
+    spec field = field_in(slot, rule, after.record)
+    prove field == field_in(slot, rule, before.record)
+    if not was_edited(field, after.mistakes[targets.seen..]) {
+      prove not was_edited(field, before.mistakes[targets.seen..])
+      prove every change in after.mistakes[after.mistakes.size - 1].edits { change.field != field }
+      prove after.record.get(field) == before.record.get(field)
+      prove was_edited(field, after.mistakes) == was_edited(field, before.mistakes)
+      prove targets.is_right_about(slot, rule, before, formats)
+      prove if offers_no_slip(rule, field, before.record, before.mistakes, formats) {
+        offers_no_slip(rule, field, after.record, after.mistakes, formats)
+      }
+    }
+  }
+}
 
 // A mistake that a rule may make: a field's new value, or two fields to exchange.
 pub type Found = set(Text, Text) | swap(Text, Text) | nothing
 
+// Whether the rule may make this mistake now. If it's no mistake, whether the rule has none left.
+pub spec fn Found.is_right(self, rule: Rule, draft: Draft, formats: Formats) -> Bool {
+  match self {
+    :set(field, value) => rule.kind is not :swap_fields
+      and may_damage(rule, field, draft.record, draft.mistakes, draft.protected)
+      and can_turn(rule.kind, field, draft.record[field], value, formats)
+      and offers(rule, field, value, draft.record, draft.mistakes, formats)
+    :swap(left, right) => rule.kind is :swap_fields
+      and may_damage(rule, left, draft.record, draft.mistakes, draft.protected)
+      and may_damage(rule, right, draft.record, draft.mistakes, draft.protected)
+      and offers_swap(rule, left, right, draft.record, draft.mistakes, formats)
+    :nothing => is_done(rule, draft.record, draft.mistakes, draft.protected, formats)
+  }
+}
+
 // A record's lists, by the position of their rule.
 pub type Kept = Map<Size, Targets>
 
+pub spec fn were_true_of(kept: Kept, rules: [Rule], draft: Draft, formats: Formats) -> Bool {
+  every at, targets in kept {
+    at < rules.size and targets.was_true_of(rules[at], draft, formats)
+  }
+}
+
 // The slots of each field that a rule names, if it names enough for its lists to be kept.
 pub type Slots = Map<Text, List<Size>>
+
+pub spec fn are_slots_of(slots: Slots, rule: Rule) -> Bool {
+  if rule.fields is some(fields) and fields.size >= wide {
+    (every _, named in slots {
+      every slot in named { slot < fields.size }
+    }) and every slot, field in fields { slots.get(field) is some(named) and named.has(slot) }
+  }
+}
 
 // With fewer fields than this, a list isn't worth the memory.
 const wide = 32
 
 pub fn slots_of(rule: Rule) -> Slots {
+  claim are_slots_of(result, rule)
+
   var slots = Slots()
   if rule.fields is some(fields) and fields.size >= wide {
-    for slot, field in fields { slots.get_or_insert(field, []).push(slot) }
+    for slot, field in fields {
+      invariant every _, named in slots {
+        every other in named { other < fields.size }
+      }
+
+      invariant every other in 0..slot {
+        slots.get(fields[other]) is some(named) and named.has(other)
+      }
+
+      slots.get_or_insert(field, []).push(slot)
+    }
   }
 
   slots
@@ -57,25 +164,65 @@ pub fn take_targets(
   draft: Draft,
   formats: Formats,
 ) -> Targets {
+  proved require notes.are_true_of(rule, formats)
+  proved require if kept.get(at) is some(targets) { targets.was_true_of(rule, draft, formats) }
+
+  claim notes.are_true_of(rule, formats)
+  claim result.is_true_of(rule, draft, formats)
+  claim every other, targets in kept { identical((old kept).get(other), some(targets)) }
+
   if not is_worth_keeping(rule, draft.record) { return Targets(rule, draft) }
   var targets = kept.swap_remove(at) else return Targets(rule, draft)
   missed = draft.mistakes[targets.seen..]
   if missed.size > slot_count(rule, draft.record) / 2 { return Targets(rule, draft) }
-  for mistake in missed {
-    for change in mistake.edits {
-      if rule.fields is none {
-        slot = draft.record.position(change.field) else panic("a mistake adds no field")
-        targets.refresh(slot, rule, draft, formats, edit notes.dead_ends)
-      } else if notes.slots.get(change.field) is some(named) {
-        for slot in named {
-          targets.refresh(slot, rule, draft, formats, edit notes.dead_ends)
-        }
-      }
+  stale = slots_edited_by(missed, rule, notes.slots, draft.record)
+  for done, slot in stale {
+    invariant notes.are_true_of(rule, formats)
+    invariant every open in targets.open { open < slot_count(rule, draft.record) }
+    invariant every other in 0..slot_count(rule, draft.record) {
+      stale[done..].has(other) or targets.is_right_about(other, rule, draft, formats)
     }
+
+    targets.refresh(slot, rule, draft, formats, edit notes.dead_ends)
   }
 
   targets.seen = draft.mistakes.size
   targets
+}
+
+fn slots_edited_by(mistakes: [Mistake], rule: Rule, slots: Slots, record: Record) -> List<Size> {
+  proved require is_worth_keeping(rule, record) and are_slots_of(slots, rule)
+
+  claim every slot in result { slot < slot_count(rule, record) }
+  claim every slot in 0..slot_count(rule, record) {
+    result.has(slot) or not was_edited(field_in(slot, rule, record), mistakes)
+  }
+
+  var edited = List<Size>()
+  for done, mistake in mistakes {
+    invariant every slot in edited { slot < slot_count(rule, record) }
+    invariant every slot in 0..slot_count(rule, record) {
+      edited.has(slot) or not was_edited(field_in(slot, rule, record), mistakes[..done])
+    }
+
+    spec earlier = edited
+    for at, change in mistake.edits {
+      invariant every slot in edited { slot < slot_count(rule, record) }
+      invariant every slot in earlier { edited.has(slot) }
+      invariant every slot in 0..slot_count(rule, record) {
+        edited.has(slot)
+          or every other in mistake.edits[..at] { other.field != field_in(slot, rule, record) }
+      }
+
+      if rule.fields is none {
+        edited.push(record.position(change.field) else panic("a mistake adds no field"))
+      } else if slots.get(change.field) is some(named) {
+        edited.extend(named)
+      }
+    }
+  }
+
+  edited
 }
 
 pub fn is_worth_keeping(rule: Rule, record: Record) -> Bool {
@@ -83,10 +230,20 @@ pub fn is_worth_keeping(rule: Rule, record: Record) -> Bool {
 }
 
 fn Targets.new(rule: Rule, draft: Draft) -> Targets {
+  claim every formats: Formats { result.is_true_of(rule, draft, formats) }
+
   count = slot_count(rule, draft.record)
   var open = List<u32>()
   open.reserve(count)
   for slot in 0..count {
+    invariant every at, other in open {
+      other < slot and every earlier in 0..at { open[earlier] < other }
+    }
+
+    invariant every other in 0..slot {
+      (any listed in open { listed == other }) == is_open(other, rule, draft)
+    }
+
     if is_open(slot, rule, draft) { open.push(u32(slot)) }
   }
 
@@ -102,6 +259,17 @@ fn Targets.refresh(
   formats: Formats,
   edit dead_ends: DeadEnds,
 ) {
+  proved require slot < slot_count(rule, draft.record) and are_dead_ends(dead_ends, rule, formats)
+
+  claim are_dead_ends(dead_ends, rule, formats)
+  claim every open in @open { open == slot or (old @open).has(open) }
+  claim @is_right_about(slot, rule, draft, formats)
+  claim every other in 0..slot_count(rule, draft.record) {
+    if (old self).is_right_about(other, rule, draft, formats) {
+      @is_right_about(other, rule, draft, formats)
+    }
+  }
+
   if slot < @is_dead_end.size { @is_dead_end[slot] = false }
   if slot < @costs.size { @total_cost -= replace(edit @costs[slot], 0) }
 
@@ -142,6 +310,14 @@ pub fn Targets.find_edit(
   edit dead_ends: DeadEnds,
   edit dice: Dice,
 ) -> Found fails OutOfNumbers {
+  proved require rule.kind is not :swap_fields
+  proved require @is_true_of(rule, draft, formats) and are_dead_ends(dead_ends, rule, formats)
+
+  claim @is_true_of(rule, draft, formats) and are_dead_ends(dead_ends, rule, formats)
+  claim if (old dice).is_seeded() { succeeds and dice.is_seeded() }
+  claim if succeeds { result.is_right(rule, draft, formats) }
+
+  proof @has_every_target(rule, draft, formats)
   if @is_barren {
     dice.skip(draws_to_empty(@open.size) + @total_cost)
     return :nothing
@@ -149,6 +325,24 @@ pub fn Targets.find_edit(
 
   var pool = Pool(@open.size)
   while pool.draw(edit dice) is some(at) {
+    decreases pool.size
+    invariant if (old dice).is_seeded() { dice.is_seeded() }
+    invariant @is_true_of(rule, draft, formats) and are_dead_ends(dead_ends, rule, formats)
+    invariant @open == old @open
+    invariant every other: Size { not pool.has(other) or other < @open.size }
+
+    // A field that's no longer in the pool has nothing to offer.
+    invariant every tried in 0..@open.size {
+      pool.has(tried)
+        or offers_no_slip(
+          rule,
+          @field_at(tried, rule, draft),
+          draft.record,
+          draft.mistakes,
+          formats,
+        )
+    }
+
     slot = @open[at]
     if @is_dead_end.get(slot) == true {
       if slot < @costs.size { dice.skip(@costs[slot]) }
@@ -181,15 +375,39 @@ fn Targets.add_dead_end(edit self, slot: Size, cost: Size) {
 // Draws fields, and partners for each, until two can be swapped.
 pub fn Targets.find_swap(self, rule: Rule, draft: Draft, formats: Formats, edit dice: Dice) -> Found
     fails OutOfNumbers {
+  proved require rule.kind is :swap_fields and @is_true_of(rule, draft, formats)
+
+  claim if (old dice).is_seeded() { succeeds and dice.is_seeded() }
+  claim if succeeds { result.is_right(rule, draft, formats) }
+
+  proof @has_every_target(rule, draft, formats)
   var pool = Pool(@open.size)
   while pool.draw(edit dice) is some(at) {
-    field = field_in(@open[at], rule, draft.record)
+    decreases pool.size
+    invariant if (old dice).is_seeded() { dice.is_seeded() }
+    invariant every other: Size { not pool.has(other) or other < @open.size }
+
+    // Two fields can only be swapped if both are still in the pool.
+    invariant every left in 0..@open.size {
+      every right in 0..@open.size {
+        pool.has(left) and pool.has(right) or not @can_swap(left, right, rule, draft, formats)
+      }
+    }
+
+    field = @field_at(at, rule, draft)
     value = draft.record[field]
 
     // The fields that were drawn before have been tried with this one already.
     var partners = copy pool
     while partners.draw(edit dice) is some(other) {
-      partner = field_in(@open[other], rule, draft.record)
+      decreases partners.size
+      invariant if (old dice).is_seeded() { dice.is_seeded() }
+      invariant every each_one: Size { not partners.has(each_one) or pool.has(each_one) }
+      invariant every tried in 0..@open.size {
+        partners.has(tried) or not pool.has(tried) or not @can_swap(at, tried, rule, draft, formats)
+      }
+
+      partner = @field_at(other, rule, draft)
       if rule.can_write(partner, value, draft, formats)
           and rule.can_write(field, draft.record[partner], draft, formats) {
         return :swap(field, partner)
@@ -212,20 +430,101 @@ fn Targets.drop_partnerless(
   draft: Draft,
   formats: Formats,
 ) {
+  proved require every at: Size { not pool.has(at) or at < @open.size }
+  proved require every at in 0..@open.size {
+    may_damage(rule, @field_at(at, rule, draft), draft.record, draft.mistakes, draft.protected)
+  }
+
+  claim pool.size <= old pool.size
+  claim every at: Size { not pool.has(at) or (old pool).has(at) }
+  claim every left in 0..@open.size {
+    every right in 0..@open.size {
+      if (old pool).has(left)
+          and (old pool).has(right)
+          and @can_swap(left, right, rule, draft, formats) {
+        pool.has(left)
+      }
+    }
+  }
+
   var offered = Set<Text>()
-  for at in pool.numbers() {
-    taker = field_in(@open[at], rule, draft.record)
+  numbers = pool.numbers()
+  for done, at in numbers {
+    invariant every other in numbers[..done] {
+      offered.has(draft.record[@field_at(other, rule, draft)])
+        or not rule.can_write(@field_at(other, rule, draft), value, draft, formats)
+    }
+
+    taker = @field_at(at, rule, draft)
     if rule.can_write(taker, value, draft, formats) { offered.add(draft.record[taker]) }
   }
 
   pool.retain(at => {
-    field = field_in(@open[at], rule, draft.record)
+    field = @field_at(at, rule, draft)
     draft.record[field] != value
       or offered.any(offer => rule.can_write(field, offer, draft, formats))
   })
 }
 
+fn Targets.field_at(self, at: Size, rule: Rule, draft: Draft) -> Str {
+  field_in(@open[at], rule, draft.record)
+}
+
+spec fn Targets.can_swap(
+  self,
+  left: Size,
+  right: Size,
+  rule: Rule,
+  draft: Draft,
+  formats: Formats,
+) -> Bool {
+  offers_swap(
+    rule,
+    @field_at(left, rule, draft),
+    @field_at(right, rule, draft),
+    draft.record,
+    draft.mistakes,
+    formats,
+  )
+}
+
+// A list that's true has just the fields that the rule may damage.
+proof fn Targets.has_every_target(self, rule: Rule, draft: Draft, formats: Formats) {
+  require @is_true_of(rule, draft, formats)
+
+  claim every at in 0..@open.size {
+    @is_right_about(@open[at], rule, draft, formats)
+      and may_damage(
+        rule,
+        @field_at(at, rule, draft),
+        draft.record,
+        draft.mistakes,
+        draft.protected,
+      )
+  }
+
+  claim every field: Text {
+    if may_damage(rule, field, draft.record, draft.mistakes, draft.protected) {
+      any at in 0..@open.size { @field_at(at, rule, draft) == field }
+    }
+  } by {
+    if (if rule.fields is some(fields) { fields.find(field) } else { draft.record.position(field) })
+        is some(slot) {
+      prove field_in(slot, rule, draft.record) == field
+      prove @is_right_about(slot, rule, draft, formats)
+    }
+  }
+}
+
 fn is_open(slot: Size, rule: Rule, draft: Draft) -> Bool {
+  claim result == may_damage(
+    rule,
+    field_in(slot, rule, draft.record),
+    draft.record,
+    draft.mistakes,
+    draft.protected,
+  )
+
   field = field_in(slot, rule, draft.record)
   if rule.fields is not none and not draft.record.has(field) { return false }
   if draft.protected.has(field) { return false }

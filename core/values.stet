@@ -1,5 +1,8 @@
 // The search for a value that a rule may put in one field.
 
+import ./allowed {
+  can_turn, has_no_fit, is_listed, is_ruled_out, offers, offers_no_choice, offers_no_slip, suits,
+}
 import ./dice { Dice, OutOfNumbers }
 import ./draft { Draft }
 import ./formats { Format, Formats }
@@ -15,6 +18,12 @@ pub type Outcome = found(Text) | nothing(Size)
 // choices. Many records hold each choice, so it's only searched once.
 pub type DeadEnds = Map<Text, Map<Text, Size>>
 
+pub spec fn are_dead_ends(dead_ends: DeadEnds, rule: Rule, formats: Formats) -> Bool {
+  every field, values in dead_ends {
+    every value, _ in values { has_no_fit(rule, field, value, formats) }
+  }
+}
+
 // With fewer slips left than this, it's quicker to count each in full than to make a ruler.
 const worth_measuring = 4
 
@@ -28,6 +37,20 @@ pub fn find_value(
   edit dead_ends: DeadEnds,
   edit dice: Dice,
 ) -> Outcome fails OutOfNumbers {
+  proved require draft.record.get(field) == value and not draft.protected.has(field)
+  proved require are_dead_ends(dead_ends, rule, formats)
+
+  claim are_dead_ends(dead_ends, rule, formats)
+  claim if (old dice).is_seeded() { succeeds and dice.is_seeded() }
+  claim if succeeds and result is :found(after) {
+    can_turn(rule.kind, field, value, after, formats)
+      and offers(rule, field, after, draft.record, draft.mistakes, formats)
+  }
+
+  claim if succeeds and result is :nothing(_) {
+    offers_no_slip(rule, field, draft.record, draft.mistakes, formats)
+  }
+
   if rule.kind is :wrong_choice { return find_choice(rule, field, draft, formats, edit dice) }
   if dead_ends.get(field)?.get(value) is some(numbers) {
     dice.skip(numbers)
@@ -38,6 +61,25 @@ pub fn find_value(
   slips = rule.kind.slips(value, format)
   var pool = Pool(slips.size), ruler: Ruler? = none, has_fit = false
   while pool.draw(edit dice) is some(number) {
+    decreases pool.size
+    invariant if (old dice).is_seeded() { dice.is_seeded() }
+    invariant every other: Size { not pool.has(other) or other < slips.size }
+    invariant if ruler is some(known) {
+      not rule.ignores_formats
+        and format?.shape is some(:length(limit))
+        and if Ruler(slips, limit) returns made { identical(known, made) }
+    }
+
+    // A slip that's no longer in the pool isn't allowed.
+    invariant every tried in 0..slips.size {
+      pool.has(tried)
+        or is_ruled_out(rule, field, slips, tried, formats)
+        or if slips.at(tried) returns splice {
+          not offers(rule, field, splice.spelled(), draft.record, draft.mistakes, formats)
+            and (has_fit or not suits(rule, field, splice.spelled(), formats))
+        }
+    }
+
     if ruler is some(known) and known.rules_out(number) { continue }
     spoiled = slips.at(number).build()
     if rule.ignores_formats or (format?.fits(spoiled) else true) {
@@ -67,10 +109,29 @@ pub fn find_value(
 
 fn find_choice(rule: Rule, field: Str, draft: Draft, formats: Formats, edit dice: Dice) -> Outcome
     fails OutOfNumbers {
+  proved require not draft.protected.has(field)
+
+  claim if (old dice).is_seeded() { succeeds and dice.is_seeded() }
+  claim if succeeds and result is :found(after) {
+    is_listed(field, after, formats)
+      and offers(rule, field, after, draft.record, draft.mistakes, formats)
+  }
+
+  claim if succeeds and result is :nothing(_) {
+    offers_no_choice(rule, field, draft.record, draft.mistakes, formats)
+  }
+
   format = formats.get(field) else return :nothing(0)
   :choice(choices) = format.shape else return :nothing(0)
   var pool = Pool(choices.size)
   while pool.draw(edit dice) is some(at) {
+    decreases pool.size
+    invariant if (old dice).is_seeded() { dice.is_seeded() }
+    invariant every tried in 0..choices.size {
+      pool.has(tried)
+        or not offers(rule, field, choices.key_at(tried), draft.record, draft.mistakes, formats)
+    }
+
     choice = choices.key_at(at)
     if rule.can_write(field, choice, draft, formats) { return :found(choice) }
   }
