@@ -29,6 +29,16 @@ pub fn Pool.new(size: Size) -> Pool {
   pool
 }
 
+// A pool of these numbers, in this order.
+pub fn Pool.of(take listed: List<Size>) -> Pool {
+  claim result.size == (old listed).size
+  claim every number: Size { result.has(number) == (old listed).has(number) }
+
+  pool = Pool { size: listed.size, listed }
+  prove every at, number in pool.listed { pool.number_at(at) == number }
+  pool
+}
+
 // How many random numbers it takes to draw all of a pool of this size. The last draw takes none.
 pub fn draws_to_empty(size: Size) -> Size { max(size - 1, 0) }
 
@@ -73,16 +83,6 @@ fn Pool.move_unlisted(edit self, at: Size, number: Size) {
     @listed = @numbers()
     @listed[at] = number
   }
-}
-
-// Keeps just the numbers that pass the test, in their order.
-pub fn Pool.retain(edit self, is_kept: pure fn(Size) -> Bool) {
-  claim @size <= old @size
-  claim every number: Size { @has(number) == ((old self).has(number) and is_kept(number)) }
-
-  listed = @numbers().filter(is_kept)
-  self = Pool { size: listed.size, listed }
-  prove every at, number in @listed { @number_at(at) == number }
 }
 
 pub fn Pool.numbers(self) -> List<Size> {

@@ -5,7 +5,7 @@ test "a pool gives what a list would, from the same numbers" (seed: Int, thinned
   for turn in 0..=size {
     expect pool.draw(edit dice) == same_dice.draw(edit list) and pool.numbers() == list
     if turn != thinned_at { continue }
-    pool.retain(number => number % 3 > 0)
+    pool = Pool.of(pool.numbers().filter(number => number % 3 > 0))
     list.retain(number => number % 3 > 0)
   }
 

@@ -31,105 +31,14 @@ pub type Targets {
     every earlier in 0..at { @open[earlier] < @open[at] }
   }
 
-// Whether all that it says of this record is true.
-pub spec fn Targets.is_true_of(self, rule: Rule, draft: Draft, formats: Formats) -> Bool {
-  @seen == draft.mistakes.size and @was_true_of(rule, draft, formats)
-}
-
-// Whether it's true of each field that no mistake has edited since.
-pub spec fn Targets.was_true_of(self, rule: Rule, draft: Draft, formats: Formats) -> Bool {
-  @seen <= draft.mistakes.size
-    and (every slot in @open { slot < slot_count(rule, draft.record) })
-    and every slot in 0..slot_count(rule, draft.record) {
-      was_edited(field_in(slot, rule, draft.record), draft.mistakes[@seen..])
-        or @is_right_about(slot, rule, draft, formats)
-    }
-}
-
-spec fn Targets.is_right_about(
-  self,
-  slot: Size,
-  rule: Rule,
-  draft: Draft,
-  formats: Formats,
-) -> Bool {
-  if slot >= slot_count(rule, draft.record) { return false }
-  field = field_in(slot, rule, draft.record)
-  is_listed = any open in @open { open == slot }
-  is_listed == may_damage(rule, field, draft.record, draft.mistakes, draft.protected)
-    and if is_listed and (@is_barren or @is_dead_end.get(slot) == true) {
-      offers_no_slip(rule, field, draft.record, draft.mistakes, formats)
-    }
-}
-
-// A list is still true of the fields that a mistake leaves alone.
-pub proof fn stays_true(
-  targets: Targets,
-  rule: Rule,
-  before: Draft,
-  after: Draft,
-  formats: Formats,
-) {
-  require targets.was_true_of(rule, before, formats) and after.follows(before)
-
-  claim targets.was_true_of(rule, after, formats)
-
-  prove every slot in 0..slot_count(rule, after.record) {
-    was_edited(field_in(slot, rule, after.record), after.mistakes[targets.seen..])
-      or targets.is_right_about(slot, rule, after, formats)
-  } by {
-    spec field = field_in(slot, rule, after.record)
-    prove field == field_in(slot, rule, before.record)
-    if not was_edited(field, after.mistakes[targets.seen..]) {
-      prove not was_edited(field, before.mistakes[targets.seen..])
-      prove every change in after.mistakes[after.mistakes.size - 1].edits { change.field != field }
-      prove after.record.get(field) == before.record.get(field)
-      prove was_edited(field, after.mistakes) == was_edited(field, before.mistakes)
-      prove targets.is_right_about(slot, rule, before, formats)
-      prove if offers_no_slip(rule, field, before.record, before.mistakes, formats) {
-        offers_no_slip(rule, field, after.record, after.mistakes, formats)
-      }
-    }
-  }
-}
-
 // A mistake that a rule may make: a field's new value, or two fields to exchange.
 pub type Found = set(Text, Text) | swap(Text, Text) | nothing
-
-// Whether the rule may make this mistake now. If it's no mistake, whether the rule has none left.
-pub spec fn Found.is_right(self, rule: Rule, draft: Draft, formats: Formats) -> Bool {
-  match self {
-    :set(field, value) => rule.kind is not :swap_fields
-      and may_damage(rule, field, draft.record, draft.mistakes, draft.protected)
-      and can_turn(rule.kind, field, draft.record[field], value, formats)
-      and offers(rule, field, value, draft.record, draft.mistakes, formats)
-    :swap(left, right) => rule.kind is :swap_fields
-      and may_damage(rule, left, draft.record, draft.mistakes, draft.protected)
-      and may_damage(rule, right, draft.record, draft.mistakes, draft.protected)
-      and offers_swap(rule, left, right, draft.record, draft.mistakes, formats)
-    :nothing => is_done(rule, draft.record, draft.mistakes, draft.protected, formats)
-  }
-}
 
 // A record's lists, by the position of their rule.
 pub type Kept = Map<Size, Targets>
 
-pub spec fn were_true_of(kept: Kept, rules: [Rule], draft: Draft, formats: Formats) -> Bool {
-  every at, targets in kept {
-    at < rules.size and targets.was_true_of(rules[at], draft, formats)
-  }
-}
-
 // The slots of each field that a rule names, if it names enough for its lists to be kept.
 pub type Slots = Map<Text, List<Size>>
-
-pub spec fn are_slots_of(slots: Slots, rule: Rule) -> Bool {
-  if rule.fields is some(fields) and fields.size >= wide {
-    (every _, named in slots {
-      every slot in named { slot < fields.size }
-    }) and every slot, field in fields { slots.get(field) is some(named) and named.has(slot) }
-  }
-}
 
 // With fewer fields than this, a list isn't worth the memory.
 const wide = 32
@@ -195,14 +104,14 @@ fn slots_edited_by(mistakes: [Mistake], rule: Rule, slots: Slots, record: Record
 
   claim every slot in result { slot < slot_count(rule, record) }
   claim every slot in 0..slot_count(rule, record) {
-    result.has(slot) or not was_edited(field_in(slot, rule, record), mistakes)
+    result.has(slot) or not was_edited(name_in(slot, rule, record), mistakes)
   }
 
   var edited = List<Size>()
   for done, mistake in mistakes {
     invariant every slot in edited { slot < slot_count(rule, record) }
     invariant every slot in 0..slot_count(rule, record) {
-      edited.has(slot) or not was_edited(field_in(slot, rule, record), mistakes[..done])
+      edited.has(slot) or not was_edited(name_in(slot, rule, record), mistakes[..done])
     }
 
     spec earlier = edited
@@ -211,7 +120,7 @@ fn slots_edited_by(mistakes: [Mistake], rule: Rule, slots: Slots, record: Record
       invariant every slot in earlier { edited.has(slot) }
       invariant every slot in 0..slot_count(rule, record) {
         edited.has(slot)
-          or every other in mistake.edits[..at] { other.field != field_in(slot, rule, record) }
+          or every other in mistake.edits[..at] { other.field != name_in(slot, rule, record) }
       }
 
       if rule.fields is none {
@@ -334,13 +243,7 @@ pub fn Targets.find_edit(
     // A field that's no longer in the pool has nothing to offer.
     invariant every tried in 0..@open.size {
       pool.has(tried)
-        or offers_no_slip(
-          rule,
-          @field_at(tried, rule, draft),
-          draft.record,
-          draft.mistakes,
-          formats,
-        )
+        or offers_no_slip(rule, @name_at(tried, rule, draft), draft.record, draft.mistakes, formats)
     }
 
     slot = @open[at]
@@ -432,7 +335,7 @@ fn Targets.drop_partnerless(
 ) {
   proved require every at: Size { not pool.has(at) or at < @open.size }
   proved require every at in 0..@open.size {
-    may_damage(rule, @field_at(at, rule, draft), draft.record, draft.mistakes, draft.protected)
+    may_damage(rule, @name_at(at, rule, draft), draft.record, draft.mistakes, draft.protected)
   }
 
   claim pool.size <= old pool.size
@@ -451,75 +354,30 @@ fn Targets.drop_partnerless(
   numbers = pool.numbers()
   for done, at in numbers {
     invariant every other in numbers[..done] {
-      offered.has(draft.record[@field_at(other, rule, draft)])
-        or not rule.can_write(@field_at(other, rule, draft), value, draft, formats)
+      spec name = @name_at(other, rule, draft)
+      offered.has(draft.record[name])
+        or not offers(rule, name, value, draft.record, draft.mistakes, formats)
     }
 
     taker = @field_at(at, rule, draft)
     if rule.can_write(taker, value, draft, formats) { offered.add(draft.record[taker]) }
   }
 
-  pool.retain(at => {
+  pool = Pool.of(numbers.filter(at => {
     field = @field_at(at, rule, draft)
     draft.record[field] != value
       or offered.any(offer => rule.can_write(field, offer, draft, formats))
-  })
+  }))
 }
 
 fn Targets.field_at(self, at: Size, rule: Rule, draft: Draft) -> Str {
   field_in(@open[at], rule, draft.record)
 }
 
-spec fn Targets.can_swap(
-  self,
-  left: Size,
-  right: Size,
-  rule: Rule,
-  draft: Draft,
-  formats: Formats,
-) -> Bool {
-  offers_swap(
-    rule,
-    @field_at(left, rule, draft),
-    @field_at(right, rule, draft),
-    draft.record,
-    draft.mistakes,
-    formats,
-  )
-}
-
-// A list that's true has just the fields that the rule may damage.
-proof fn Targets.has_every_target(self, rule: Rule, draft: Draft, formats: Formats) {
-  require @is_true_of(rule, draft, formats)
-
-  claim every at in 0..@open.size {
-    @is_right_about(@open[at], rule, draft, formats)
-      and may_damage(
-        rule,
-        @field_at(at, rule, draft),
-        draft.record,
-        draft.mistakes,
-        draft.protected,
-      )
-  }
-
-  claim every field: Text {
-    if may_damage(rule, field, draft.record, draft.mistakes, draft.protected) {
-      any at in 0..@open.size { @field_at(at, rule, draft) == field }
-    }
-  } by {
-    if (if rule.fields is some(fields) { fields.find(field) } else { draft.record.position(field) })
-        is some(slot) {
-      prove field_in(slot, rule, draft.record) == field
-      prove @is_right_about(slot, rule, draft, formats)
-    }
-  }
-}
-
 fn is_open(slot: Size, rule: Rule, draft: Draft) -> Bool {
   claim result == may_damage(
     rule,
-    field_in(slot, rule, draft.record),
+    name_in(slot, rule, draft.record),
     draft.record,
     draft.mistakes,
     draft.protected,
@@ -538,5 +396,151 @@ fn is_open(slot: Size, rule: Rule, draft: Draft) -> Bool {
 fn slot_count(rule: Rule, record: Record) -> Size { rule.fields?.size else record.size }
 
 fn field_in(slot: Size, rule: Rule, record: Record) -> Str {
+  claim result == name_in(slot, rule, record)
+
   if rule.fields is some(fields) { fields[slot] } else { record.key_at(slot) }
+}
+
+// Whether all that it says of this record is true.
+pub spec fn Targets.is_true_of(self, rule: Rule, draft: Draft, formats: Formats) -> Bool {
+  @seen == draft.mistakes.size and @was_true_of(rule, draft, formats)
+}
+
+// Whether it's true of each field that no mistake has edited since.
+pub spec fn Targets.was_true_of(self, rule: Rule, draft: Draft, formats: Formats) -> Bool {
+  @seen <= draft.mistakes.size
+    and (every slot in @open { slot < slot_count(rule, draft.record) })
+    and every slot in 0..slot_count(rule, draft.record) {
+      was_edited(name_in(slot, rule, draft.record), draft.mistakes[@seen..])
+        or @is_right_about(slot, rule, draft, formats)
+    }
+}
+
+spec fn Targets.is_right_about(
+  self,
+  slot: Size,
+  rule: Rule,
+  draft: Draft,
+  formats: Formats,
+) -> Bool {
+  if slot >= slot_count(rule, draft.record) { return false }
+  field = name_in(slot, rule, draft.record)
+  is_listed = any open in @open { open == slot }
+  is_listed == may_damage(rule, field, draft.record, draft.mistakes, draft.protected)
+    and if is_listed and (@is_barren or @is_dead_end.get(slot) == true) {
+      offers_no_slip(rule, field, draft.record, draft.mistakes, formats)
+    }
+}
+
+// Whether the rule may make this mistake now. If it's no mistake, whether the rule has none left.
+pub spec fn Found.is_right(self, rule: Rule, draft: Draft, formats: Formats) -> Bool {
+  match self {
+    :set(field, value) => rule.kind is not :swap_fields
+      and may_damage(rule, field, draft.record, draft.mistakes, draft.protected)
+      and can_turn(rule.kind, field, draft.record[field], value, formats)
+      and offers(rule, field, value, draft.record, draft.mistakes, formats)
+    :swap(left, right) => rule.kind is :swap_fields
+      and may_damage(rule, left, draft.record, draft.mistakes, draft.protected)
+      and may_damage(rule, right, draft.record, draft.mistakes, draft.protected)
+      and offers_swap(rule, left, right, draft.record, draft.mistakes, formats)
+    :nothing => is_done(rule, draft.record, draft.mistakes, draft.protected, formats)
+  }
+}
+
+pub spec fn were_true_of(kept: Kept, rules: [Rule], draft: Draft, formats: Formats) -> Bool {
+  every at, targets in kept {
+    at < rules.size and targets.was_true_of(rules[at], draft, formats)
+  }
+}
+
+pub spec fn are_slots_of(slots: Slots, rule: Rule) -> Bool {
+  if rule.fields is some(fields) and fields.size >= wide {
+    (every _, named in slots {
+      every slot in named { slot < fields.size }
+    }) and every slot, field in fields { slots.get(field) is some(named) and named.has(slot) }
+  }
+}
+
+spec fn Targets.can_swap(
+  self,
+  left: Size,
+  right: Size,
+  rule: Rule,
+  draft: Draft,
+  formats: Formats,
+) -> Bool {
+  offers_swap(
+    rule,
+    @name_at(left, rule, draft),
+    @name_at(right, rule, draft),
+    draft.record,
+    draft.mistakes,
+    formats,
+  )
+}
+
+// The field in this slot, or at this place in the list. Unlike the code's, these can't panic.
+spec fn name_in(slot: Int, rule: Rule, record: Record) -> Str {
+  if rule.fields is some(fields) {
+    return if 0 <= slot < fields.size { fields[slot] } else { "" }
+  }
+
+  if 0 <= slot < record.size { record.key_at(slot) } else { "" }
+}
+
+spec fn Targets.name_at(self, at: Int, rule: Rule, draft: Draft) -> Str {
+  if 0 <= at < @open.size { name_in(@open[at], rule, draft.record) } else { "" }
+}
+
+// A list is still true of the fields that a mistake leaves alone.
+pub proof fn stays_true(
+  targets: Targets,
+  rule: Rule,
+  before: Draft,
+  after: Draft,
+  formats: Formats,
+) {
+  require targets.was_true_of(rule, before, formats) and after.follows(before)
+
+  claim targets.was_true_of(rule, after, formats)
+
+  prove every slot in 0..slot_count(rule, after.record) {
+    was_edited(name_in(slot, rule, after.record), after.mistakes[targets.seen..])
+      or targets.is_right_about(slot, rule, after, formats)
+  } by {
+    spec field = name_in(slot, rule, after.record)
+    prove field == name_in(slot, rule, before.record)
+    if not was_edited(field, after.mistakes[targets.seen..]) {
+      prove not was_edited(field, before.mistakes[targets.seen..])
+      prove every change in after.mistakes[after.mistakes.size - 1].edits { change.field != field }
+      prove after.record.get(field) == before.record.get(field)
+      prove was_edited(field, after.mistakes) == was_edited(field, before.mistakes)
+      prove targets.is_right_about(slot, rule, before, formats)
+      prove if offers_no_slip(rule, field, before.record, before.mistakes, formats) {
+        offers_no_slip(rule, field, after.record, after.mistakes, formats)
+      }
+    }
+  }
+}
+
+// A list that's true has just the fields that the rule may damage.
+proof fn Targets.has_every_target(self, rule: Rule, draft: Draft, formats: Formats) {
+  require @is_true_of(rule, draft, formats)
+
+  claim every at in 0..@open.size {
+    @is_right_about(@open[at], rule, draft, formats)
+      and may_damage(rule, @name_at(at, rule, draft), draft.record, draft.mistakes, draft.protected)
+  }
+
+  claim every field: Text {
+    if may_damage(rule, field, draft.record, draft.mistakes, draft.protected) {
+      any at in 0..@open.size { @name_at(at, rule, draft) == field }
+    }
+  } by {
+    if (if rule.fields is some(fields) { fields.find(field) } else { draft.record.position(field) })
+        is some(slot) {
+      prove name_in(slot, rule, draft.record) == field
+      prove @is_right_about(slot, rule, draft, formats)
+    }
+  }
 }
