@@ -24,9 +24,7 @@ pub fn Pool.new(size: Size) -> Pool {
   claim result.size == size
   claim every number: Size { result.has(number) == (number < size) }
 
-  pool = Pool { size }
-  prove every number in 0..size { pool.number_at(number) == number }
-  pool
+  Pool { size }
 }
 
 // A pool of these numbers, in this order.
@@ -34,9 +32,7 @@ pub fn Pool.of(take listed: List<Size>) -> Pool {
   claim result.size == (old listed).size
   claim every number: Size { result.has(number) == (old listed).has(number) }
 
-  pool = Pool { size: listed.size, listed }
-  prove every at, number in pool.listed { pool.number_at(at) == number }
-  pool
+  Pool { size: listed.size, listed }
 }
 
 // How many random numbers it takes to draw all of a pool of this size. The last draw takes none.
@@ -62,7 +58,6 @@ pub inline fn Pool.draw(edit self, edit dice: Dice) -> Size? fails OutOfNumbers 
     @number_at(other) == if other == at { last } else { before.number_at(other) }
   }
 
-  prove at == @size or @number_at(at) == last
   drawn
 }
 

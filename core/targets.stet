@@ -86,8 +86,6 @@ pub fn take_targets(
   if missed.size > slot_count(rule, draft.record) / 2 { return Targets(rule, draft) }
   stale = slots_edited_by(missed, rule, notes.slots, draft.record)
   for done, slot in stale {
-    invariant notes.are_true_of(rule, formats)
-    invariant every open in targets.open { open < slot_count(rule, draft.record) }
     invariant every other in 0..slot_count(rule, draft.record) {
       stale[done..].has(other) or targets.is_right_about(other, rule, draft, formats)
     }
@@ -109,15 +107,11 @@ fn slots_edited_by(mistakes: [Mistake], rule: Rule, slots: Slots, record: Record
 
   var edited = List<Size>()
   for done, mistake in mistakes {
-    invariant every slot in edited { slot < slot_count(rule, record) }
     invariant every slot in 0..slot_count(rule, record) {
       edited.has(slot) or not was_edited(name_in(slot, rule, record), mistakes[..done])
     }
 
-    spec earlier = edited
     for at, change in mistake.edits {
-      invariant every slot in edited { slot < slot_count(rule, record) }
-      invariant every slot in earlier { edited.has(slot) }
       invariant every slot in 0..slot_count(rule, record) {
         edited.has(slot)
           or every other in mistake.edits[..at] { other.field != name_in(slot, rule, record) }
@@ -237,8 +231,6 @@ pub fn Targets.find_edit(
     decreases pool.size
     invariant if (old dice).is_seeded() { dice.is_seeded() }
     invariant @is_true_of(rule, draft, formats) and are_dead_ends(dead_ends, rule, formats)
-    invariant @open == old @open
-    invariant every other: Size { not pool.has(other) or other < @open.size }
 
     // A field that's no longer in the pool has nothing to offer.
     invariant every tried in 0..@open.size {
@@ -288,7 +280,6 @@ pub fn Targets.find_swap(self, rule: Rule, draft: Draft, formats: Formats, edit 
   while pool.draw(edit dice) is some(at) {
     decreases pool.size
     invariant if (old dice).is_seeded() { dice.is_seeded() }
-    invariant every other: Size { not pool.has(other) or other < @open.size }
 
     // Two fields can only be swapped if both are still in the pool.
     invariant every left in 0..@open.size {
@@ -305,7 +296,6 @@ pub fn Targets.find_swap(self, rule: Rule, draft: Draft, formats: Formats, edit 
     while partners.draw(edit dice) is some(other) {
       decreases partners.size
       invariant if (old dice).is_seeded() { dice.is_seeded() }
-      invariant every each_one: Size { not partners.has(each_one) or pool.has(each_one) }
       invariant every tried in 0..@open.size {
         partners.has(tried) or not pool.has(tried) or not @can_swap(at, tried, rule, draft, formats)
       }
@@ -509,13 +499,7 @@ pub proof fn stays_true(
       or targets.is_right_about(slot, rule, after, formats)
   } by {
     spec field = name_in(slot, rule, after.record)
-    prove field == name_in(slot, rule, before.record)
     if not was_edited(field, after.mistakes[targets.seen..]) {
-      prove not was_edited(field, before.mistakes[targets.seen..])
-      prove every change in after.mistakes[after.mistakes.size - 1].edits { change.field != field }
-      prove after.record.get(field) == before.record.get(field)
-      prove was_edited(field, after.mistakes) == was_edited(field, before.mistakes)
-      prove targets.is_right_about(slot, rule, before, formats)
       prove if offers_no_slip(rule, field, before.record, before.mistakes, formats) {
         offers_no_slip(rule, field, after.record, after.mistakes, formats)
       }
@@ -535,12 +519,6 @@ proof fn Targets.has_every_target(self, rule: Rule, draft: Draft, formats: Forma
   claim every field: Text {
     if may_damage(rule, field, draft.record, draft.mistakes, draft.protected) {
       any at in 0..@open.size { @name_at(at, rule, draft) == field }
-    }
-  } by {
-    if (if rule.fields is some(fields) { fields.find(field) } else { draft.record.position(field) })
-        is some(slot) {
-      prove name_in(slot, rule, draft.record) == field
-      prove @is_right_about(slot, rule, draft, formats)
     }
   }
 }

@@ -126,7 +126,6 @@ fn find_choice(rule: Rule, field: Str, draft: Draft, formats: Formats, edit dice
   var pool = Pool(choices.size)
   while pool.draw(edit dice) is some(at) {
     decreases pool.size
-    invariant if (old dice).is_seeded() { dice.is_seeded() }
     invariant every tried in 0..choices.size {
       pool.has(tried)
         or not offers(rule, field, choices.key_at(tried), draft.record, draft.mistakes, formats)
