@@ -61,6 +61,7 @@ pub fn Draft.has_mistake_by(self, rule: Str) -> Bool {
 
 // Gives a field a new value, and lists that as a mistake.
 pub fn Draft.set(edit self, rule: Str, field: Str, take value: Text) {
+  require @record.has(field)
   proved require not @protected.has(field) and is_new(field, value, @record, @mistakes)
 
   claim @follows(old self)
@@ -79,6 +80,7 @@ pub fn Draft.set(edit self, rule: Str, field: Str, take value: Text) {
 
 // Exchanges two fields' values, and lists that as one mistake.
 pub fn Draft.swap(edit self, rule: Str, left: Str, right: Str) {
+  require @record.has(left), @record.has(right)
   proved require not @protected.has(left)
     and not @protected.has(right)
     and can_swap(left, right, @record, @mistakes)
