@@ -82,9 +82,13 @@ pub fn take_targets(
 
   if not is_worth_keeping(rule, draft.record) { return Targets(rule, draft) }
   var targets = kept.swap_remove(at) else return Targets(rule, draft)
+
+  // Past this many changes, it's quicker to start again.
+  most = slot_count(rule, draft.record) / 2
   missed = draft.mistakes[targets.seen..]
-  if missed.size > slot_count(rule, draft.record) / 2 { return Targets(rule, draft) }
+  if missed.size > most { return Targets(rule, draft) }
   stale = slots_edited_by(missed, rule, notes.slots, draft.record)
+  if stale.size > most { return Targets(rule, draft) }
   for done, slot in stale {
     invariant every other in 0..slot_count(rule, draft.record) {
       stale[done..].has(other) or targets.is_right_about(other, rule, draft, formats)
