@@ -75,6 +75,23 @@ fn large_tables(edit rng: random.Rng) {
   }
 }
 
+// A dictionary's rule is drawn for the other fields too, whose formats have no room for a word.
+fn dictionary_among_formats() {
+  for (format, values) in [
+    (Format.masks(["#####"]), List.filled_by(1000, at => (37 * at).zero_pad(5))),
+    (Format.date("YYYY-MM-DD"), List.filled_by(1000, at => "{1000 + at}-03-04")),
+    (Format.whole_number(0, 9999), List.filled_by(1000, at => "{at}")),
+    (Format.masks(["##", "##-#####"]), List.filled_by(1000, at => "1{at % 3}")),
+    (Format.choice(["M", "F"]), List.filled_by(1000, at => "{["M", "F"][at % 2]}")),
+  ] {
+    var clean = addresses()
+    for at, value in values { clean[at]["other"] = value }
+    formats: Formats = Map.of_pairs([("other", format)])
+    plan = Plan { rules: rules_of([:confuse(dictionary(""))]), budget: 3000, formats }
+    _ = run("a dictionary and a field like {values[0]}", clean, plan, limit: 2s)
+  }
+}
+
 const russian_note = "Клиент звонил по поводу счета и просил перезвонить в понедельник. "
 const russian_keys = Confusions.of_keyboard(["йцукенгшщзхъ", "фывапролджэ", "ячсмитьбю"])
 
@@ -233,6 +250,7 @@ fn main() {
   wide_records_with_any_rule(edit rng)
   long_values_at_their_limits(edit rng)
   large_tables(edit rng)
+  dictionary_among_formats()
   words_from_a_dictionary()
   notes_at_their_limit(200, 4000, 400, "290e154f1f195a7f")
   notes_at_their_limit(10_000, 255, 30_000, "83b2ef9674208565")
