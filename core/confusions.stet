@@ -11,13 +11,16 @@ pub type Confusions {
 }
 
 // What one piece may be mistaken for.
-pub data Alternatives {
-  texts: Set<Text> = Set(),
+pub type Alternatives {
+  pub readonly texts: Set<Text> = Set(),
+  pub readonly fewest_bytes: Size = 0,
   // The fewest characters that one of them adds between two letters, leaving out an empty one.
-  shortest: Int? = none,
+  pub readonly shortest: Int? = none,
 }
+  claim every text in @texts { text.size >= @fewest_bytes }
 
 fn Alternatives.add(edit self, text: Str) {
+  if @texts.is_empty() or text.size < @fewest_bytes { @fewest_bytes = text.size }
   if not @texts.add(text) or text.is_empty() { return }
   length = unicode.grapheme_count("a{text}a") - 2
   @shortest = min(length, @shortest else length)

@@ -87,6 +87,33 @@ pub fn Format.fault(self) -> FormatFault? {
   if @shape is :faulty(fault) { fault } else { none }
 }
 
+// The most bytes that a value which fits can have, for the formats that make that plain.
+pub fn Format.most_bytes(self) -> Int? {
+  claim if result is some(most) {
+    every value: [u8] { value.size <= most or not conforms(value, self) }
+  }
+
+  match @shape {
+    :masks(masks) => masks.max_by(mask => mask.slots.size)?.slots.size
+    :date(layout, _, _) => layout.mask.slots.size
+    :whole_number(lowest, highest) => {
+      prove every number in lowest..=highest {
+        signed_decimal(number).size
+          <= max(signed_decimal(lowest).size, signed_decimal(highest).size)
+      } by {
+        if number < 0 {
+          has_no_more_digits(-number, -lowest)
+        } else {
+          has_no_more_digits(number, highest)
+        }
+      }
+
+      max("{lowest}".size, "{highest}".size)
+    }
+    :choice(_) | :length(_) | :faulty(_) => none
+  }
+}
+
 pub fn Format.fits(self, value: Str) -> Bool {
   claim result == conforms(value, self)
 
@@ -101,4 +128,12 @@ pub fn Format.fits(self, value: Str) -> Bool {
     :length(limit) => value.size <= limit or unicode.grapheme_count(value) <= limit
     :faulty(_) => false
   }
+}
+
+proof fn has_no_more_digits(small: Int, large: Int) {
+  require 0 <= small <= large
+
+  claim decimal(small).size <= decimal(large).size
+
+  if small >= 10 { has_no_more_digits(small / 10, large / 10) }
 }

@@ -40,7 +40,28 @@ pub fn Slips.at(self, number: Size) -> Splice {
   spot.splice(@value, number - spot.first)
 }
 
+// Whether every slip is sure to have more than this many bytes.
+pub fn Slips.are_all_over(self, bytes: Int) -> Bool {
+  claim if result {
+    every number in 0..@size {
+      if @at(number) returns splice { splice.spelled().size > bytes }
+    }
+  }
+
+  @spots.all(spot => spot.fewest_bytes(@value) > bytes)
+}
+
+fn Spot.fewest_bytes(self, value: Str) -> Int {
+  match @change {
+    :becomes(text) => value.size - (@end - @start) + text.size
+    :becomes_any(found) => value.size - (@end - @start) + found.fewest_bytes
+    :gains_any(found) => value.size + found.fewest_bytes
+  }
+}
+
 pub fn Spot.splice(self, value: Str, nth: Size) -> Splice {
+  claim result.spelled().size >= @fewest_bytes(value)
+
   match @change {
     :becomes(text) => Splice(value, @start, @end, text)
     :becomes_any(found) => Splice(value, @start, @end, found.texts.key_at(nth))

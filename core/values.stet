@@ -14,8 +14,8 @@ import ./typos { Slips }
 // A search that finds nothing always uses the same count of random numbers, whatever they are.
 pub type Outcome = found(Text) | nothing(Size)
 
-// That count, by field and then by value, where none of one rule's slips is among the field's
-// choices. Many records hold each choice, so it's only searched once.
+// That count, by field and then by value, where none of one rule's slips fits the field's format.
+// Many records may hold a value, and then it's only searched once.
 pub type DeadEnds = Map<Text, Map<Text, Size>>
 
 pub spec fn are_dead_ends(dead_ends: DeadEnds, rule: Rule, formats: Formats) -> Bool {
@@ -23,6 +23,9 @@ pub spec fn are_dead_ends(dead_ends: DeadEnds, rule: Rule, formats: Formats) -> 
     every value, _ in values { has_no_fit(rule, field, value, formats) }
   }
 }
+
+// With fewer slips than this, it's about as quick to try them all as to find that none can fit.
+const many_slips = 32
 
 // With fewer slips left than this, it's quicker to count each in full than to make a ruler.
 const worth_measuring = 4
@@ -59,6 +62,15 @@ pub fn find_value(
 
   format: read Format? = formats.get(field)
   slips = rule.kind.slips(value, format)
+  numbers = draws_to_empty(slips.size)
+  if slips.size >= many_slips
+      and not rule.ignores_formats
+      and format?.most_bytes() is some(most)
+      and slips.are_all_over(most) {
+    dice.skip(numbers)
+    return :nothing(numbers)
+  }
+
   var pool = Pool(slips.size), ruler: Ruler? = none, has_fit = false
   while pool.draw(edit dice) is some(number) {
     decreases pool.size
@@ -83,6 +95,8 @@ pub fn find_value(
     if ruler is some(known) and known.rules_out(number) { continue }
     spoiled = slips.at(number).build()
     if rule.ignores_formats or (format?.fits(spoiled) else true) {
+      // The proof only just passes without this.
+      prove can_turn(rule.kind, field, value, spoiled, formats)
       if draft.can_set(field, spoiled) { return :found(spoiled) }
       has_fit = true
     } else if ruler is none
@@ -99,12 +113,21 @@ pub fn find_value(
     }
   }
 
-  numbers = draws_to_empty(slips.size)
-  if not has_fit and format?.shape is some(:choice(_)) {
+  if not has_fit and format is some(known) and is_worth_remembering(known, slips) {
     dead_ends.get_or_insert(field, Map())[value] = numbers
   }
 
   :nothing(numbers)
+}
+
+// A field's choices come up again and again. Its other values may not, so only a long search
+// counts.
+fn is_worth_remembering(format: Format, slips: Slips) -> Bool {
+  match format.shape {
+    :choice(_) => true
+    :length(_) => false  // A ruler is about as quick, and the value may be long.
+    else => slips.size >= many_slips
+  }
 }
 
 fn find_choice(rule: Rule, field: Str, draft: Draft, formats: Formats, edit dice: Dice) -> Outcome
