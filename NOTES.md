@@ -17,7 +17,8 @@ None.
 11. A plan without formats or a least gives the same records, answers and groups from the same random numbers as it did before there were formats, and as fast.
 12. No original gets a mistake, and no duplicate gets more than the least, while a duplicate with fewer could still be given one.
 13. The list of duplicates with fewer mistakes than the least has every one of them, and no other record.
-14. A plan whose least is 0 gives the same records, answers and groups from the same random numbers as it did before there was a least, and as fast.
+14. A plan whose least is 0 gives the same records, answers and groups from the same random numbers as it did before there was a least, and as fast. The exception is a plan with a mask or a layout that was read otherwise before the rule about combining marks, below.
+15. A faster search leaves every result as likely as it was, and makes no fast plan slower.
 
 ## Other rules that a user would notice
 - The budget counts the mistakes in the whole data set. A swap of two fields is one mistake. Duplicates are asked for separately, and cost nothing.
@@ -49,4 +50,4 @@ None.
 - A field that's named more than once in a rule's `fields` is drawn that much more often, which is the way to weight a rule's fields. It doesn't make the rule itself likelier, and a field is never swapped with itself.
 - With no records, the plan's field names aren't checked, those of its formats included, and the whole budget and all duplicates are short.
 - Groups follow where a record came from. Two clean records that are equal still have separate groups.
-- A choice among n things takes one random number modulo n, and a choice of one takes none. For a rule, n is the sum of the weights. A record, rule, field or place that turns out to offer nothing, or nothing that fits, has still used its number. So has a duplicate that's drawn for a first mistake and turns out to have its least. A shuffle takes about one for each record. Dice go on from where the last call left them. Only a seed's low 64 bits count.
+- A choice among n things takes one random number modulo n, and a choice of one takes none. For a rule, n is the sum of the weights. A record, rule, field or place that turns out to offer nothing, or nothing that fits, has still used its number. So has a duplicate that's drawn for a first mistake and turns out to have its least. A shuffle takes about one for each record. A search that's passed over, since it's known to find nothing, uses up the numbers that it would have drawn. Dice go on from where the last call left them. Only a seed's low 64 bits count.

@@ -128,6 +128,8 @@ plan = Plan {
 | `Format.choice(values)` | Exactly one of the values |
 | `Format.length(limit)` | At most that many characters, as a person counts them |
 
+A mask's `#`, `@` or backslash, or a layout's Y, M or D, also stands for itself if a combining mark comes straight after it, as in the keycap #️⃣. Nothing else beside one changes its meaning, except a mask's backslash before it.
+
 Ranges include both ends. An empty value fits every format, unless it's `.required()`, and then it never does. `format.fits(value)` tests a value.
 
 A clean value that doesn't fit is no error, but **look at the result's `misfits`**, since that's how a wrong layout shows. Like a value that a rule with `ignores_formats` has spoiled, it's only edited into one that fits, unless the rule ignores formats.
@@ -147,9 +149,24 @@ A clean value that doesn't fit is no error, but **look at the result's `misfits`
 
 `corrupt` fails with a `PlanError` if the plan names a field that no record has, depends on a rule that it doesn't have or uses a rule's name twice, and with `OutOfNumbers` if your list runs out. It also fails with the `PlanError` `:bad_format(field, fault)`, even with no records, for a bad layout, no masks or choices, a mask that ends in a lone backslash, a backwards range or a bound that isn't a real date. `undo` fails with a `Mismatch` if a field doesn't hold what its edit left. It can't tell another record's mistakes from this one's if they left the same values, as two blanks do.
 
-A million records of six fields, with half a million duplicates and three million mistakes, take about 9 seconds and 2.4 GB, and about a fifth longer with a least of 4. A mistake costs more in a long value, since its edit holds the whole value twice, and in a record that already has thousands.
+## Time and memory
+| Plan | Time | Memory, with the clean records |
+|-|-|-|
+| A million records of six fields, half a million duplicates and three million mistakes | 7 s, or 9 with a least of 4 | 2.5 GB |
+| 100,000 records with a format on each of five fields, 50,000 duplicates and 300,000 mistakes | 2 s | |
+| 100,000 wrong choices in 10,000 records of 100 choice fields, with four typo rules that never fit | 1.2 s | 370 MB |
+| 400 stray keys in 200 records, each with a note that's at its limit of 4,000 characters | 0.1 s | 4 MB |
+| 3,000 words inserted in addresses, from a table of 50,000 | 4 ms | 7 MB |
+| 200,000 mistakes in 100 records of 20,000 fields | 0.8 s | 470 MB |
 
-With a format on each of five fields, 100,000 records with 50,000 duplicates and 300,000 mistakes take about 2 seconds. To find that nothing fits, a rule has to try everything, each time that it's drawn. For a value that's at or over its length, that takes under a millisecond at 250 characters, but up to half a second at 10,000, and it grows with the square. So does the search among fields whose different values can't be swapped, which takes 0.1 seconds for 1,000.
+A table's size and a record's width hardly change what a mistake costs. These do:
+- **A long value,** since its edit holds the whole value twice.
+- **A record that already has thousands of mistakes.** 200,000 in a single record of two million fields take 15 seconds.
+- **A rule that can only apply to a few of a wide record's fields,** since it draws the others first. If a third rule can only apply to one of those 20,000 fields, that plan takes 8 seconds. Name the field in the rule's `fields` to avoid that.
+- **Finding that nothing fits.** A rule tries each of a value's slips, at about 10 million a second, unless their length alone rules them out. It remembers the answer for each of a field's choices, and for any other value with many slips, unless its format is a length. So a table of 50,000 words takes about 20 seconds to find that it can't spoil any of 1,000 short choices. There too, name the rule's `fields`.
+- **Fields whose different values can't be swapped.** That search grows with the square, and takes 0.05 seconds for 1,000, each time that the rule is drawn.
+
+In a record of 32 fields or more, each rule that's drawn for it keeps up to about 20 bytes for each field, until `corrupt` returns.
 
 ## What's proved
 These hold for any records, plan and random numbers. Read them with "Where the proofs stop", below.
@@ -175,6 +192,7 @@ Whenever it returns:
 
 ### Where the proofs stop
 - **What the other kinds of mistake do is only tested.** The package lists a value's slips for each kind, such as every way to omit a letter of "Arne". It's proved that a mistake comes from that list, but not that the list is right or complete. A wrong slip would be a mistake of the wrong kind, and a missing one could cause a needless shortfall, or leave a duplicate below the least.
+- **Which slips are over a length limit is only tested.** To pass over those, the package counts just the characters around each, and "no allowed mistake is left" takes its word. A wrong count could cause a needless shortfall, or leave a duplicate below the least. It couldn't let a long value in, since each that's written is counted in full.
 - **Making a format is only tested:** that `Format.masks`, `Format.date` and the rest read their arguments rightly, and spot the faults in them. Whether a value fits the format that they made is proved, though counting characters is left to Stet's `unicode`.
 - **"Can't take another mistake" is about a record as it ended up.** After an early blank, say, other random numbers might have given it more.
 - **They don't rule out a panic or a long wait.** Positions in lists and text are checked at run time.
@@ -184,6 +202,10 @@ Whenever it returns:
 - Against a model of formats, on random ones: which values fit, that each kind makes just the mistakes that do, swaps of day and month included, and the order of the misfits.
 - Against a digest from before there were formats: a plan without them gives the same records, answers and groups, in eight runs that cover the older kinds.
 - Against a digest from before there was a least: a plan whose least is 0 gives the same records, answers and groups, in 32 runs with and without formats, limits, spared originals and a shuffle.
+- Against digests from a search that listed every field and slip: a plan gives the same results, and uses up the same random numbers, in 200 random plans with narrow and wide records and every format, and in the four large plans at the end of the table above.
+- Against a count of the whole value: which slips are over a length limit, for random values and tables made of each kind of code point that Unicode joins, and for every gap in each value of up to three of those.
+- For each code point in Unicode's planes 0, 1 and 14: what it does beside a mask's or a layout's sign.
+- By the clock: those four plans each take under 10 seconds, and others of their kinds are quick too.
 - By counting: mistakes, duplicates and the shuffle are spread evenly over the data set, every rule, field and place can be drawn, and mistakes follow the weights of rules and of fields that are named more than once. Rules with no mistake that fits don't count, and each wrong choice is equally likely. A budget that's too small for the least is spread evenly over the duplicates, and what's left after the least favors neither them nor the originals.
 - On random cases: no mistake makes a value grow out of hand, a repeat adds just one character, the search for a mistake without formats takes only a few random numbers for each field, and a keyboard's keys are mistaken for just those that they touch.
 - By examples: the tables that are made from groups, the order of unshuffled records, which formats are faulty, which name a `PlanError` gives, how a list of numbers is used up, and that older JSON still reads.
