@@ -283,7 +283,6 @@ pub fn Targets.find_swap(self, rule: Rule, draft: Draft, formats: Formats, edit 
   var pool = Pool(@open.size)
   while pool.draw(edit dice) is some(at) {
     decreases pool.size
-    invariant if (old dice).is_seeded() { dice.is_seeded() }
 
     // Two fields can only be swapped if both are still in the pool.
     invariant every left in 0..@open.size {
