@@ -128,7 +128,7 @@ plan = Plan {
 | `Format.choice(values)` | Exactly one of the values |
 | `Format.length(limit)` | At most that many characters, as a person counts them |
 
-A mask's `#`, `@` or backslash, or a layout's Y, M or D, also stands for itself if a combining mark comes straight after it, as in the keycap #️⃣. Nothing else beside one changes its meaning, except a mask's backslash before it.
+A mask's `#`, `@` or backslash, or a layout's Y, M or D, also stands for itself if a combining mark (Unicode's category M) comes straight after it, as in the keycap #️⃣. Nothing else beside one changes its meaning, except a mask's backslash before it.
 
 Ranges include both ends. An empty value fits every format, unless it's `.required()`, and then it never does. `format.fits(value)` tests a value.
 
