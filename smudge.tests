@@ -1,4 +1,5 @@
 import json
+import ./tests/helpers { mistake_counts, run }
 
 fn person(id: Str, first: Str, last: Str) -> Record {
   Map.of_pairs([("id", id), ("first", first), ("last", last)])
@@ -13,15 +14,10 @@ const people: List<Record> = [
 const blank = Rule { name: "blank", kind: :blank }
 const repeat = Rule { name: "repeat", kind: :repeat }
 
-fn run(plan: Plan, seed: Int = 1) -> Dirty {
-  var dice = Dice.seeded(seed)
-  corrupt(people, plan, edit dice)
-}
-
-fn spent(dirty: Dirty) -> Int { dirty.answers.sum(answer => answer.mistakes.size) }
+fn spent(dirty: Dirty) -> Int { mistake_counts(dirty).sum() }
 
 test "the whole budget is spent, and can be undone" (seed: Int, budget: u8) {
-  dirty = run(Plan { rules: [repeat], budget, protected: ["id"] }, seed)
+  dirty = run(people, Plan { rules: [repeat], budget, protected: ["id"] }, seed)
   expect spent(dirty) == budget and dirty.shortfall == 0
   for at, answer in dirty.answers {
     expect undo(dirty.records[at], answer.mistakes) == people[answer.source]
@@ -41,21 +37,22 @@ test "repeats don't blow up a Hindi word" {
 
 test "what can't be spent is reported" (seed: Int) {
   plan = Plan { rules: [blank], budget: 8, protected: ["id"] }
-  expect run(plan, seed).shortfall == 3
-  expect run(Plan { ..plan, budget: 1 << 56 }, seed).shortfall == (1 << 56) - 5
-  expect run(Plan { ..plan, rules: [] }, seed).shortfall == 8
-  expect run(Plan { ..plan, protected: ["id", "first", "last"] }, seed).shortfall == 8
+  expect run(people, plan, seed).shortfall == 3
+  expect run(people, Plan { ..plan, budget: 1 << 56 }, seed).shortfall == (1 << 56) - 5
+  expect run(people, Plan { ..plan, rules: [] }, seed).shortfall == 8
+  expect run(people, Plan { ..plan, protected: ["id", "first", "last"] }, seed).shortfall == 8
 }
 
 test "no record gets more than its limit" (seed: Int) {
   limit = each(0, 2)
-  dirty = run(Plan { rules: [repeat], budget: 10, max_mistakes_per_record: limit }, seed)
+  dirty = run(people, Plan { rules: [repeat], budget: 10, max_mistakes_per_record: limit }, seed)
   expect dirty.answers.all(answer => answer.mistakes.size == limit)
   expect dirty.shortfall == 10 - 3 * limit
 }
 
 test "duplicates are grouped with their originals, which can be spared" (seed: Int) {
-  dirty = run(Plan { rules: [repeat], budget: 9, duplicates: 4, spares_originals: true }, seed)
+  dirty =
+    run(people, Plan { rules: [repeat], budget: 9, duplicates: 4, spares_originals: true }, seed)
   expect dirty.records.size == 7 and dirty.duplicate_shortfall == 0 and spent(dirty) == 9
   for source, group in dirty.groups {
     expect group.all(at => undo(dirty.records[at], dirty.answers[at].mistakes) == people[source])
@@ -65,7 +62,7 @@ test "duplicates are grouped with their originals, which can be spared" (seed: I
 }
 
 test "duplicates that the limit rules out are reported" {
-  dirty = run(Plan { rules: [], budget: 0, duplicates: 5, max_duplicates_per_record: 1 })
+  dirty = run(people, Plan { rules: [], budget: 0, duplicates: 5, max_duplicates_per_record: 1 })
   expect dirty.records.size == 6 and dirty.duplicate_shortfall == 2
 }
 
@@ -78,7 +75,7 @@ test "with no records, everything is short" {
 
 test "a bad plan, or too few numbers, is a failure and not a shortfall" {
   plan = Plan { rules: [repeat], budget: 4 }
-  expect run(Plan { ..plan, protected: ["ID"] }) fails PlanError.unknown_field("ID")
+  expect run(people, Plan { ..plan, protected: ["ID"] }) fails PlanError.unknown_field("ID")
   var dice = Dice.of_numbers([1, 2, 3])
   expect corrupt(people, plan, edit dice) fails OutOfNumbers {}
 }
@@ -93,13 +90,13 @@ test "dice go on from where the last call left them" {
 }
 
 test "undo refuses another record's mistakes" {
-  dirty = run(Plan { rules: [repeat], budget: 3, max_mistakes_per_record: 1 })
+  dirty = run(people, Plan { rules: [repeat], budget: 3, max_mistakes_per_record: 1 })
   expect undo(dirty.records[0], dirty.answers[1].mistakes) fails Mismatch { .. }
 }
 
 test "undo can't tell whose mistakes they are if they left the same values" {
   rules = [Rule { ..blank, fields: ["first"] }]
-  dirty = run(Plan { rules, budget: 3, is_shuffled: false })
+  dirty = run(people, Plan { rules, budget: 3, is_shuffled: false })
   expect undo(dirty.records[0], dirty.answers[1].mistakes) == person("1", "Bo", "Lee")
 }
 
@@ -112,13 +109,13 @@ test "drawing a rule takes a number unless the weights add up to 1" {
 }
 
 test "the result can be saved as JSON" {
-  dirty = run(Plan { rules: [blank, repeat], budget: 5 })
+  dirty = run(people, Plan { rules: [blank, repeat], budget: 5 })
   expect json.decode<Dirty>(json.encode(dirty)) == dirty
 }
 
 test "misfits are saved too" {
   formats: Formats = Map.of_pairs([("first", Format.length(2))])
-  dirty = run(Plan { rules: [], budget: 0, formats })
+  dirty = run(people, Plan { rules: [], budget: 0, formats })
   expect dirty.misfits.size == 2 and json.decode<Dirty>(json.encode(dirty)) == dirty
 }
 
@@ -128,7 +125,7 @@ test "JSON that was saved before there were formats can still be read" {
 }
 
 test "the duplicates that are below the least are saved too" {
-  dirty = run(Plan { rules: [], budget: 0, duplicates: 2, min_mistakes_per_duplicate: 1 })
+  dirty = run(people, Plan { rules: [], budget: 0, duplicates: 2, min_mistakes_per_duplicate: 1 })
   expect dirty.duplicates_below_min.size == 2 and json.decode<Dirty>(json.encode(dirty)) == dirty
 }
 

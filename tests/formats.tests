@@ -1,8 +1,7 @@
 // Checks what formats do to a whole run, as a user of the package sees it.
 
-import smudge {
-  Confusions, Dice, Dirty, Format, Formats, Misfit, Plan, PlanError, Record, Rule, corrupt,
-}
+import smudge { Confusions, Format, Formats, Misfit, Plan, PlanError, Record, Rule }
+import ./helpers { column, run, values_of }
 
 const blank = Rule { name: "blank", kind: :blank }
 const omit = Rule { name: "omit", kind: :omit }
@@ -12,21 +11,9 @@ const day_and_month = Rule { name: "day and month", kind: :swap_day_and_month }
 const swap_fields = Rule { name: "swap", kind: :swap_fields }
 const wrong_choice = Rule { name: "wrong choice", kind: :wrong_choice }
 
-fn run(clean: [Record], plan: Plan, seed: Int = 1) -> Dirty {
-  var dice = Dice.seeded(seed)
-  corrupt(clean, Plan { ..plan, is_shuffled: false }, edit dice)
-}
-
-// A record for each value, with just this field.
-fn column(field: Str, values: [Text]) -> List<Record> {
-  values.map(value => Map.of_pairs([("{field}", value)]))
-}
-
 fn plan_for(field: Str, format: Format, rules: [Rule], budget: Size) -> Plan {
-  Plan { rules, budget, formats: Map.of_pairs([("{field}", format)]) }
+  Plan { rules, budget, formats: Map.of_pairs([("{field}", format)]), is_shuffled: false }
 }
-
-fn values_of(dirty: Dirty) -> List<Text> { dirty.records.map(record => record.values().join(",")) }
 
 test "a bad format is refused by its field's name, even with no records" {
   clean = column("born", ["1990"])[..each(0, 1)]
@@ -169,8 +156,7 @@ test "misfits follow the clean records and their own fields, however the dirty o
     ("b", Format.length(1).required()),
     ("c", Format.length(1)),
   ])
-  var dice = Dice.seeded(seed)
-  dirty = corrupt(clean, Plan { rules: [omit], budget: 9, duplicates: 5, formats }, edit dice)
+  dirty = run(clean, Plan { rules: [omit], budget: 9, duplicates: 5, formats }, seed)
   expect dirty.misfits.map(misfit => "{misfit.source}{misfit.field}")
     == ["0c", "0a", "2b", "2a", "2c"]
 }

@@ -1,21 +1,15 @@
 // Checks a plan's least number of mistakes for each duplicate, as a user of the package sees it.
 
-import smudge { Dependency, Dice, Dirty, Format, Plan, Record, Rule, corrupt }
+import smudge { Dependency, Dice, Format, Plan, Record, Rule, corrupt }
+import ./helpers { column, mistake_counts, run }
 
 const repeat = Rule { name: "repeat", kind: :repeat }
 
-fn run(clean: [Record], plan: Plan, seed: Int) -> Dirty {
-  var dice = Dice.seeded(seed)
-  corrupt(clean, plan, edit dice)
-}
-
-fn named(names: [Text]) -> List<Record> { names.map(name => Map.of_pairs([("name", name)])) }
+fn named(names: [Text]) -> List<Record> { column("name", names) }
 
 fn plan_for(rules: [Rule], duplicates: Size, least: Size, budget: Size) -> Plan {
   Plan { rules, budget, duplicates, min_mistakes_per_duplicate: least, is_shuffled: false }
 }
-
-fn mistake_counts(dirty: Dirty) -> List<Int> { dirty.answers.map(answer => answer.mistakes.size) }
 
 // How often each list of the records' mistake counts comes up, over 3,000 seeds.
 fn outcomes(clean: [Record], plan: Plan) -> Map<List<Int>, Int> {

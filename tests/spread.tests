@@ -1,7 +1,8 @@
 // Checks that each random choice reaches all of its options, and favors none. No claim can say so,
 // and a small data set can't show it.
 
-import smudge { Dice, Dirty, Plan, Record, Rule, corrupt }
+import smudge { Dice, Dirty, Plan, Record, Rule }
+import ./helpers { mistake_counts, run, run_with }
 
 const count = 2000
 const repeat = Rule { name: "repeat", kind: :repeat }
@@ -15,10 +16,6 @@ fn every_number(end: Size) -> Dice {
   Dice.of_numbers(List.filled_by(end, at => u64(end - 1 - at)))
 }
 
-fn run(clean: [Record], plan: Plan, take dice: Dice) -> Dirty { corrupt(clean, plan, edit dice) }
-
-fn mistake_counts(dirty: Dirty) -> List<Int> { dirty.answers.map(answer => answer.mistakes.size) }
-
 // Whether each tenth of the list has its share of the total, within four standard deviations.
 fn is_even(counts: [Int]) -> Bool {
   share = counts.sum() / 10
@@ -26,23 +23,23 @@ fn is_even(counts: [Int]) -> Bool {
 }
 
 test "each number gives a mistake to a different record" {
-  dirty = run(plain_records(), Plan { ..in_order, budget: count }, every_number(count))
+  dirty = run_with(plain_records(), Plan { ..in_order, budget: count }, every_number(count))
   expect mistake_counts(dirty) == List.filled(count, 1)
 }
 
 test "each number duplicates a different record" {
-  dirty = run(plain_records(), Plan { ..in_order, duplicates: count }, every_number(count))
+  dirty = run_with(plain_records(), Plan { ..in_order, duplicates: count }, every_number(count))
   expect dirty.groups.map(group => group.size) == List.filled(count, 2)
 }
 
 test "mistakes fall independently, over all the records" {
-  counts = mistake_counts(run(plain_records(), Plan { ..in_order, budget: count }, Dice.seeded(1)))
+  counts = mistake_counts(run(plain_records(), Plan { ..in_order, budget: count }))
   expect counts.sum() == count and is_even(counts)
   expect 680 <= counts.count(made => made == 0) <= 792  // Chance misses 1/e of them, or 736.
 }
 
 test "duplicates fall independently, over all the records" {
-  dirty = run(plain_records(), Plan { ..in_order, duplicates: count }, Dice.seeded(1))
+  dirty = run(plain_records(), Plan { ..in_order, duplicates: count })
   counts = dirty.groups.map(group => group.size - 1)
   expect counts.sum() == count and is_even(counts)
   expect 680 <= counts.count(made => made == 0) <= 792
@@ -55,21 +52,21 @@ test "mistakes stay spread as records fill up or run out" {
     Plan { ..in_order, budget: 1500, rules: [Rule { name: "blank", kind: :blank }] }
   }
 
-  counts = mistake_counts(run(plain_records(), plan, Dice.seeded(1)))
+  counts = mistake_counts(run(plain_records(), plan))
   expect counts.sum() == 1500 and is_even(counts)
 }
 
 test "duplicates stay spread as records reach their limit" {
   plan = Plan { ..in_order, duplicates: 1500, max_duplicates_per_record: 1 }
-  counts = run(plain_records(), plan, Dice.seeded(1)).groups.map(group => group.size - 1)
+  counts = run(plain_records(), plan).groups.map(group => group.size - 1)
   expect counts.sum() == 1500 and is_even(counts)
 }
 
 test "duplicates take their share of the mistakes, or all of them if originals are spared" {
   plan = Plan { ..in_order, budget: count, duplicates: count }
-  expect is_even(mistake_counts(run(plain_records(), plan, Dice.seeded(1))))
+  expect is_even(mistake_counts(run(plain_records(), plan)))
 
-  spared = run(plain_records(), Plan { ..plan, spares_originals: true }, Dice.seeded(1))
+  spared = run(plain_records(), Plan { ..plan, spares_originals: true })
   counts = mistake_counts(spared)[count..]
   expect counts.sum() == count and is_even(counts)
 }
@@ -82,20 +79,20 @@ test "first mistakes that run short are spread over all the duplicates" {
     min_mistakes_per_duplicate: each(1, 3),
   }
 
-  counts = mistake_counts(run(plain_records(), plan, Dice.seeded(1)))[count..]
+  counts = mistake_counts(run(plain_records(), plan))[count..]
   expect counts.sum() == 1500 and is_even(counts)
 }
 
 test "the rest of the budget falls on originals and duplicates alike" {
   plan = Plan { ..in_order, budget: 5 * count, duplicates: count, min_mistakes_per_duplicate: 3 }
-  answers = run(plain_records(), plan, Dice.seeded(1)).answers
+  answers = run(plain_records(), plan).answers
   extra = answers.map(answer => answer.mistakes.size - if answer.is_duplicate { 3 } else { 0 })
   expect extra.min() == 0 and extra.sum() == 2 * count and is_even(extra)
 }
 
 test "after the default shuffle, a position says nothing about a record" {
   plan = Plan { rules: [], budget: 0, duplicates: count }
-  answers = run(plain_records(), plan, Dice.seeded(1)).answers
+  answers = run(plain_records(), plan).answers
   expect is_even(answers.map(answer => Int(answer.is_duplicate)))
   expect is_even(answers.map(answer => Int(answer.source < count / 2)))
 }
@@ -108,7 +105,7 @@ fn different_results(record: Record, rules: [Rule], key: fn(Dirty) -> Text) -> I
   var seen = Set<Text>()
   for number in 0..options {
     plan = Plan { rules: copy rules, budget: 1 }
-    seen.add(key(run([record], plan, Dice.of_numbers([u64(number)]))))
+    seen.add(key(run_with([record], plan, Dice.of_numbers([u64(number)]))))
   }
 
   seen.size
@@ -136,7 +133,7 @@ test "each number chooses a different field to swap with" {
   plan = Plan { rules: [Rule { name: "swap", kind: :swap_fields }], budget: 1 }
   var seen = Set<Text>()
   for number in 0..options {
-    seen.add(run([record], plan, Dice.of_numbers([0, u64(number)])).records[0]["field 0"])
+    seen.add(run_with([record], plan, Dice.of_numbers([0, u64(number)])).records[0]["field 0"])
   }
 
   expect seen.size == options
