@@ -1,7 +1,7 @@
 # Notes
 
 ## Open questions about the spec
-None.
+- Should `:repeat` pass over a character that earlier mistakes have joined together? Today it doubles all of it. So with a table that puts a virama or a zero-width joiner in any gap, a value can double again and again: 80 mistakes turned कमल into 90 KB, for the worst of 200 seeds. Any cure would change what some seeds give, which rule 6 forbids, so it's left as it is.
 
 ## Rules that must always hold
 1. Undoing a dirty record's listed edits gives me its original, exactly.

@@ -1,26 +1,7 @@
 import random
+import ../tests/samples { any_text, parts }
 import ./confusions { Confusions }
 import ./typos
-
-// Each way that Unicode joins code points into a character has its parts here.
-const parts: List<Text> = [
-  "a",
-  "ж",
-  "\r",
-  "\n",
-  "\u{301}",  // An accent joins what's before it.
-  "\u{600}",  // An Arabic number sign joins what's after it.
-  "🇳",
-  "👩",
-  "\u{200d}",
-  "क",
-  "\u{94d}",   // A virama joins two Devanagari consonants.
-  "\u{93f}",   // A Devanagari vowel sign.
-  "\u{1100}",  // The three parts of a Hangul syllable.
-  "\u{1161}",
-  "\u{11a8}",
-  "가",
-]
 
 fn every_kind(value: Str, table: Confusions) -> List<Slips> {
   [
@@ -46,10 +27,6 @@ fn check_slips(slips: Slips) {
   }
 }
 
-fn any_text(edit rng: random.Rng, alphabet: [Text], longest: Size) -> Text {
-  List.filled_by(rng.below(longest + 1), _ => alphabet[rng.below(alphabet.size)]).join("")
-}
-
 test "a ruler agrees with a count of the whole value, for any slip" (seed: Int) {
   var rng = random.new(seed)
   for _ in 0..20 {
@@ -66,7 +43,7 @@ test "a ruler agrees with a count of the whole value, for any slip" (seed: Int) 
 
 test "it agrees for every part in every gap of every value of up to three parts" {
   set_time_limit(120s)
-  table = Confusions.of_pairs([("", parts[each(0..16)])])
+  table = Confusions.of_pairs([("", parts[each(0..parts.size)])])
   var values: List<Text> = [""]
   for _ in 0..3 {
     values = [""] + values.flat_map(value => parts.map(last => "{value}{last}"))

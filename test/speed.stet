@@ -7,6 +7,7 @@ import random
 import sha256
 import smudge { Confusions, Dice, Dirty, FieldState, Format, Formats, Kind, Plan, Record, Rule }
 import unicode
+import ../tests/samples { pick }
 
 data WrongResult { case: Text }
 data TooSlow { case: Text, time: Duration }
@@ -108,8 +109,6 @@ fn notes_at_their_limit(count: Size, limit: Size, budget: Size, digest: Str) {
   dirty = run_pinned(case, List.filled(count, record), plan, digest)
   if dirty.records.any(made => made["note"] != record["note"]) { fail WrongResult { case } }
 }
-
-fn pick<T: Copy>(edit rng: random.Rng, items: [T]) -> T { items[rng.below(items.size)] }
 
 // Some text, and a row of keys that can be found in it.
 const scripts: List<(Text, Text)> = [

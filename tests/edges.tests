@@ -96,3 +96,10 @@ test "a second call can undo the first one's mistake" (seed: Int) {
   expect values_of(second) == ["ab"] and second.shortfall == 1
   expect second.answers[0].mistakes.size == 1
 }
+
+test "a repeat doubles all of a character that an earlier mistake has joined" {
+  plan = in_order([transpose, Rule { name: "repeat", kind: :repeat }], budget: 2)
+  dirty = run_with(column("x", ["\u{200d}👩👩"]), plan, Dice.of_numbers([0, 0, 1]))
+  expect dirty.answers[0].mistakes.map(mistake => mistake.edits[0].after)
+    == ["👩\u{200d}👩", "👩\u{200d}👩👩\u{200d}👩"]
+}

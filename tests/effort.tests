@@ -9,6 +9,7 @@ import ../core/edits { Record }
 import ../core/formats { Formats }
 import ../core/rules { FieldState, Kind, Rule, add_mistake, notes_on }
 import ../core/targets { Kept }
+import ./samples { pick }
 
 const width = 100
 const values: List<Text> = ["", "0", "1", "0 1"]
@@ -30,8 +31,6 @@ fn add_one(edit draft: Draft, rules: [Rule], formats: Formats, edit dice: Dice) 
   var kept = Kept(), notes = notes_on(rules)
   add_mistake(edit draft, edit kept, rules, edit notes, formats, edit dice)
 }
-
-fn pick<T: Copy>(edit rng: random.Rng, items: [T]) -> T { items[rng.below(items.size)] }
 
 // Its fields hold only a few values, and sometimes nearly all hold the same one.
 fn wide_record(edit rng: random.Rng) -> Record {

@@ -4,6 +4,7 @@
 import random
 import smudge { Format }
 import unicode
+import ./samples { pick }
 
 // A year, a month and a day.
 pub type Day = (Int, Int, Int)
@@ -93,8 +94,6 @@ fn number_under(part: Str, layout: Str, value: Str) -> Int? {
   at = try layout.find_bytes(part)
   (try value.slice(at, at + part.size)).to_int()
 }
-
-fn pick<T: Copy>(edit rng: random.Rng, items: [T]) -> T { items[rng.below(items.size)] }
 
 // What the forms' values are mostly made of.
 pub const signs: List<Text> = ["0", "1", "2", "9", "-", "a", "Z", "#", "é"]

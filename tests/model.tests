@@ -5,6 +5,7 @@ import random
 import smudge { Confusions, Dependency, Dice, FieldState, Kind, Plan, Record, Rule, corrupt }
 import unicode
 import ./forms { Form, any_form, signs }
+import ./samples { any_text, parts, pick }
 
 // The names are alike, so that a match on part of one, or in any case, would show.
 const names: List<Text> = ["x", "x2", "X"]
@@ -140,15 +141,9 @@ fn with_value(take record: Record, field: Str, value: Str) -> Record {
   record
 }
 
-fn pick<T: Copy>(edit rng: random.Rng, items: [T]) -> T { items[rng.below(items.size)] }
-
 // A world has only a few characters, so that its values and its table often overlap.
 fn any_alphabet(edit rng: random.Rng) -> List<Text> {
   rng.sample(letters, 3) + [pick(edit rng, spaces)]
-}
-
-fn any_text(edit rng: random.Rng, alphabet: [Text], longest: Size) -> Text {
-  List.filled_by(rng.below(longest + 1), _ => pick(edit rng, alphabet)).join("")
 }
 
 fn any_record(edit rng: random.Rng, alphabet: [Text], fields: [Text]) -> Record {
@@ -354,30 +349,14 @@ test "a longer value gets exactly the possible slips, with any table" (seed: Int
   for kind in every_kind(pairs) { check_value(kind, pairs, value) }
 }
 
-// Each way that Unicode joins code points into a character has its parts here.
-const parts: List<Text> = [
-  "a",
-  " ",
-  "\r",
-  "\n",
-  "\u{301}",  // An accent joins what's before it.
-  "\u{600}",  // An Arabic number sign joins what's after it.
-  "🇳",
-  "👩",
-  "👩\u{200d}",
-  "क",
-  "क्",
-  "\u{93f}",   // A Devanagari vowel sign.
-  "\u{1100}",  // The three parts of a Hangul syllable.
-  "\u{1161}",
-  "\u{11a8}",
-  "가",
-]
+// The last two end in a part that joins what comes next.
+const joining: List<Text> = parts + [" ", "👩\u{200d}", "क्"]
 
-// This doesn't use the model, which could share a slip that makes values grow out of hand.
+// This doesn't use the model, which could share a slip that makes values grow out of hand. It
+// doesn't hold with a loose joiner or virama, as edges.tests and the question in NOTES.md show.
 test "no mistake adds more text than the original and the table have supplied" (seed: Int) {
   var rng = random.new(seed), dice = Dice.seeded(rng.next())
-  alphabet = rng.sample(parts, 3)
+  alphabet = rng.sample(joining.filter(part => part is not ("\u{200d}" | "\u{94d}")), 3)
   pairs = any_pairs(edit rng, alphabet)
   longest = pairs.map(pair => pair.1.size).max() else 0
   clean = any_record(edit rng, alphabet, ["x"])
@@ -394,7 +373,7 @@ test "no mistake adds more text than the original and the table have supplied" (
 
 test "a repeat makes any value just one character longer" (seed: Int) {
   var rng = random.new(seed), dice = Dice.seeded(rng.next())
-  clean = any_record(edit rng, parts, names)
+  clean = any_record(edit rng, joining, names)
   plan = Plan { rules: [Rule { name: "repeat", kind: :repeat }], budget: 8 }
   for mistake in corrupt([clean], plan, edit dice).answers[0].mistakes {
     change = mistake.edits[0]

@@ -7,6 +7,7 @@ import sha256
 import smudge {
   Confusions, Dependency, Dice, FieldState, Format, Formats, Kind, Plan, Record, Rule, corrupt,
 }
+import ./samples { pick }
 
 const values: List<Text> = ["", "", "7", "Ann", "Zoe\u{308} Ng", "03/04/2001", "10 Mill Lane"]
 const keyboard = Confusions.of_keyboard(["1234567890", "qwertyuiop", "asdfghjkl", "zxcvbnm"])
@@ -82,8 +83,6 @@ test "a plan whose least is 0 gives what it always has" {
   expect codec.hex(digest.digest())
     == "7ca673b27eba814b152e6b419441531ddf4ade9c291b77dfa397b517c4df8295"
 }
-
-fn pick<T: Copy>(edit rng: random.Rng, items: [T]) -> T { items[rng.below(items.size)] }
 
 const odd_values: List<Text> =
   values + ["form", "from", "Anne", "12345", "क्षमा", "🇳🇴🇳", "a\r\n👩", "to me, or not to me"]
