@@ -60,6 +60,8 @@ pub fn Dice.skip(edit self, count: Size) fails OutOfNumbers {
 }
 
 // Removes a random item from the pool and returns it, or returns none if the pool is empty.
+// The search uses `Pool` instead. This is the plain model that pool.tests checks it against, so the
+// two have to stay apart. It's still `pub`, since a user's program may call it.
 pub fn Dice.draw<T>(edit self, edit pool: List<T>) -> T? fails OutOfNumbers {
   claim if succeeds and result is not none { pool.size < old pool.size }
   claim if succeeds and result is some(item) { is_permutation(pool + [item], old pool) }
