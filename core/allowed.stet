@@ -33,7 +33,7 @@ pub spec fn keeps_to(mistake: Mistake, rule: Rule, earlier: [Mistake], formats: 
 }
 
 // Whether a mistake of this kind could make these edits. It takes the list of a value's slips from
-// the code, so that list is only tested, by tests/model.tests.
+// the code, so that list is only tested, by tests/mistake_model.tests.
 pub spec fn is_of_kind(edits: [Edit], kind: Kind, formats: Formats) -> Bool {
   if kind is :swap_fields {
     [left, right] = edits else return false

@@ -1,3 +1,5 @@
+// Checks by example which values fit a format, and which formats are faulty. No plan is run here.
+
 import unicode
 
 test "the whole value has to match one of the masks" {

@@ -1,5 +1,5 @@
-// A plain model of formats, written from the ticket's words, and random ones for it to judge. It
-// shares no code with the package.
+// A plain model of formats, as README.md describes them, and a test of `Format.fits` against it.
+// The model shares no code with the package. mistake_model.tests uses it too.
 
 import random
 import smudge { Format }
@@ -16,6 +16,7 @@ pub type Pattern =
   | choice(List<Text>)
   | length(Size)
 
+// The model of a `Format`.
 pub data Form { pattern: Pattern, is_required: Bool }
 
 pub fn Form.format(self) -> Format {

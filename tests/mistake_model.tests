@@ -4,7 +4,7 @@
 import random
 import smudge { Confusions, Dependency, Dice, FieldState, Kind, Plan, Record, Rule, corrupt }
 import unicode
-import ./forms { Form, any_form, signs }
+import ./format_model { Form, any_form, signs }
 import ./samples { any_text, parts, pick }
 
 // The names are alike, so that a match on part of one, or in any case, would show.
