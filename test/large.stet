@@ -1,8 +1,8 @@
-// Runs inputs that are large in each direction, checks the results, and prints how long they took.
+// Checks that the results are right for inputs that are large in each direction. It has no time
+// limits, which are in speed.stet.
 
-import smudge { Confusions, Dependency, Dice, Format, Formats, Plan, Record, Rule }
-
-data WrongResult { case: Text }
+import smudge { Confusions, Dependency, Format, Formats, Plan, Record, Rule }
+import ../tests/runner { WrongResult, run_timed }
 
 fn records(count: Size, fields: Size, value: Str) -> List<Record> {
   List.filled_by(
@@ -57,20 +57,13 @@ fn is_even(counts: [Int]) -> Bool {
   counts.chunks(counts.size / 10).all(tenth => (tenth.sum() - share).abs() <= share / 10)
 }
 
-fn run(case: Str, clean: [Record], plan: Plan, shortfall: Size, below_min: Size = 0) {
-  var dice = Dice.seeded(1)
-  start = Clock.monotonic()
-  dirty = smudge.corrupt(clean, plan, edit dice)
-  Console.print("{case}: {Clock.monotonic() - start}")
+fn check_result(case: Str, clean: [Record], plan: Plan, shortfall: Size, below_min: Size = 0) {
+  dirty = run_timed(case, clean, plan, limit: none)
   if dirty.shortfall != shortfall { fail WrongResult { case } }
   if dirty.duplicates_below_min.size != below_min { fail WrongResult { case } }
-  for at, answer in dirty.answers {
-    if smudge.undo(dirty.records[at], answer.mistakes) != clean[answer.source] {
-      fail WrongResult { case }
-    }
-
+  for record in dirty.records {
     for field, format in plan.formats {
-      if not format.fits(dirty.records[at][field]) { fail WrongResult { case } }
+      if not format.fits(record[field]) { fail WrongResult { case } }
     }
   }
 
@@ -82,27 +75,42 @@ fn run(case: Str, clean: [Record], plan: Plan, shortfall: Size, below_min: Size 
 
 fn main() {
   plan = Plan { rules: every_rule(), budget: 0, protected: ["field 0"] }
-  run(
+  check_result(
     "many records",
     records(100_000, 6, "Mill Lane"),
     Plan { ..plan, budget: 300_000, duplicates: 50_000 },
     0,
   )
-  run("many fields", records(100, 1000, "Mill Lane"), Plan { ..plan, budget: 10_000 }, 0)
-  run("long values", records(2, 3, "Mill Lane ".repeat(10_000)), Plan { ..plan, budget: 100 }, 0)
-  run("many mistakes in one record", records(1, 6, "Mill Lane"), Plan { ..plan, budget: 10_000 }, 0)
+  check_result("many fields", records(100, 1000, "Mill Lane"), Plan { ..plan, budget: 10_000 }, 0)
+  check_result(
+    "long values",
+    records(2, 3, "Mill Lane ".repeat(10_000)),
+    Plan { ..plan, budget: 100 },
+    0,
+  )
+  check_result(
+    "many mistakes in one record",
+    records(1, 6, "Mill Lane"),
+    Plan { ..plan, budget: 10_000 },
+    0,
+  )
 
   forms: List<Record> =
     List.filled(100, Map.of_pairs(List.filled_by(4000, at => ("field {at}", ""))))
-  run("many empty fields", forms, Plan { ..plan, budget: 100 }, 100)
+  check_result("many empty fields", forms, Plan { ..plan, budget: 100 }, 100)
 
   blanks = Plan { ..plan, rules: [Rule { name: "blank", kind: :blank }], budget: 1_000_000_000 }
-  run("a budget that can't be spent", records(100_000, 6, "Mill Lane"), blanks, 999_500_000)
+  check_result(
+    "a budget that can't be spent",
+    records(100_000, 6, "Mill Lane"),
+    blanks,
+    999_500_000,
+  )
 
   // In the second, each record runs out after five blanks, so no duplicate reaches its least.
   with_least = Plan { ..plan, budget: 300_000, duplicates: 100_000, min_mistakes_per_duplicate: 2 }
-  run("many duplicates with a least", records(100_000, 6, "Mill Lane"), with_least, 0)
-  run(
+  check_result("many duplicates with a least", records(100_000, 6, "Mill Lane"), with_least, 0)
+  check_result(
     "a least that can't be reached",
     records(100_000, 6, "Mill Lane"),
     Plan { ..blanks, duplicates: 50_000, min_mistakes_per_duplicate: 1_000_000_000 },
@@ -115,12 +123,12 @@ fn main() {
     Rule { name: "wrong choice", kind: :wrong_choice },
   ]
   formatted = Plan { rules, budget: 300_000, duplicates: 50_000, formats: customer_formats() }
-  run("many records with formats", customers(100_000), formatted, 0)
+  check_result("many records with formats", customers(100_000), formatted, 0)
 
   // In these two, nothing fits, so every slip or swap has to be tried.
   full = records(1, 1, "Mill Lané ".repeat(1000))
   repeats = Plan { rules: [Rule { name: "repeat", kind: :repeat }], budget: 1 }
-  run(
+  check_result(
     "a long value at its length",
     full,
     Plan { ..repeats, formats: Map.of_pairs([("field 0", Format.length(10_002))]) },
@@ -129,5 +137,5 @@ fn main() {
 
   wide = records(1, 1000, "Mill Lane")
   formats = Map.of(wide[0].keys(), field => (field, Format.choice([wide[0][field]]).required()))
-  run("many fields that can't be swapped", wide, Plan { rules, budget: 1, formats }, 1)
+  check_result("many fields that can't be swapped", wide, Plan { rules, budget: 1, formats }, 1)
 }

@@ -1,25 +1,17 @@
-// Runs plans in which a record has a great many fields or slips to choose from, or very few that
-// fit, and fails if one is slow.
+// Checks that the search is quick, by giving a time limit to plans in which a record has a great
+// many fields or slips to choose from, or very few that fit.
 
 import codec
 import json
 import random
 import sha256
-import smudge { Confusions, Dice, Dirty, FieldState, Format, Formats, Kind, Plan, Record, Rule }
+import smudge { Confusions, Dirty, FieldState, Format, Formats, Kind, Plan, Record, Rule }
 import unicode
+import ../tests/runner { WrongResult, run_timed }
 import ../tests/samples { pick }
 
-data WrongResult { case: Text }
-data TooSlow { case: Text, time: Duration }
-
-fn run(case: Str, clean: [Record], plan: Plan, limit: Duration = 10s) -> Dirty {
-  var dice = Dice.seeded(1)
-  start = Clock.monotonic()
-  dirty = smudge.corrupt(clean, Plan { ..plan, is_shuffled: false }, edit dice)
-  time = Clock.monotonic() - start
-  Console.print("{case}: {time}")
-  if time > limit { fail TooSlow { case, time } }
-  dirty
+fn in_order(take rules: List<Rule>, budget: Size, take formats: Formats = Map()) -> Plan {
+  Plan { rules, budget, formats, is_shuffled: false }
 }
 
 fn rules_of(kinds: [Kind]) -> List<Rule> {
@@ -28,7 +20,7 @@ fn rules_of(kinds: [Kind]) -> List<Rule> {
 
 // The digests were taken from a search that listed every field and slip, and drew them one by one.
 fn run_pinned(case: Str, clean: [Record], plan: Plan, digest: Str) -> Dirty {
-  dirty = run(case, clean, plan)
+  dirty = run_timed(case, clean, plan, limit: 10s)
   var made = sha256.Sha256.new()
   made.add(json.encode(dirty.answers))
   if dirty.shortfall > 0 or not codec.hex(made.digest()).starts_with(digest) {
@@ -52,12 +44,12 @@ fn dictionary(piece: Str) -> Confusions {
 }
 
 fn words_from_a_dictionary() {
-  plan = Plan { rules: rules_of([:confuse(dictionary(""))]), budget: 3000 }
+  plan = in_order(rules_of([:confuse(dictionary(""))]), 3000)
   _ = run_pinned("a dictionary", addresses(), plan, "ccf353faa3ab9839")
 
   // Its 50 million slips would take seconds, and gigabytes, to list.
   long: Record = Map.of_pairs([("address", "a".repeat(1000))])
-  _ = run("a dictionary and a long value", [long], Plan { ..plan, budget: 1 }, limit: 500ms)
+  _ = run_timed("a dictionary and a long value", [long], Plan { ..plan, budget: 1 }, limit: 500ms)
 }
 
 // A mistake shouldn't cost more for the alternatives that aren't drawn.
@@ -65,13 +57,13 @@ fn large_tables(edit rng: random.Rng) {
   for piece in ["", "e", " ", "Road"] {
     table = dictionary(piece)
     for kind in [Kind.confuse(table), :stray(table)] {
-      var plan = Plan { rules: rules_of([kind]), budget: 300 }
+      var plan = in_order(rules_of([kind]), 300)
       if rng.chance(0.5) { plan.formats["address"] = Format.length(200) }
       if rng.chance(0.5) {
         plan.rules.push(Rule { name: "transpose", kind: :transpose })
       }
 
-      _ = run("a large table for \"{piece}\"", addresses(), plan, limit: 1s)
+      _ = run_timed("a large table for \"{piece}\"", addresses(), plan, limit: 1s)
     }
   }
 }
@@ -88,8 +80,8 @@ fn dictionary_among_formats() {
     var clean = addresses()
     for at, value in values { clean[at]["other"] = value }
     formats: Formats = Map.of_pairs([("other", format)])
-    plan = Plan { rules: rules_of([:confuse(dictionary(""))]), budget: 3000, formats }
-    _ = run("a dictionary and a field like {values[0]}", clean, plan, limit: 2s)
+    plan = in_order(rules_of([:confuse(dictionary(""))]), 3000, formats)
+    _ = run_timed("a dictionary and a field like {values[0]}", clean, plan, limit: 2s)
   }
 }
 
@@ -105,7 +97,7 @@ fn notes_at_their_limit(count: Size, limit: Size, budget: Size, digest: Str) {
   case = "notes at a limit of {limit}"
   record: Record = Map.of_pairs([("name", "Иванов"), ("note", cut_off(russian_note, limit))])
   formats: Formats = Map.of_pairs([("note", Format.length(limit))])
-  plan = Plan { rules: rules_of([:stray(russian_keys)]), budget, formats }
+  plan = in_order(rules_of([:stray(russian_keys)]), budget, formats)
   dirty = run_pinned(case, List.filled(count, record), plan, digest)
   if dirty.records.any(made => made["note"] != record["note"]) { fail WrongResult { case } }
 }
@@ -134,8 +126,8 @@ fn long_values_at_their_limits(edit rng: random.Rng) {
       ]))
 
       formats: Formats = Map.of_pairs([("note", Format.length(limit))])
-      plan = Plan { rules: rules_of([kind]), budget: 40, formats }
-      _ = run("{row} at a limit of {limit}", clean, plan, limit: 1s)
+      plan = in_order(rules_of([kind]), 40, formats)
+      _ = run_timed("{row} at a limit of {limit}", clean, plan, limit: 1s)
     }
   }
 
@@ -143,8 +135,8 @@ fn long_values_at_their_limits(edit rng: random.Rng) {
     formats: Formats = Map.of_pairs([("address", Format.length(limit))])
     table = dictionary("")
     kind = pick(edit rng, [Kind.confuse(table), :stray(table)])
-    plan = Plan { rules: rules_of([kind]), budget: 3000, formats }
-    _ = run("a dictionary at a limit of {limit}", addresses(), plan)
+    plan = in_order(rules_of([kind]), 3000, formats)
+    _ = run_timed("a dictionary at a limit of {limit}", addresses(), plan, limit: 10s)
   }
 }
 
@@ -155,7 +147,7 @@ fn genes(count: Size) -> List<Record> {
 }
 
 fn wide_records() {
-  plan = Plan { rules: rules_of([:transpose, :omit]), budget: 200_000 }
+  plan = in_order(rules_of([:transpose, :omit]), 200_000)
   _ = run_pinned("wide records", genes(100), plan, "7febd695448390d4")
 }
 
@@ -167,13 +159,10 @@ fn wide_records_with_any_rule(edit rng: random.Rng) {
   for kind in [Kind.confuse(digits), :repeat, :blank, :swap_fields] {
     for field_state in FieldState.all {
       fields = if rng.chance(0.5) { rng.sample(names, 15_000) + names[..5000] } else { none }
-      plan = Plan {
-        rules: rules_of([:transpose]) + [Rule { name: "any", kind, fields, field_state }],
-        budget: 20_000,
-        protected: rng.sample(names, pick(edit rng, [0, 1, 5000])),
-      }
-
-      _ = run("wide records, {field_state} fields", clean, plan, limit: 2s)
+      rules = rules_of([:transpose]) + [Rule { name: "any", kind, fields, field_state }]
+      var plan = in_order(rules, 20_000)
+      plan.protected = rng.sample(names, pick(edit rng, [0, 1, 5000]))
+      _ = run_timed("wide records, {field_state} fields", clean, plan, limit: 2s)
     }
   }
 }
@@ -200,7 +189,7 @@ fn survey_with_typo_rules() {
   clean = survey(10_000, (row, at) => opinions[(row + at) % 5])
   formats = Map.of(clean[0].keys(), field => (field, Format.choice(opinions)))
   rules = rules_of([:confuse(keyboard), :stray(keyboard), :omit, :transpose, :wrong_choice])
-  dirty = run_pinned(case, clean, Plan { rules, budget: 100_000, formats }, "ead3cda76df843db")
+  dirty = run_pinned(case, clean, in_order(rules, 100_000, formats), "ead3cda76df843db")
   if dirty.answers.any(answer => answer.mistakes.any(mistake => mistake.rule != "rule 4")) {
     fail WrongResult { case }
   }
@@ -219,10 +208,10 @@ fn rules_that_seldom_apply(edit rng: random.Rng) {
       if has_comment { formats.swap_remove("question 99") }
       rules = typos.map(rule => Rule { ..rule, weight: pick(edit rng, [u32(1), 20]) })
         + [Rule { name: "wrong choice", kind: :wrong_choice }]
-      _ = run(
+      _ = run_timed(
         "a survey with {repeats}-part choices",
         clean,
-        Plan { rules, budget: 10_000, formats },
+        in_order(rules, 10_000, formats),
         limit: 3s,
       )
     }
@@ -231,14 +220,14 @@ fn rules_that_seldom_apply(edit rng: random.Rng) {
   // No two of these values are the same.
   codes = survey(1000, (row, at) => "ref-{(100 * row + at).zero_pad(6)}")
   formats = Map.of(codes[0].keys(), field => (field, Format.masks(["ref-######"])))
-  _ = run("a form of codes", codes, Plan { rules: typos, budget: 10_000, formats }, limit: 3s)
+  _ = run_timed("a form of codes", codes, in_order(typos, 10_000, formats), limit: 3s)
 
   // These have no letters, words or choices.
   rules = typos + [Rule { name: "wrong choice", kind: :wrong_choice }]
-  _ = run(
+  _ = run_timed(
     "wide records, rules that never apply",
     genes(10),
-    Plan { rules, budget: 20_000 },
+    in_order(rules, 20_000),
     limit: 3s,
   )
 }
