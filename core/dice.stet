@@ -8,6 +8,9 @@ pub type Dice { source: Source }
 
 type Source = generator(random.Rng) | listed(Deque<u64>)
 
+// How many random numbers a search draws. If it finds nothing, that's the same whatever they are.
+pub type DrawCount = Size
+
 // The numbers given to Dice.of_numbers ran out before the work was done.
 pub data OutOfNumbers {}
 
@@ -50,7 +53,7 @@ pub fn Dice.below(edit self, count: Int) -> Int fails OutOfNumbers {
 
 // Uses up this many numbers. A search that's known to find nothing skips those that it would have
 // drawn, so that later choices don't depend on what was known.
-pub fn Dice.skip(edit self, count: Size) fails OutOfNumbers {
+pub fn Dice.skip(edit self, count: DrawCount) fails OutOfNumbers {
   claim if (old self).is_seeded() { succeeds and @is_seeded() }
 
   match edit @source {

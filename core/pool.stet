@@ -1,6 +1,6 @@
 // Draws numbers without putting them back, and without first listing them all.
 
-import ./dice { Dice, OutOfNumbers }
+import ./dice { Dice, DrawCount, OutOfNumbers }
 
 // The numbers that haven't been drawn yet. They come out just as `Dice.draw` would take them from
 // a list, which seeds depend on.
@@ -36,7 +36,7 @@ pub fn Pool.of(take listed: List<Size>) -> Pool {
 }
 
 // How many random numbers it takes to draw all of a pool of this size. The last draw takes none.
-pub fn draws_to_empty(size: Size) -> Size { max(size - 1, 0) }
+pub fn draws_to_empty(size: Size) -> DrawCount { max(size - 1, 0) }
 
 // Removes a random number and returns it, or returns none if the pool is empty.
 pub inline fn Pool.draw(edit self, edit dice: Dice) -> Size? fails OutOfNumbers {

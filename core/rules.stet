@@ -9,7 +9,7 @@ import ./targets as targeting {
   Kept, Slots, are_slots_of, is_worth_keeping, slots_of, stays_true, take_targets, were_true_of,
 }
 import ./typos { Slips }
-import ./values { DeadEnds, are_dead_ends }
+import ./values { NoFitValues, have_no_fit }
 
 pub type Kind =
   | confuse(Confusions)  // "Arne" becomes "Ame".
@@ -46,10 +46,10 @@ pub type FieldState = either | clean | damaged
 pub data Dependency { after: Text, weight: u32 }
 
 // What's known about a rule, in whichever record it's drawn.
-pub data RuleNotes { slots: Slots, dead_ends: DeadEnds }
+pub data RuleNotes { slots: Slots, no_fit: NoFitValues }
 
 pub spec fn RuleNotes.are_true_of(self, rule: Rule, formats: Formats) -> Bool {
-  are_slots_of(@slots, rule) and are_dead_ends(@dead_ends, rule, formats)
+  are_slots_of(@slots, rule) and have_no_fit(@no_fit, rule, formats)
 }
 
 pub spec fn are_all_true(notes: [RuleNotes], rules: [Rule], formats: Formats) -> Bool {
@@ -59,7 +59,7 @@ pub spec fn are_all_true(notes: [RuleNotes], rules: [Rule], formats: Formats) ->
 pub fn notes_on(rules: [Rule]) -> List<RuleNotes> {
   claim every formats: Formats { are_all_true(result, rules, formats) }
 
-  rules.map(rule => RuleNotes { slots: slots_of(rule), dead_ends: Map() })
+  rules.map(rule => RuleNotes { slots: slots_of(rule), no_fit: Map() })
 }
 
 // Makes one mistake, or returns false if no rule can make any. It draws a rule, a field and then a
@@ -111,7 +111,7 @@ pub fn add_mistake(
     found = if rule.kind is :swap_fields {
       targets.find_swap(rule, draft, formats, edit dice)
     } else {
-      targets.find_edit(rule, draft, formats, edit notes[at].dead_ends, edit dice)
+      targets.find_edit(rule, draft, formats, edit notes[at].no_fit, edit dice)
     }
 
     if is_worth_keeping(rule, draft.record) { kept[at] = targets }

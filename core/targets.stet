@@ -5,25 +5,21 @@
 // A field is known by its slot: a position in the rule's `fields`, or in the record if that's none.
 
 import ./allowed { can_turn, may_damage, offers, offers_no_slip, offers_swap, was_edited, is_done }
+import ./barren { BarrenSlots }
 import ./dice { Dice, OutOfNumbers }
 import ./draft { Draft }
 import ./edits { Mistake, Record }
 import ./formats { Formats }
 import ./pool { Pool, draws_to_empty }
 import ./rules { Rule, RuleNotes }
-import ./values { DeadEnds, are_dead_ends, find_value }
+import ./values { NoFitValues, have_no_fit, find_value }
 
 pub type Targets {
   // The slots that the rule may damage, in rising order.
   open: List<u32>,
-  // By slot, whether a search found nothing there, and how many random numbers it used. Each list
-  // ends at its last entry that matters, which keeps the common case of no slips in the CPU's
-  // cache.
-  is_dead_end: List<Bool> = [],
-  costs: List<Size> = [],
-  total_cost: Size = 0,
-  // Whether every open slot is a dead end.
-  is_barren: Bool = false,
+  barren: BarrenSlots = BarrenSlots(),
+  // Whether every open slot is barren.
+  are_all_barren: Bool = false,
   // How many of the record's mistakes all that takes into account.
   seen: Size,
 }
@@ -94,7 +90,7 @@ pub fn take_targets(
       stale[done..].has(other) or targets.is_right_about(other, rule, draft, formats)
     }
 
-    targets.refresh(slot, rule, draft, formats, edit notes.dead_ends)
+    targets.refresh(slot, rule, draft, formats, edit notes.no_fit)
   }
 
   targets.seen = draft.mistakes.size
@@ -164,11 +160,11 @@ fn Targets.refresh(
   rule: Rule,
   draft: Draft,
   formats: Formats,
-  edit dead_ends: DeadEnds,
+  edit no_fit: NoFitValues,
 ) {
-  proved require slot < slot_count(rule, draft.record) and are_dead_ends(dead_ends, rule, formats)
+  proved require slot < slot_count(rule, draft.record) and have_no_fit(no_fit, rule, formats)
 
-  claim are_dead_ends(dead_ends, rule, formats)
+  claim have_no_fit(no_fit, rule, formats)
   claim every open in @open { open == slot or (old @open).has(open) }
   claim @is_right_about(slot, rule, draft, formats)
   claim every other in 0..slot_count(rule, draft.record) {
@@ -177,9 +173,7 @@ fn Targets.refresh(
     }
   }
 
-  if slot < @is_dead_end.size { @is_dead_end[slot] = false }
-  if slot < @costs.size { @total_cost -= replace(edit @costs[slot], 0) }
-
+  @barren.remove(slot)
   at = @open.partition_point(other => other < slot)
   was_open = @open.get(at) == u32(slot)
   if not is_open(slot, rule, draft) {
@@ -188,7 +182,7 @@ fn Targets.refresh(
   }
 
   if not was_open { @open.insert(at, u32(slot)) }
-  if not @is_barren { return }
+  if not @are_all_barren { return }
 
   // If this field has nothing to offer either, none need be drawn. Any dice will do to find out.
   var dice = Dice.seeded(0)
@@ -199,13 +193,13 @@ fn Targets.refresh(
     draft.record[field],
     draft,
     formats,
-    edit dead_ends,
+    edit no_fit,
     edit dice,
   ) catch _ {
     panic("seeded dice never run out")
   }
 
-  if outcome is :nothing(cost) { @add_dead_end(slot, cost) } else { @is_barren = false }
+  if outcome is :nothing(draws) { @barren.add(slot, draws) } else { @are_all_barren = false }
 }
 
 // Draws fields until one can be spoiled by itself.
@@ -214,19 +208,19 @@ pub fn Targets.find_edit(
   rule: Rule,
   draft: Draft,
   formats: Formats,
-  edit dead_ends: DeadEnds,
+  edit no_fit: NoFitValues,
   edit dice: Dice,
 ) -> Found fails OutOfNumbers {
   proved require rule.kind is not :swap_fields
-  proved require @is_true_of(rule, draft, formats) and are_dead_ends(dead_ends, rule, formats)
+  proved require @is_true_of(rule, draft, formats) and have_no_fit(no_fit, rule, formats)
 
-  claim @is_true_of(rule, draft, formats) and are_dead_ends(dead_ends, rule, formats)
+  claim @is_true_of(rule, draft, formats) and have_no_fit(no_fit, rule, formats)
   claim if (old dice).is_seeded() { succeeds and dice.is_seeded() }
   claim if succeeds { result.is_right(rule, draft, formats) }
 
   proof @has_every_target(rule, draft, formats)
-  if @is_barren {
-    dice.skip(draws_to_empty(@open.size) + @total_cost)
+  if @are_all_barren {
+    dice.skip(draws_to_empty(@open.size) + @barren.total_draws)
     return :nothing
   }
 
@@ -234,7 +228,7 @@ pub fn Targets.find_edit(
   while pool.draw(edit dice) is some(at) {
     decreases pool.size
     invariant if (old dice).is_seeded() { dice.is_seeded() }
-    invariant @is_true_of(rule, draft, formats) and are_dead_ends(dead_ends, rule, formats)
+    invariant @is_true_of(rule, draft, formats) and have_no_fit(no_fit, rule, formats)
 
     // A field that's no longer in the pool has nothing to offer.
     invariant every tried in 0..@open.size {
@@ -243,8 +237,8 @@ pub fn Targets.find_edit(
     }
 
     slot = @open[at]
-    if @is_dead_end.get(slot) == true {
-      if slot < @costs.size { dice.skip(@costs[slot]) }
+    if @barren.has(slot) {
+      @barren.pass_over(slot, edit dice)
       continue
     }
 
@@ -252,23 +246,14 @@ pub fn Targets.find_edit(
 
     // Looking a field up by its name is slow in a wide record.
     current = if rule.fields is none { draft.record.value_at(slot) } else { draft.record[field] }
-    match take find_value(rule, field, current, draft, formats, edit dead_ends, edit dice) {
+    match take find_value(rule, field, current, draft, formats, edit no_fit, edit dice) {
       :found(value) => return :set(field, value)
-      :nothing(cost) => if is_worth_keeping(rule, draft.record) { @add_dead_end(slot, cost) }
+      :nothing(draws) => if is_worth_keeping(rule, draft.record) { @barren.add(slot, draws) }
     }
   }
 
-  @is_barren = true
+  @are_all_barren = true
   :nothing
-}
-
-fn Targets.add_dead_end(edit self, slot: Size, cost: Size) {
-  @is_dead_end.grow_to(slot + 1, false)
-  @is_dead_end[slot] = true
-  if cost == 0 { return }
-  @costs.grow_to(slot + 1, 0)
-  @costs[slot] = cost
-  @total_cost += cost
 }
 
 // Draws fields, and partners for each, until two can be swapped.
@@ -420,7 +405,7 @@ spec fn Targets.is_right_about(
   field = name_in(slot, rule, draft.record)
   is_listed = any open in @open { open == slot }
   is_listed == may_damage(rule, field, draft.record, draft.mistakes, draft.protected)
-    and if is_listed and (@is_barren or @is_dead_end.get(slot) == true) {
+    and if is_listed and (@are_all_barren or @barren.has(slot)) {
       offers_no_slip(rule, field, draft.record, draft.mistakes, formats)
     }
 }

@@ -3,7 +3,7 @@
 import ./allowed {
   can_turn, has_no_fit, is_listed, is_ruled_out, offers, offers_no_choice, offers_no_slip, suits,
 }
-import ./dice { Dice, OutOfNumbers }
+import ./dice { Dice, DrawCount, OutOfNumbers }
 import ./draft { Draft }
 import ./formats { Format, Formats }
 import ./lengths { Ruler }
@@ -11,16 +11,15 @@ import ./pool { Pool, draws_to_empty }
 import ./rules { Rule }
 import ./typos { Slips }
 
-// A search that finds nothing always uses the same count of random numbers, whatever they are.
-pub type Outcome = found(Text) | nothing(Size)
+pub type Outcome = found(Text) | nothing(DrawCount)
 
-// That count, by field and then by value, where none of one rule's slips fits the field's format.
-// Many records may hold a value, and then it's only searched once.
-pub type DeadEnds = Map<Text, Map<Text, Size>>
+// The values that have no fit: their field's format refuses every slip that one rule could make of
+// them. That's so in any record, so each is only searched once. It's by field and then by value.
+pub type NoFitValues = Map<Text, Map<Text, DrawCount>>
 
-pub spec fn are_dead_ends(dead_ends: DeadEnds, rule: Rule, formats: Formats) -> Bool {
-  every field, values in dead_ends {
-    every value, _ in values { has_no_fit(rule, field, value, formats) }
+pub spec fn have_no_fit(values: NoFitValues, rule: Rule, formats: Formats) -> Bool {
+  every field, held in values {
+    every value, _ in held { has_no_fit(rule, field, value, formats) }
   }
 }
 
@@ -37,13 +36,13 @@ pub fn find_value(
   value: Str,
   draft: Draft,
   formats: Formats,
-  edit dead_ends: DeadEnds,
+  edit no_fit: NoFitValues,
   edit dice: Dice,
 ) -> Outcome fails OutOfNumbers {
   proved require draft.record.get(field) == value and not draft.protected.has(field)
-  proved require are_dead_ends(dead_ends, rule, formats)
+  proved require have_no_fit(no_fit, rule, formats)
 
-  claim are_dead_ends(dead_ends, rule, formats)
+  claim have_no_fit(no_fit, rule, formats)
   claim if (old dice).is_seeded() { succeeds and dice.is_seeded() }
   claim if succeeds and result is :found(after) {
     can_turn(rule.kind, field, value, after, formats)
@@ -55,20 +54,20 @@ pub fn find_value(
   }
 
   if rule.kind is :wrong_choice { return find_choice(rule, field, draft, formats, edit dice) }
-  if dead_ends.get(field)?.get(value) is some(numbers) {
-    dice.skip(numbers)
-    return :nothing(numbers)
+  if no_fit.get(field)?.get(value) is some(draws) {
+    dice.skip(draws)
+    return :nothing(draws)
   }
 
   format: read Format? = formats.get(field)
   slips = rule.kind.slips(value, format)
-  numbers = draws_to_empty(slips.size)
+  draws = draws_to_empty(slips.size)
   if slips.size >= many_slips
       and not rule.ignores_formats
       and format?.most_bytes() is some(most)
       and slips.are_all_over(most) {
-    dice.skip(numbers)
-    return :nothing(numbers)
+    dice.skip(draws)
+    return :nothing(draws)
   }
 
   var pool = Pool(slips.size), ruler: Ruler? = none, has_fit = false
@@ -114,10 +113,10 @@ pub fn find_value(
   }
 
   if not has_fit and format is some(known) and is_worth_remembering(known, slips) {
-    dead_ends.get_or_insert(field, Map())[value] = numbers
+    no_fit.get_or_insert(field, Map())[value] = draws
   }
 
-  :nothing(numbers)
+  :nothing(draws)
 }
 
 // A field's choices come up again and again. Its other values may not, so only a long search
