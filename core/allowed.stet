@@ -28,7 +28,7 @@ pub spec fn keeps_to(mistake: Mistake, rule: Rule, earlier: [Mistake], formats: 
     and every change in mistake.edits {
       covers(rule, change.field, earlier)
         and not was_replaced(change.field, change.after, earlier)
-        and suits(rule, change.field, change.after, formats)
+        and suits(rule, change.after, formats.get(change.field))
     }
 }
 
@@ -146,7 +146,7 @@ pub spec fn offers_no_slip(
 
   if rule.kind.slips(value, formats.get(field)) returns slips {
     every number in 0..slips.size {
-      is_ruled_out(rule, field, slips, number, formats)
+      is_ruled_out(rule, slips, number, formats.get(field))
         or if slips.at(number) returns splice {
           not offers(rule, field, splice.spelled(), dirty, mistakes, formats)
         }
@@ -158,22 +158,15 @@ pub spec fn offers_no_slip(
 pub spec fn has_no_fit(rule: Rule, field: Str, value: Str, formats: Formats) -> Bool {
   if rule.kind.slips(value, formats.get(field)) returns slips {
     every number in 0..slips.size {
-      if slips.at(number) returns splice { not suits(rule, field, splice.spelled(), formats) }
+      if slips.at(number) returns splice { not suits(rule, splice.spelled(), formats.get(field)) }
     }
   }
 }
 
-// Whether the rule has to keep this field to a length, and a ruler says that the slip is too long.
+// Whether the rule has to keep to a length, and a ruler says that the slip is too long.
 // This takes the ruler's word, so that's only tested, by core/lengths.tests.
-pub spec fn is_ruled_out(
-  rule: Rule,
-  field: Str,
-  slips: Slips,
-  number: Size,
-  formats: Formats,
-) -> Bool {
-  format = formats.get(field) else return false
-  :length(limit) = format.shape else return false
+pub spec fn is_ruled_out(rule: Rule, slips: Slips, number: Size, format: read Format?) -> Bool {
+  some(:length(limit)) = format?.shape else return false
   not rule.ignores_formats
     and if Ruler(slips, limit) returns ruler {
       ruler.rules_out_all or if ruler.rules_out(number) returns is_out { is_out }
@@ -216,7 +209,7 @@ pub spec fn offers(
   mistakes: [Mistake],
   formats: Formats,
 ) -> Bool {
-  is_new(field, value, dirty, mistakes) and suits(rule, field, value, formats)
+  is_new(field, value, dirty, mistakes) and suits(rule, value, formats.get(field))
 }
 
 pub spec fn can_swap(left: Str, right: Str, dirty: Record, mistakes: [Mistake]) -> Bool {
@@ -237,9 +230,9 @@ pub spec fn is_listed(field: Str, value: Str, formats: Formats) -> Bool {
   formats.get(field) is some(format) and format.shape is :choice(choices) and choices.has(value)
 }
 
-// Whether the formats let this rule write this value in this field.
-pub spec fn suits(rule: Rule, field: Str, value: [u8], formats: Formats) -> Bool {
-  if not rule.ignores_formats and formats.get(field) is some(format) { conforms(value, format) }
+// Whether this rule may write this value in a field that has this format, or none.
+pub spec fn suits(rule: Rule, value: [u8], format: read Format?) -> Bool {
+  if not rule.ignores_formats and format is some(known) { conforms(value, known) }
 }
 
 // Whether there's such a clean record, and it has this field with a value that doesn't fit.

@@ -1,6 +1,6 @@
 // The mistakes that a caller allows, and how the next one in a record is chosen.
 
-import ./allowed { are_allowed, is_done, is_exhausted, keeps_to, offers, weight_after }
+import ./allowed { are_allowed, is_done, is_exhausted, keeps_to, offers, suits, weight_after }
 import ./confusions { Confusions }
 import ./dice { Dice, OutOfNumbers }
 import ./draft { Draft }
@@ -144,8 +144,14 @@ internal fn Rule.can_write(self, field: Str, value: Str, draft: Draft, formats: 
     == (not draft.protected.has(field)
       and offers(self, field, value, draft.record, draft.mistakes, formats))
 
-  (formats.is_empty() or @ignores_formats or (formats.get(field)?.fits(value) else true))
-    and draft.can_set(field, value)
+  (formats.is_empty() or @accepts(value, formats.get(field))) and draft.can_set(field, value)
+}
+
+// Whether a field's format, if it has one, lets this rule write this value.
+internal fn Rule.accepts(self, value: Str, format: read Format?) -> Bool {
+  claim result == suits(self, value, format)
+
+  @ignores_formats or (format?.fits(value) else true)
 }
 
 fn Rule.weight_in(self, draft: Draft) -> u32 {

@@ -1,14 +1,14 @@
 // The search for a value that a rule may put in one field.
 
 import ./allowed {
-  can_turn, has_no_fit, is_listed, is_ruled_out, offers, offers_no_choice, offers_no_slip, suits,
+  can_turn, has_no_fit, is_listed, is_new, offers, offers_no_choice, offers_no_slip,
 }
 import ./dice { Dice, DrawCount, OutOfNumbers }
 import ./draft { Draft }
 import ./formats { Format, Formats }
-import ./lengths { Ruler }
 import ./pool { Pool, draws_to_empty }
 import ./rules { Rule }
+import ./sieve { Sieve, is_stopped, many_slips }
 import ./typos { Slips }
 
 pub type Outcome = found(Text) | nothing(DrawCount)
@@ -22,12 +22,6 @@ pub spec fn have_no_fit(values: NoFitValues, rule: Rule, formats: Formats) -> Bo
     every value, _ in held { has_no_fit(rule, field, value, formats) }
   }
 }
-
-// With fewer slips than this, it's about as quick to try them all as to find that none can fit.
-const many_slips = 32
-
-// With fewer slips left than this, it's quicker to count each in full than to make a ruler.
-const worth_measuring = 4
 
 // Each value that's allowed is as likely as the share of the slips or choices that lead to it.
 pub fn find_value(
@@ -61,58 +55,32 @@ pub fn find_value(
 
   format: read Format? = formats.get(field)
   slips = rule.kind.slips(value, format)
-  draws = draws_to_empty(slips.size)
-  if slips.size >= many_slips
-      and not rule.ignores_formats
-      and format?.most_bytes() is some(most)
-      and slips.are_all_over(most) {
-    dice.skip(draws)
-    return :nothing(draws)
-  }
-
-  var pool = Pool(slips.size), ruler: Ruler? = none, has_fit = false
-  while pool.draw(edit dice) is some(number) {
+  var pool = Pool(slips.size), sieve = Sieve(slips, rule, format), has_fit = false
+  while not sieve.stops_all and pool.draw(edit dice) is some(number) {
     decreases pool.size
     invariant if (old dice).is_seeded() { dice.is_seeded() }
     invariant every other: Size { not pool.has(other) or other < slips.size }
-    invariant if ruler is some(known) {
-      not rule.ignores_formats
-        and format?.shape is some(:length(limit))
-        and if Ruler(slips, limit) returns made { identical(known, made) }
-    }
 
-    // A slip that's no longer in the pool isn't allowed.
+    // A slip that's no longer in the pool was stopped, or else it fits but isn't new to the field.
     invariant every tried in 0..slips.size {
       pool.has(tried)
-        or is_ruled_out(rule, field, slips, tried, formats)
-        or if slips.at(tried) returns splice {
-          not offers(rule, field, splice.spelled(), draft.record, draft.mistakes, formats)
-            and (has_fit or not suits(rule, field, splice.spelled(), formats))
-        }
+        or is_stopped(rule, slips, tried, format)
+        or has_fit
+          and if slips.at(tried) returns splice {
+            not is_new(field, splice.spelled(), draft.record, draft.mistakes)
+          }
     }
 
-    if ruler is some(known) and known.rules_out(number) { continue }
-    spoiled = slips.at(number).build()
-    if rule.ignores_formats or (format?.fits(spoiled) else true) {
-      // The proof only just passes without this.
-      prove can_turn(rule.kind, field, value, spoiled, formats)
-      if draft.can_set(field, spoiled) { return :found(spoiled) }
-      has_fit = true
-    } else if ruler is none
-        and pool.size >= worth_measuring
-        and format?.shape is some(:length(limit)) {
-      // The first draw usually fits, so the value isn't measured until one hasn't.
-      measured = Ruler(slips, limit)
-      if measured.rules_out_all {
-        dice.skip(draws_to_empty(pool.size))
-        break
-      }
-
-      ruler = measured
-    }
+    spoiled = sieve.sift(number, left: pool.size) else continue
+    prove can_turn(rule.kind, field, value, spoiled, formats)
+    if draft.can_set(field, spoiled) { return :found(spoiled) }
+    has_fit = true
   }
 
-  if not has_fit and format is some(known) and is_worth_remembering(known, slips) {
+  draws = draws_to_empty(slips.size)
+  if sieve.stops_all {
+    dice.skip(draws_to_empty(pool.size))
+  } else if not has_fit and format is some(known) and is_worth_remembering(known, slips) {
     no_fit.get_or_insert(field, Map())[value] = draws
   }
 
