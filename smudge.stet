@@ -12,7 +12,8 @@ import ./core/formats
 import ./core/lineup { Origin, line_up }
 import ./core/misfits as unfit { find_misfits }
 import ./core/plan as plans
-import ./core/rules { add_mistake, are_all_true, notes_on }
+import ./core/rules { are_all_true, notes_on }
+import ./core/search { add_mistake }
 import ./core/targets { Kept, were_true_of }
 
 pub type Record = edits.Record

@@ -4,31 +4,27 @@
 //
 // A field is known by its slot: a position in the rule's `fields`, or in the record if that's none.
 
-import ./allowed { can_turn, may_damage, offers, offers_no_slip, offers_swap, was_edited, is_done }
+import ./allowed { may_damage, offers_no_slip, was_edited }
 import ./barren { BarrenSlots }
-import ./dice { Dice, OutOfNumbers }
+import ./dice { Dice, DrawCount }
 import ./draft { Draft }
 import ./edits { Mistake, Record }
 import ./formats { Formats }
-import ./pool { Pool, draws_to_empty }
 import ./rules { Rule, RuleNotes }
 import ./values { NoFitValues, have_no_fit, find_value }
 
 pub type Targets {
   // The slots that the rule may damage, in rising order.
-  open: List<u32>,
-  barren: BarrenSlots = BarrenSlots(),
+  pub readonly open: List<u32>,
+  pub readonly barren: BarrenSlots = BarrenSlots(),
   // Whether every open slot is barren.
-  are_all_barren: Bool = false,
+  pub readonly are_all_barren: Bool = false,
   // How many of the record's mistakes all that takes into account.
   seen: Size,
 }
   claim every at in 0..@open.size {
     every earlier in 0..at { @open[earlier] < @open[at] }
   }
-
-// A mistake that a rule may make: a field's new value, or two fields to exchange.
-pub type Found = set(Text, Text) | swap(Text, Text) | nothing
 
 // A record's lists, by the position of their rule.
 pub type Kept = Map<Size, Targets>
@@ -202,153 +198,13 @@ fn Targets.refresh(
   if outcome is :nothing(draws) { @barren.add(slot, draws) } else { @are_all_barren = false }
 }
 
-// Draws fields until one can be spoiled by itself.
-pub fn Targets.find_edit(
-  edit self,
-  rule: Rule,
-  draft: Draft,
-  formats: Formats,
-  edit no_fit: NoFitValues,
-  edit dice: Dice,
-) -> Found fails OutOfNumbers {
-  proved require rule.kind is not :swap_fields
-  proved require @is_true_of(rule, draft, formats) and have_no_fit(no_fit, rule, formats)
+// Takes in that a search of this slot found nothing.
+pub fn Targets.note_barren(edit self, slot: Size, draws: DrawCount) { @barren.add(slot, draws) }
 
-  claim @is_true_of(rule, draft, formats) and have_no_fit(no_fit, rule, formats)
-  claim if (old dice).is_seeded() { succeeds and dice.is_seeded() }
-  claim if succeeds { result.is_right(rule, draft, formats) }
+// Takes in that a search of every open slot found nothing.
+pub fn Targets.note_all_barren(edit self) { @are_all_barren = true }
 
-  proof @has_every_target(rule, draft, formats)
-  if @are_all_barren {
-    dice.skip(draws_to_empty(@open.size) + @barren.total_draws)
-    return :nothing
-  }
-
-  var pool = Pool(@open.size)
-  while pool.draw(edit dice) is some(at) {
-    decreases pool.size
-    invariant if (old dice).is_seeded() { dice.is_seeded() }
-    invariant @is_true_of(rule, draft, formats) and have_no_fit(no_fit, rule, formats)
-
-    // A field that's no longer in the pool has nothing to offer.
-    invariant every tried in 0..@open.size {
-      pool.has(tried)
-        or offers_no_slip(rule, @name_at(tried, rule, draft), draft.record, draft.mistakes, formats)
-    }
-
-    slot = @open[at]
-    if @barren.has(slot) {
-      @barren.pass_over(slot, edit dice)
-      continue
-    }
-
-    field = field_in(slot, rule, draft.record)
-
-    // Looking a field up by its name is slow in a wide record.
-    current = if rule.fields is none { draft.record.value_at(slot) } else { draft.record[field] }
-    match take find_value(rule, field, current, draft, formats, edit no_fit, edit dice) {
-      :found(value) => return :set(field, value)
-      :nothing(draws) => if is_worth_keeping(rule, draft.record) { @barren.add(slot, draws) }
-    }
-  }
-
-  @are_all_barren = true
-  :nothing
-}
-
-// Draws fields, and partners for each, until two can be swapped.
-pub fn Targets.find_swap(self, rule: Rule, draft: Draft, formats: Formats, edit dice: Dice) -> Found
-    fails OutOfNumbers {
-  proved require rule.kind is :swap_fields and @is_true_of(rule, draft, formats)
-
-  claim if (old dice).is_seeded() { succeeds and dice.is_seeded() }
-  claim if succeeds { result.is_right(rule, draft, formats) }
-
-  proof @has_every_target(rule, draft, formats)
-  var pool = Pool(@open.size)
-  while pool.draw(edit dice) is some(at) {
-    decreases pool.size
-
-    // Two fields can only be swapped if both are still in the pool.
-    invariant every left in 0..@open.size {
-      every right in 0..@open.size {
-        pool.has(left) and pool.has(right) or not @can_swap(left, right, rule, draft, formats)
-      }
-    }
-
-    field = @field_at(at, rule, draft)
-    value = draft.record[field]
-
-    // The fields that were drawn before have been tried with this one already.
-    var partners = copy pool
-    while partners.draw(edit dice) is some(other) {
-      decreases partners.size
-      invariant if (old dice).is_seeded() { dice.is_seeded() }
-      invariant every tried in 0..@open.size {
-        partners.has(tried) or not pool.has(tried) or not @can_swap(at, tried, rule, draft, formats)
-      }
-
-      partner = @field_at(other, rule, draft)
-      if rule.can_write(partner, value, draft, formats)
-          and rule.can_write(field, draft.record[partner], draft, formats) {
-        return :swap(field, partner)
-      }
-    }
-
-    @drop_partnerless(edit pool, value, rule, draft, formats)
-  }
-
-  :nothing
-}
-
-// Drops the fields that hold this value and can't swap with any other in the pool. Many may hold
-// it, as in a form that's mostly empty, and to draw partners for each in turn would try every pair.
-fn Targets.drop_partnerless(
-  self,
-  edit pool: Pool,
-  value: Str,
-  rule: Rule,
-  draft: Draft,
-  formats: Formats,
-) {
-  proved require every at: Size { not pool.has(at) or at < @open.size }
-  proved require every at in 0..@open.size {
-    may_damage(rule, @name_at(at, rule, draft), draft.record, draft.mistakes, draft.protected)
-  }
-
-  claim pool.size <= old pool.size
-  claim every at: Size { not pool.has(at) or (old pool).has(at) }
-  claim every left in 0..@open.size {
-    every right in 0..@open.size {
-      if (old pool).has(left)
-          and (old pool).has(right)
-          and @can_swap(left, right, rule, draft, formats) {
-        pool.has(left)
-      }
-    }
-  }
-
-  var offered = Set<Text>()
-  numbers = pool.numbers()
-  for done, at in numbers {
-    invariant every other in numbers[..done] {
-      spec name = @name_at(other, rule, draft)
-      offered.has(draft.record[name])
-        or not offers(rule, name, value, draft.record, draft.mistakes, formats)
-    }
-
-    taker = @field_at(at, rule, draft)
-    if rule.can_write(taker, value, draft, formats) { offered.add(draft.record[taker]) }
-  }
-
-  pool = Pool.of(numbers.filter(at => {
-    field = @field_at(at, rule, draft)
-    draft.record[field] != value
-      or offered.any(offer => rule.can_write(field, offer, draft, formats))
-  }))
-}
-
-fn Targets.field_at(self, at: Size, rule: Rule, draft: Draft) -> Str {
+pub fn Targets.field_at(self, at: Size, rule: Rule, draft: Draft) -> Str {
   field_in(@open[at], rule, draft.record)
 }
 
@@ -373,7 +229,7 @@ fn is_open(slot: Size, rule: Rule, draft: Draft) -> Bool {
 
 fn slot_count(rule: Rule, record: Record) -> Size { rule.fields?.size else record.size }
 
-fn field_in(slot: Size, rule: Rule, record: Record) -> Str {
+pub fn field_in(slot: Size, rule: Rule, record: Record) -> Str {
   claim result == name_in(slot, rule, record)
 
   if rule.fields is some(fields) { fields[slot] } else { record.key_at(slot) }
@@ -410,21 +266,6 @@ spec fn Targets.is_right_about(
     }
 }
 
-// Whether the rule may make this mistake now. If it's no mistake, whether the rule has none left.
-pub spec fn Found.is_right(self, rule: Rule, draft: Draft, formats: Formats) -> Bool {
-  match self {
-    :set(field, value) => rule.kind is not :swap_fields
-      and may_damage(rule, field, draft.record, draft.mistakes, draft.protected)
-      and can_turn(rule.kind, field, draft.record[field], value, formats)
-      and offers(rule, field, value, draft.record, draft.mistakes, formats)
-    :swap(left, right) => rule.kind is :swap_fields
-      and may_damage(rule, left, draft.record, draft.mistakes, draft.protected)
-      and may_damage(rule, right, draft.record, draft.mistakes, draft.protected)
-      and offers_swap(rule, left, right, draft.record, draft.mistakes, formats)
-    :nothing => is_done(rule, draft.record, draft.mistakes, draft.protected, formats)
-  }
-}
-
 pub spec fn were_true_of(kept: Kept, rules: [Rule], draft: Draft, formats: Formats) -> Bool {
   every at, targets in kept {
     at < rules.size and targets.was_true_of(rules[at], draft, formats)
@@ -439,24 +280,6 @@ pub spec fn are_slots_of(slots: Slots, rule: Rule) -> Bool {
   }
 }
 
-spec fn Targets.can_swap(
-  self,
-  left: Size,
-  right: Size,
-  rule: Rule,
-  draft: Draft,
-  formats: Formats,
-) -> Bool {
-  offers_swap(
-    rule,
-    @name_at(left, rule, draft),
-    @name_at(right, rule, draft),
-    draft.record,
-    draft.mistakes,
-    formats,
-  )
-}
-
 // The field in this slot, or at this place in the list. Unlike the code's, these can't panic.
 spec fn name_in(slot: Int, rule: Rule, record: Record) -> Str {
   if rule.fields is some(fields) {
@@ -466,7 +289,7 @@ spec fn name_in(slot: Int, rule: Rule, record: Record) -> Str {
   if 0 <= slot < record.size { record.key_at(slot) } else { "" }
 }
 
-spec fn Targets.name_at(self, at: Int, rule: Rule, draft: Draft) -> Str {
+pub spec fn Targets.name_at(self, at: Int, rule: Rule, draft: Draft) -> Str {
   if 0 <= at < @open.size { name_in(@open[at], rule, draft.record) } else { "" }
 }
 
@@ -496,7 +319,7 @@ pub proof fn stays_true(
 }
 
 // A list that's true has just the fields that the rule may damage.
-proof fn Targets.has_every_target(self, rule: Rule, draft: Draft, formats: Formats) {
+pub proof fn Targets.has_every_target(self, rule: Rule, draft: Draft, formats: Formats) {
   require @is_true_of(rule, draft, formats)
 
   claim every at in 0..@open.size {

@@ -6,9 +6,8 @@ import ../core/confusions { Confusions }
 import ../core/dice { Dice }
 import ../core/draft { Draft }
 import ../core/edits { Record }
-import ../core/formats { Formats }
-import ../core/rules { FieldState, Kind, Rule, add_mistake, notes_on }
-import ../core/targets { Kept }
+import ../core/rules { FieldState, Kind, Rule }
+import ../core/search { add_one }
 import ./samples { pick }
 
 const width = 100
@@ -25,12 +24,6 @@ const kinds: List<Kind> = [
   :blank,
   :swap_fields,
 ]
-
-// Makes one mistake, knowing nothing from any earlier search.
-fn add_one(edit draft: Draft, rules: [Rule], formats: Formats, edit dice: Dice) -> Bool {
-  var kept = Kept(), notes = notes_on(rules)
-  add_mistake(edit draft, edit kept, rules, edit notes, formats, edit dice)
-}
 
 // Its fields hold only a few values, and sometimes nearly all hold the same one.
 fn wide_record(edit rng: random.Rng) -> Record {
