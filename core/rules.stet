@@ -4,7 +4,7 @@ import ./allowed { offers, suits, weight_after }
 import ./confusions { Confusions }
 import ./draft { Draft }
 import ./formats { Format, Formats }
-import ./targets { Slots, are_slots_of, slots_of }
+import ./slots { SlotsByField, are_slots_of, slots_of }
 import ./typos { Slips }
 import ./values { NoFitValues, have_no_fit }
 
@@ -43,7 +43,7 @@ pub type FieldState = either | clean | damaged
 pub data Dependency { after: Text, weight: u32 }
 
 // What's known about a rule, in whichever record it's drawn.
-pub data RuleNotes { slots: Slots, no_fit: NoFitValues }
+pub data RuleNotes { slots: SlotsByField, no_fit: NoFitValues }
 
 pub spec fn RuleNotes.are_true_of(self, rule: Rule, formats: Formats) -> Bool {
   are_slots_of(@slots, rule) and have_no_fit(@no_fit, rule, formats)

@@ -10,10 +10,9 @@ import ./draft { Draft }
 import ./formats { Formats }
 import ./pool { Pool, draws_to_empty }
 import ./rules { Rule, RuleNotes, are_all_true }
+import ./slots { field_in, is_worth_keeping, value_in }
 import ./swaps { find_swap }
-import ./targets as targeting {
-  Kept, Targets, field_in, is_worth_keeping, stays_true, take_targets, were_true_of,
-}
+import ./targets as targeting { Kept, Targets, stays_true, take_targets, were_true_of }
 import ./values { NoFitValues, find_value, have_no_fit }
 
 // A mistake that a rule may make: a field's new value, or two fields to exchange.
@@ -157,9 +156,7 @@ fn find_edit(
     }
 
     field = field_in(slot, rule, draft.record)
-
-    // Looking a field up by its name is slow in a wide record.
-    current = if rule.fields is none { draft.record.value_at(slot) } else { draft.record[field] }
+    current = value_in(slot, rule, draft.record)
     match take find_value(rule, field, current, draft, formats, edit no_fit, edit dice) {
       :found(value) => return :set(field, value)
       :nothing(draws) => if is_worth_keeping(rule, draft.record) {

@@ -36,7 +36,7 @@ pub fn find_swap(
     }
 
     field = targets.field_at(at, rule, draft)
-    value = draft.record[field]
+    value = targets.value_at(at, rule, draft)
 
     // The fields that were drawn before have been tried with this one already.
     var partners = copy pool
@@ -51,7 +51,7 @@ pub fn find_swap(
 
       partner = targets.field_at(other, rule, draft)
       if rule.can_write(partner, value, draft, formats)
-          and rule.can_write(field, draft.record[partner], draft, formats) {
+          and rule.can_write(field, targets.value_at(other, rule, draft), draft, formats) {
         return :swap(field, partner)
       }
     }
@@ -105,12 +105,14 @@ fn drop_partnerless(
     }
 
     taker = targets.field_at(at, rule, draft)
-    if rule.can_write(taker, value, draft, formats) { offered.add(draft.record[taker]) }
+    if rule.can_write(taker, value, draft, formats) {
+      offered.add(targets.value_at(at, rule, draft))
+    }
   }
 
   pool = Pool.of(numbers.filter(at => {
     field = targets.field_at(at, rule, draft)
-    draft.record[field] != value
+    targets.value_at(at, rule, draft) != value
       or offered.any(offer => rule.can_write(field, offer, draft, formats))
   }))
 }

@@ -1,16 +1,19 @@
 // The fields that a rule may damage in one record, and which of them have nothing to offer. Finding
 // that out for each mistake would take most of the time in a wide record, so there it's kept, and
 // brought up to date when the rule is next drawn.
-//
-// A field is known by its slot: a position in the rule's `fields`, or in the record if that's none.
+
+part proofs/targets
 
 import ./allowed { may_damage, offers_no_slip, was_edited }
 import ./barren { BarrenSlots }
 import ./dice { Dice, DrawCount }
 import ./draft { Draft }
-import ./edits { Mistake, Record }
 import ./formats { Formats }
 import ./rules { Rule, RuleNotes }
+import ./slots {
+  SlotsByField, are_slots_of, field_in, is_worth_keeping, name_in, slot_count, slots_edited_by,
+  value_in,
+}
 import ./values { NoFitValues, have_no_fit, find_value }
 
 pub type Targets {
@@ -28,33 +31,6 @@ pub type Targets {
 
 // A record's lists, by the position of their rule.
 pub type Kept = Map<Size, Targets>
-
-// The slots of each field that a rule names, if it names enough for its lists to be kept.
-pub type Slots = Map<Text, List<Size>>
-
-// With fewer fields than this, a list isn't worth the memory.
-const wide = 32
-
-pub fn slots_of(rule: Rule) -> Slots {
-  claim are_slots_of(result, rule)
-
-  var slots = Slots()
-  if rule.fields is some(fields) and fields.size >= wide {
-    for slot, field in fields {
-      invariant every _, named in slots {
-        every other in named { other < fields.size }
-      }
-
-      invariant every other in 0..slot {
-        slots.get(fields[other]) is some(named) and named.has(other)
-      }
-
-      slots.get_or_insert(field, []).push(slot)
-    }
-  }
-
-  slots
-}
 
 // Takes out the list that was kept for the rule at this position, or makes one.
 pub fn take_targets(
@@ -91,41 +67,6 @@ pub fn take_targets(
 
   targets.seen = draft.mistakes.size
   targets
-}
-
-fn slots_edited_by(mistakes: [Mistake], rule: Rule, slots: Slots, record: Record) -> List<Size> {
-  proved require is_worth_keeping(rule, record) and are_slots_of(slots, rule)
-
-  claim every slot in result { slot < slot_count(rule, record) }
-  claim every slot in 0..slot_count(rule, record) {
-    result.has(slot) or not was_edited(name_in(slot, rule, record), mistakes)
-  }
-
-  var edited = List<Size>()
-  for done, mistake in mistakes {
-    invariant every slot in 0..slot_count(rule, record) {
-      edited.has(slot) or not was_edited(name_in(slot, rule, record), mistakes[..done])
-    }
-
-    for at, change in mistake.edits {
-      invariant every slot in 0..slot_count(rule, record) {
-        edited.has(slot)
-          or every other in mistake.edits[..at] { other.field != name_in(slot, rule, record) }
-      }
-
-      if rule.fields is none {
-        edited.push(record.position(change.field) else panic("a mistake adds no field"))
-      } else if slots.get(change.field) is some(named) {
-        edited.extend(named)
-      }
-    }
-  }
-
-  edited
-}
-
-pub fn is_worth_keeping(rule: Rule, record: Record) -> Bool {
-  record.size >= wide and slot_count(rule, record) >= wide
 }
 
 fn Targets.new(rule: Rule, draft: Draft) -> Targets {
@@ -208,6 +149,10 @@ pub fn Targets.field_at(self, at: Size, rule: Rule, draft: Draft) -> Str {
   field_in(@open[at], rule, draft.record)
 }
 
+pub fn Targets.value_at(self, at: Size, rule: Rule, draft: Draft) -> Str {
+  value_in(@open[at], rule, draft.record)
+}
+
 fn is_open(slot: Size, rule: Rule, draft: Draft) -> Bool {
   claim result == may_damage(
     rule,
@@ -225,14 +170,6 @@ fn is_open(slot: Size, rule: Rule, draft: Draft) -> Bool {
     :clean => not draft.is_damaged(field)
     :damaged => draft.is_damaged(field)
   }
-}
-
-fn slot_count(rule: Rule, record: Record) -> Size { rule.fields?.size else record.size }
-
-pub fn field_in(slot: Size, rule: Rule, record: Record) -> Str {
-  claim result == name_in(slot, rule, record)
-
-  if rule.fields is some(fields) { fields[slot] } else { record.key_at(slot) }
 }
 
 // Whether all that it says of this record is true.
@@ -272,64 +209,7 @@ pub spec fn were_true_of(kept: Kept, rules: [Rule], draft: Draft, formats: Forma
   }
 }
 
-pub spec fn are_slots_of(slots: Slots, rule: Rule) -> Bool {
-  if rule.fields is some(fields) and fields.size >= wide {
-    (every _, named in slots {
-      every slot in named { slot < fields.size }
-    }) and every slot, field in fields { slots.get(field) is some(named) and named.has(slot) }
-  }
-}
-
-// The field in this slot, or at this place in the list. Unlike the code's, these can't panic.
-spec fn name_in(slot: Int, rule: Rule, record: Record) -> Str {
-  if rule.fields is some(fields) {
-    return if 0 <= slot < fields.size { fields[slot] } else { "" }
-  }
-
-  if 0 <= slot < record.size { record.key_at(slot) } else { "" }
-}
-
+// The field at this place in the list. Unlike `field_at`, it can't panic.
 pub spec fn Targets.name_at(self, at: Int, rule: Rule, draft: Draft) -> Str {
   if 0 <= at < @open.size { name_in(@open[at], rule, draft.record) } else { "" }
-}
-
-// A list is still true of the fields that a mistake leaves alone.
-pub proof fn stays_true(
-  targets: Targets,
-  rule: Rule,
-  before: Draft,
-  after: Draft,
-  formats: Formats,
-) {
-  require targets.was_true_of(rule, before, formats) and after.follows(before)
-
-  claim targets.was_true_of(rule, after, formats)
-
-  prove every slot in 0..slot_count(rule, after.record) {
-    was_edited(name_in(slot, rule, after.record), after.mistakes[targets.seen..])
-      or targets.is_right_about(slot, rule, after, formats)
-  } by {
-    spec field = name_in(slot, rule, after.record)
-    if not was_edited(field, after.mistakes[targets.seen..]) {
-      prove if offers_no_slip(rule, field, before.record, before.mistakes, formats) {
-        offers_no_slip(rule, field, after.record, after.mistakes, formats)
-      }
-    }
-  }
-}
-
-// A list that's true has just the fields that the rule may damage.
-pub proof fn Targets.has_every_target(self, rule: Rule, draft: Draft, formats: Formats) {
-  require @is_true_of(rule, draft, formats)
-
-  claim every at in 0..@open.size {
-    @is_right_about(@open[at], rule, draft, formats)
-      and may_damage(rule, @name_at(at, rule, draft), draft.record, draft.mistakes, draft.protected)
-  }
-
-  claim every field: Text {
-    if may_damage(rule, field, draft.record, draft.mistakes, draft.protected) {
-      any at in 0..@open.size { @name_at(at, rule, draft) == field }
-    }
-  }
 }
