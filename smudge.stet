@@ -10,11 +10,11 @@ import ./core/draft { Draft, is_real }
 import ./core/edits { undone }
 import ./core/formats
 import ./core/lineup { Origin, line_up }
+import ./core/memory as remembering { Memory }
 import ./core/misfits as unfit { find_misfits }
 import ./core/plan as plans
-import ./core/rules { are_all_true, notes_on }
+import ./core/rules
 import ./core/search { add_mistake }
-import ./core/targets { Kept, were_true_of }
 
 pub type Record = edits.Record
 pub type Plan = plans.Plan
@@ -298,7 +298,7 @@ fn spread(
     every at in old open { is_full_or_exhausted(drafts[at], limit, plan) }
   }
 
-  var kept = List.filled(drafts.size, Kept()), notes = notes_on(plan.rules)
+  var memory = Memory(plan.rules, rows: drafts.size)
 
   // Only a record's own mistakes affect what it can take, so one that can take no more is done.
   var unspent = budget
@@ -312,23 +312,15 @@ fn spread(
       open.has(at) or is_full_or_exhausted(drafts[at], limit, plan)
     }
 
-    invariant kept.size == drafts.size and are_all_true(notes, plan.rules, plan.formats)
     invariant every at, each_draft in drafts {
-      were_true_of(kept[at], plan.rules, each_draft, plan.formats)
+      memory.is_true_of(at, each_draft, plan.rules, plan.formats)
     }
 
     pick = dice.below(open.size)
     edit chosen = drafts[open[pick]]
     is_full = limit is some(most) and chosen.mistakes.size >= most
     if not is_full
-        and add_mistake(
-          edit chosen,
-          edit kept[open[pick]],
-          plan.rules,
-          edit notes,
-          plan.formats,
-          edit dice,
-        ) {
+        and add_mistake(edit chosen, open[pick], plan.rules, plan.formats, edit memory, edit dice) {
       unspent -= 1
     } else {
       _ = open.swap_remove(pick)

@@ -4,9 +4,7 @@ import ./allowed { offers, suits, weight_after }
 import ./confusions { Confusions }
 import ./draft { Draft }
 import ./formats { Format, Formats }
-import ./slots { SlotsByField, are_slots_of, slots_of }
 import ./typos { Slips }
-import ./values { NoFitValues, have_no_fit }
 
 pub type Kind =
   | confuse(Confusions)  // "Arne" becomes "Ame".
@@ -41,23 +39,6 @@ pub type FieldState = either | clean | damaged
 
 // A rule's weight in a record once the rule named `after` has made a mistake there.
 pub data Dependency { after: Text, weight: u32 }
-
-// What's known about a rule, in whichever record it's drawn.
-pub data RuleNotes { slots: SlotsByField, no_fit: NoFitValues }
-
-pub spec fn RuleNotes.are_true_of(self, rule: Rule, formats: Formats) -> Bool {
-  are_slots_of(@slots, rule) and have_no_fit(@no_fit, rule, formats)
-}
-
-pub spec fn are_all_true(notes: [RuleNotes], rules: [Rule], formats: Formats) -> Bool {
-  notes.size == rules.size and every at, rule in rules { notes[at].are_true_of(rule, formats) }
-}
-
-pub fn notes_on(rules: [Rule]) -> List<RuleNotes> {
-  claim every formats: Formats { are_all_true(result, rules, formats) }
-
-  rules.map(rule => RuleNotes { slots: slots_of(rule), no_fit: Map() })
-}
 
 // Whether this value is new to the field, and the formats let this rule write it there.
 internal fn Rule.can_write(self, field: Str, value: Str, draft: Draft, formats: Formats) -> Bool {

@@ -1,5 +1,6 @@
 // The search for a record's next mistake. It draws a rule here, and then a field. values.stet draws
-// that field's new value, and swaps.stet draws two fields to exchange.
+// that field's new value, and swaps.stet draws two fields to exchange. memory.stet holds
+// what they keep between mistakes.
 
 import ./allowed {
   are_allowed, can_turn, is_done, is_exhausted, keeps_to, may_damage, offers, offers_no_slip,
@@ -8,11 +9,12 @@ import ./allowed {
 import ./dice { Dice, OutOfNumbers }
 import ./draft { Draft }
 import ./formats { Formats }
+import ./memory as remembering { Memory }
 import ./pool { Pool, draws_to_empty }
-import ./rules { Rule, RuleNotes, are_all_true }
+import ./rules { Rule }
 import ./slots { field_in, is_worth_keeping, value_in }
 import ./swaps { find_swap }
-import ./targets as targeting { Kept, Targets, stays_true, take_targets, were_true_of }
+import ./targets as targeting { Targets, stays_true }
 import ./values { NoFitValues, find_value, have_no_fit }
 
 // A mistake that a rule may make: a field's new value, or two fields to exchange.
@@ -33,21 +35,21 @@ pub spec fn Found.is_right(self, rule: Rule, draft: Draft, formats: Formats) -> 
   }
 }
 
-// Makes one mistake, or returns false if no rule can make any. It draws a rule, a field and then a
-// place in the value, and sets aside each that turns out to offer nothing. So the weights hold
-// among the rules that can apply, and the search ends whatever the dice say.
+// Makes one mistake in the record that has this row, or returns false if no rule can make any. It
+// draws a rule, a field and then a slip, and sets aside each that turns out to offer nothing. So
+// the weights hold among the rules that can apply, and the search ends whatever the dice say.
 pub fn add_mistake(
   edit draft: Draft,
-  edit kept: Kept,
+  row: Size,
   rules: [Rule],
-  edit notes: [RuleNotes],
   formats: Formats,
+  edit memory: Memory,
   edit dice: Dice,
 ) -> Bool fails OutOfNumbers {
-  proved require are_all_true(notes, rules, formats) and were_true_of(kept, rules, draft, formats)
+  proved require memory.is_true_of(row, draft, rules, formats)
 
   claim if succeeds {
-    are_all_true(notes, rules, formats) and were_true_of(kept, rules, draft, formats)
+    memory.is_true_of(row, draft, rules, formats) and memory.has_same_other_rows(old memory, row)
   }
 
   claim if succeeds { draft.mistakes.size == old draft.mistakes.size + Int(result) }
@@ -67,7 +69,8 @@ pub fn add_mistake(
     decreases weights.count(weight => weight > 0)
     invariant identical(draft, old draft)
     invariant if (old dice).is_seeded() { dice.is_seeded() }
-    invariant are_all_true(notes, rules, formats) and were_true_of(kept, rules, draft, formats)
+    invariant memory.is_true_of(row, draft, rules, formats)
+    invariant memory.has_same_other_rows(old memory, row)
     invariant weights.size == rules.size
       and every i, weight in weights { weight == 0 or weight_after(draft.mistakes, rules[i]) > 0 }
 
@@ -78,15 +81,15 @@ pub fn add_mistake(
     }
 
     rule = rules[at]
-    var targets = take_targets(edit kept, at, rule, edit notes[at], draft, formats)
+    var targets = memory.take_targets(row, at, rules, draft, formats)
     found = if rule.kind is :swap_fields {
       find_swap(targets, rule, draft, formats, edit dice)
     } else {
-      find_edit(edit targets, rule, draft, formats, edit notes[at].no_fit, edit dice)
+      find_edit(edit targets, rule, draft, formats, edit memory.by_rule[at].no_fit, edit dice)
     }
 
-    if is_worth_keeping(rule, draft.record) { kept[at] = targets }
-    prove were_true_of(kept, rules, draft, formats)
+    memory.keep_targets(row, at, targets, rules, draft)
+    prove memory.is_true_of(row, draft, rules, formats)
     match take found {
       :set(field, value) => draft.set(rule.name, field, value)
       :swap(left, right) => draft.swap(rule.name, left, right)
@@ -97,7 +100,9 @@ pub fn add_mistake(
     }
 
     prove draft.follows(old draft)
-    prove every other, listed in kept { listed.was_true_of(rules[other], draft, formats) } by {
+    prove every other, listed in memory.targets[row] {
+      listed.was_true_of(rules[other], draft, formats)
+    } by {
       stays_true(listed, rules[other], old draft, draft, formats)
     }
 

@@ -1,14 +1,14 @@
 import ./edits { Mistake, Record }
 import ./formats { Format }
-import ./rules { Dependency, notes_on }
+import ./rules { Dependency }
 
 const ann: Record = Map.of_pairs([("id", "7"), ("first", "Ann"), ("last", "Lee"), ("note", "")])
 const only_id: Set<Text> = Set.of(["id"])
 
 // Makes one mistake, knowing nothing from any earlier search.
 pub fn add_one(edit draft: Draft, rules: [Rule], formats: Formats, edit dice: Dice) -> Bool {
-  var kept = Kept(), notes = notes_on(rules)
-  add_mistake(edit draft, edit kept, rules, edit notes, formats, edit dice)
+  var memory = Memory(rules, rows: 1)
+  add_mistake(edit draft, 0, rules, formats, edit memory, edit dice)
 }
 
 // Makes one mistake in each of many drafts, and counts them by a key.

@@ -9,7 +9,7 @@ import ./barren { BarrenSlots }
 import ./dice { Dice, DrawCount }
 import ./draft { Draft }
 import ./formats { Formats }
-import ./rules { Rule, RuleNotes }
+import ./rules { Rule }
 import ./slots {
   SlotsByField, are_slots_of, field_in, is_worth_keeping, name_in, slot_count, slots_edited_by,
   value_in,
@@ -29,47 +29,7 @@ pub type Targets {
     every earlier in 0..at { @open[earlier] < @open[at] }
   }
 
-// A record's lists, by the position of their rule.
-pub type Kept = Map<Size, Targets>
-
-// Takes out the list that was kept for the rule at this position, or makes one.
-pub fn take_targets(
-  edit kept: Kept,
-  at: Size,
-  rule: Rule,
-  edit notes: RuleNotes,
-  draft: Draft,
-  formats: Formats,
-) -> Targets {
-  proved require notes.are_true_of(rule, formats)
-  proved require if kept.get(at) is some(targets) { targets.was_true_of(rule, draft, formats) }
-
-  claim notes.are_true_of(rule, formats)
-  claim result.is_true_of(rule, draft, formats)
-  claim every other, targets in kept { identical((old kept).get(other), some(targets)) }
-
-  if not is_worth_keeping(rule, draft.record) { return Targets(rule, draft) }
-  var targets = kept.swap_remove(at) else return Targets(rule, draft)
-
-  // Past this many changes, it's quicker to start again.
-  most = slot_count(rule, draft.record) / 2
-  missed = draft.mistakes[targets.seen..]
-  if missed.size > most { return Targets(rule, draft) }
-  stale = slots_edited_by(missed, rule, notes.slots, draft.record)
-  if stale.size > most { return Targets(rule, draft) }
-  for done, slot in stale {
-    invariant every other in 0..slot_count(rule, draft.record) {
-      stale[done..].has(other) or targets.is_right_about(other, rule, draft, formats)
-    }
-
-    targets.refresh(slot, rule, draft, formats, edit notes.no_fit)
-  }
-
-  targets.seen = draft.mistakes.size
-  targets
-}
-
-fn Targets.new(rule: Rule, draft: Draft) -> Targets {
+pub fn Targets.new(rule: Rule, draft: Draft) -> Targets {
   claim every formats: Formats { result.is_true_of(rule, draft, formats) }
 
   count = slot_count(rule, draft.record)
@@ -88,6 +48,38 @@ fn Targets.new(rule: Rule, draft: Draft) -> Targets {
   }
 
   Targets { open, seen: draft.mistakes.size }
+}
+
+// Takes in the mistakes that have been made since it was last true.
+pub fn Targets.caught_up(
+  take self,
+  rule: Rule,
+  slots: SlotsByField,
+  draft: Draft,
+  formats: Formats,
+  edit no_fit: NoFitValues,
+) -> Targets {
+  proved require is_worth_keeping(rule, draft.record) and are_slots_of(slots, rule)
+  proved require @was_true_of(rule, draft, formats) and have_no_fit(no_fit, rule, formats)
+
+  claim result.is_true_of(rule, draft, formats) and have_no_fit(no_fit, rule, formats)
+
+  // Past this many changes, it's quicker to start again.
+  most = slot_count(rule, draft.record) / 2
+  missed = draft.mistakes[@seen..]
+  if missed.size > most { return Targets(rule, draft) }
+  stale = slots_edited_by(missed, rule, slots, draft.record)
+  if stale.size > most { return Targets(rule, draft) }
+  for done, slot in stale {
+    invariant every other in 0..slot_count(rule, draft.record) {
+      stale[done..].has(other) or @is_right_about(other, rule, draft, formats)
+    }
+
+    @refresh(slot, rule, draft, formats, edit no_fit)
+  }
+
+  @seen = draft.mistakes.size
+  self
 }
 
 // Takes in a change to this slot's field.
@@ -201,12 +193,6 @@ spec fn Targets.is_right_about(
     and if is_listed and (@are_all_barren or @barren.has(slot)) {
       offers_no_slip(rule, field, draft.record, draft.mistakes, formats)
     }
-}
-
-pub spec fn were_true_of(kept: Kept, rules: [Rule], draft: Draft, formats: Formats) -> Bool {
-  every at, targets in kept {
-    at < rules.size and targets.was_true_of(rules[at], draft, formats)
-  }
 }
 
 // The field at this place in the list. Unlike `field_at`, it can't panic.
