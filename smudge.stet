@@ -92,7 +92,15 @@ pub fn corrupt(clean: [Record], plan: Plan, edit dice: Dice) -> Dirty fails Plan
 
   // There's only a shortfall if each record is spared, is at its limit or has no mistake left.
   claim if succeeds and result.shortfall > 0 {
-    every at, answer in result.answers { can_take_no_more(result.records[at], answer, plan) }
+    every at, answer in result.answers {
+      can_take_no_more(
+        result.records[at],
+        answer.mistakes,
+        Set.of(plan.protected),
+        limit_for(plan, answer.is_duplicate),
+        plan,
+      )
+    }
   }
 
   // If an original has a mistake, or a duplicate has more than the least, then no duplicate with
@@ -101,7 +109,13 @@ pub fn corrupt(clean: [Record], plan: Plan, edit dice: Dice) -> Dirty fails Plan
       and any answer in result.answers { answer.mistakes.size > due(plan, answer.is_duplicate) } {
     every at, answer in result.answers {
       answer.mistakes.size >= due(plan, answer.is_duplicate)
-        or can_take_no_more(result.records[at], answer, plan)
+        or can_take_no_more(
+          result.records[at],
+          answer.mistakes,
+          Set.of(plan.protected),
+          limit_for(plan, answer.is_duplicate),
+          plan,
+        )
     }
   }
 
@@ -109,7 +123,13 @@ pub fn corrupt(clean: [Record], plan: Plan, edit dice: Dice) -> Dirty fails Plan
   claim if succeeds and plan.budget >= total_due(plan, result.answers) {
     every at, answer in result.answers {
       answer.mistakes.size >= due(plan, answer.is_duplicate)
-        or can_take_no_more(result.records[at], answer, plan)
+        or can_take_no_more(
+          result.records[at],
+          answer.mistakes,
+          Set.of(plan.protected),
+          limit_for(plan, answer.is_duplicate),
+          plan,
+        )
     }
   }
 
@@ -220,7 +240,9 @@ fn spend_budget(edit drafts: [Draft], origins: [Origin], plan: Plan, edit dice: 
 
   claim if succeeds {
     every at, each_draft in drafts {
-      has_room(plan, origins[at].is_duplicate, each_draft.mistakes.size)
+      if limit_for(plan, origins[at].is_duplicate) is some(most) {
+        each_draft.mistakes.size <= most
+      }
     }
   }
 
@@ -229,7 +251,15 @@ fn spend_budget(edit drafts: [Draft], origins: [Origin], plan: Plan, edit dice: 
   }
 
   claim if succeeds and result > 0 {
-    every at, each_draft in drafts { is_finished(each_draft, origins[at], plan) }
+    every at, each_draft in drafts {
+      can_take_no_more(
+        each_draft.record,
+        each_draft.mistakes,
+        each_draft.protected,
+        limit_for(plan, origins[at].is_duplicate),
+        plan,
+      )
+    }
   }
 
   claim if succeeds and any at, each_draft in drafts {
@@ -237,7 +267,13 @@ fn spend_budget(edit drafts: [Draft], origins: [Origin], plan: Plan, edit dice: 
   } {
     every at, each_draft in drafts {
       each_draft.mistakes.size >= due(plan, origins[at].is_duplicate)
-        or is_finished(each_draft, origins[at], plan)
+        or can_take_no_more(
+          each_draft.record,
+          each_draft.mistakes,
+          each_draft.protected,
+          limit_for(plan, origins[at].is_duplicate),
+          plan,
+        )
     }
   }
 
@@ -295,7 +331,9 @@ fn spread(
   }
 
   claim if succeeds and result > 0 {
-    every at in old open { is_full_or_exhausted(drafts[at], limit, plan) }
+    every at in old open {
+      can_take_no_more(drafts[at].record, drafts[at].mistakes, drafts[at].protected, limit, plan)
+    }
   }
 
   var memory = Memory(plan.rules, rows: drafts.size)
@@ -309,7 +347,14 @@ fn spread(
     invariant mistake_count(drafts) + unspent == mistake_count(old drafts) + budget
     invariant every at in open { (old open).has(at) }
     invariant every at in old open {
-      open.has(at) or is_full_or_exhausted(drafts[at], limit, plan)
+      open.has(at)
+        or can_take_no_more(
+          drafts[at].record,
+          drafts[at].mistakes,
+          drafts[at].protected,
+          limit,
+          plan,
+        )
     }
 
     invariant every at, each_draft in drafts {
@@ -409,10 +454,9 @@ proof fn same_counts(answers: [Answer], origins: [Origin], source: Size) {
   claim duplicates_of(source, answers) == origins.count_of(Origin { source, is_duplicate: true })
 }
 
-// Whether the plan lets an original, or a duplicate, have this many mistakes.
-spec fn has_room(plan: Plan, is_duplicate: Bool, count: Int) -> Bool {
-  if plan.spares_originals and not is_duplicate { return count == 0 }
-  count <= (plan.max_mistakes_per_record else count)
+// The most mistakes that the plan lets an original, or a duplicate, have, or none for no limit.
+spec fn limit_for(plan: Plan, is_duplicate: Bool) -> Size? {
+  if plan.spares_originals and not is_duplicate { 0 } else { plan.max_mistakes_per_record }
 }
 
 // How many mistakes an original, or a duplicate, is due before the rest of the budget is spent.
@@ -424,21 +468,16 @@ spec fn total_due(plan: Plan, answers: [Answer]) -> Int {
   answers.sum(answer => due(plan, answer.is_duplicate))
 }
 
-// Whether a dirty record is spared, is at its limit or has no mistake left.
-spec fn can_take_no_more(dirty: Record, answer: Answer, plan: Plan) -> Bool {
-  not has_room(plan, answer.is_duplicate, answer.mistakes.size + 1)
-    or is_exhausted(dirty, answer.mistakes, plan.rules, Set.of(plan.protected), plan.formats)
-}
-
-spec fn is_full_or_exhausted(draft: Draft, limit: Size?, plan: Plan) -> Bool {
-  limit is some(most) and draft.mistakes.size >= most
-    or is_exhausted(draft.record, draft.mistakes, plan.rules, draft.protected, plan.formats)
-}
-
-// Whether a draft may take no more mistakes, or has none left to take.
-spec fn is_finished(draft: Draft, origin: Origin, plan: Plan) -> Bool {
-  not has_room(plan, origin.is_duplicate, draft.mistakes.size + 1)
-    or is_exhausted(draft.record, draft.mistakes, plan.rules, draft.protected, plan.formats)
+// Whether a dirty record is at this limit, or has no allowed mistake left.
+spec fn can_take_no_more(
+  dirty: Record,
+  mistakes: [Mistake],
+  protected: Set<Text>,
+  limit: Size?,
+  plan: Plan,
+) -> Bool {
+  limit is some(most) and mistakes.size >= most
+    or is_exhausted(dirty, mistakes, plan.rules, protected, plan.formats)
 }
 
 spec fn mistake_count(drafts: [Draft]) -> Int { drafts.sum(each_draft => each_draft.mistakes.size) }

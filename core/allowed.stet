@@ -186,6 +186,7 @@ pub spec fn offers_no_choice(
   }
 }
 
+// Whether each of two fields may take the other's value.
 pub spec fn offers_swap(
   rule: Rule,
   left: Str,
@@ -210,12 +211,6 @@ pub spec fn offers(
   formats: Formats,
 ) -> Bool {
   is_new(field, value, dirty, mistakes) and suits(rule, value, formats.get(field))
-}
-
-pub spec fn can_swap(left: Str, right: Str, dirty: Record, mistakes: [Mistake]) -> Bool {
-  left_value = dirty.get(left) else return false
-  right_value = dirty.get(right) else return false
-  is_new(left, right_value, dirty, mistakes) and is_new(right, left_value, dirty, mistakes)
 }
 
 // Whether the record has this field, and it has never held this value.

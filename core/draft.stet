@@ -1,7 +1,7 @@
 // A record that's being damaged. Only this module can change one, so the guarantees here hold for
 // every kind of mistake, however it's chosen.
 
-import ./allowed { can_swap, is_new, was_edited }
+import ./allowed { is_new, was_edited }
 import ./edits { Edit, Mistake, Record, reverted, undone }
 
 pub type Draft {
@@ -81,9 +81,9 @@ pub fn Draft.set(edit self, rule: Str, field: Str, take value: Text) {
 // Exchanges two fields' values, and lists that as one mistake.
 pub fn Draft.swap(edit self, rule: Str, left: Str, right: Str) {
   require @record.has(left), @record.has(right)
-  proved require not @protected.has(left)
-    and not @protected.has(right)
-    and can_swap(left, right, @record, @mistakes)
+  proved require not @protected.has(left) and not @protected.has(right)
+  proved require @record.get(right) is some(value) and is_new(left, value, @record, @mistakes)
+  proved require @record.get(left) is some(value) and is_new(right, value, @record, @mistakes)
 
   spec was = old @record
   spec swap = Mistake {

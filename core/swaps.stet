@@ -31,7 +31,7 @@ pub fn find_swap(
     invariant every left in 0..targets.open.size {
       every right in 0..targets.open.size {
         pool.has(left) and pool.has(right)
-          or not can_swap(targets, left, right, rule, draft, formats)
+          or not offers_swap_at(targets, left, right, rule, draft, formats)
       }
     }
 
@@ -46,7 +46,7 @@ pub fn find_swap(
       invariant every tried in 0..targets.open.size {
         partners.has(tried)
           or not pool.has(tried)
-          or not can_swap(targets, at, tried, rule, draft, formats)
+          or not offers_swap_at(targets, at, tried, rule, draft, formats)
       }
 
       partner = targets.field_at(other, rule, draft)
@@ -89,7 +89,7 @@ fn drop_partnerless(
     every right in 0..targets.open.size {
       if (old pool).has(left)
           and (old pool).has(right)
-          and can_swap(targets, left, right, rule, draft, formats) {
+          and offers_swap_at(targets, left, right, rule, draft, formats) {
         pool.has(left)
       }
     }
@@ -117,7 +117,8 @@ fn drop_partnerless(
   }))
 }
 
-spec fn can_swap(
+// `offers_swap`, for the fields at two places in the list of targets.
+spec fn offers_swap_at(
   targets: Targets,
   left: Size,
   right: Size,
