@@ -1,5 +1,9 @@
-// What a plan's rules allow, in terms of the answer sheet. It's only for claims, and has to stay
-// apart from the code that chooses mistakes, or one slip would change both.
+// What a plan's rules allow, in terms of the answer sheet. It's only for claims. Don't merge it
+// with the code that chooses mistakes, or one slip would change both.
+//
+// It does take the code's word for two things, so those are only tested:
+// - The list of a value's slips, from `Kind.slips`. See tests/mistake_model.tests.
+// - Which slips are over a length limit, from a `Ruler`. See `is_ruled_out`.
 
 import time { Date }
 import unicode
@@ -164,7 +168,8 @@ pub spec fn has_no_fit(rule: Rule, field: Str, value: Str, formats: Formats) -> 
 }
 
 // Whether the rule has to keep to a length, and a ruler says that the slip is too long.
-// This takes the ruler's word, so that's only tested, by core/lengths.tests.
+// This takes the ruler's word, so that's only tested, by core/lengths.tests. To prove it would need
+// a claim from `unicode` that relates the count of a text's characters to the counts of its parts.
 pub spec fn is_ruled_out(rule: Rule, slips: Slips, number: Size, format: read Format?) -> Bool {
   some(:length(limit)) = format?.shape else return false
   not rule.ignores_formats
