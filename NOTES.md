@@ -33,5 +33,5 @@
 - Two clean records that are equal still have separate groups.
 - With no records, the whole budget and all the duplicates are short.
 - A choice among n things takes one random number modulo n, and a choice of one takes none. For a rule, n is the sum of the weights. A shuffle takes about one number for each record.
-- A record, rule, field or place that turns out to offer nothing has still used its number, and so has a duplicate that's drawn for a first mistake and turns out to have its least. A search that's passed over, since it's known to find nothing, uses up the numbers that it would have drawn.
+- A record, rule, field or slip that turns out to offer nothing has still used its number, and so has a duplicate that's drawn for a first mistake and turns out to have its least. A search that's passed over, since it's known to find nothing, uses up the numbers that it would have drawn.
 - Dice go on from where the last call left them. Only a seed's low 64 bits count.

@@ -86,9 +86,9 @@ So a rule of weight 0 with a dependency only ever follows another mistake, and a
 
 Make a table with `Confusions.of_groups(["1 l I"])`, `Confusions.of_keyboard(["qwertyuiop", "asdfghjkl", "zxcvbnm"])` or, for confusions that go one way, `Confusions.of_pairs([("ph", "f")])`. `add(piece, alternative)` extends one.
 
-The random numbers are `Dice.seeded(seed)`, or `Dice.of_numbers(numbers)` for a list of your own. Give it numbers of 32 bits or more: each is taken modulo the number of options, so numbers below 256 would only ever pick the first 256 records.
+The random numbers are `Dice.seeded(seed)`, or `Dice.of_numbers(numbers)` for a list of your own. Each number is taken modulo the number of options, so make all of its 64 bits random. See Limits, below.
 
-Each mistake draws a record, then a rule by weight, then a field and a place in it. It works on whatever the earlier mistakes left, and never takes a field back to a value that it has held. It can still hide an earlier mistake, as a blank does, so a record may look less damaged than its list of mistakes says. `field_state: :clean` on every rule prevents that.
+Each mistake draws a record, then a rule by weight, then a field, and then one of the value's slips. A slip is one way for the rule to spoil the value, such as leaving out the r of "Arne". A mistake works on whatever the earlier mistakes left, and never takes a field back to a value that it has held. It can still hide an earlier mistake, as a blank does, so a record may look less damaged than its list of mistakes says. `field_state: :clean` on every rule prevents that.
 
 ## A least for each duplicate
 By chance, some duplicates get no mistake, and any matching tool finds those. With `min_mistakes_per_duplicate`, each duplicate gets that many first. They're ordinary mistakes, and come out of the budget, so make it at least `duplicates` times the least. The rest is spent as usual, and a duplicate is as likely to get more as any other record.
@@ -148,6 +148,17 @@ A clean value that doesn't fit is no error, but **look at the result's `misfits`
 | `duplicates_below_min` | The positions in `records` of the duplicates that have fewer mistakes than `min_mistakes_per_duplicate`, in rising order. It's empty in JSON that was saved before there was a least |
 
 `corrupt` fails with a `PlanError` if the plan names a field that no record has, depends on a rule that it doesn't have or uses a rule's name twice, and with `OutOfNumbers` if your list runs out. It also fails with the `PlanError` `:bad_format(field, fault)`, even with no records, for a bad layout, no masks or choices, a mask that ends in a lone backslash, a backwards range or a bound that isn't a real date. `undo` fails with a `Mismatch` if a field doesn't hold what its edit left. It can't tell another record's mistakes from this one's if they left the same values, as two blanks do.
+
+## Limits
+- **A list of numbers needs random low bits.** If they're all zero, as in a float that was multiplied by 2^64, a few records and rules get every mistake. The numbers also have to be much larger than the count of records and the sum of the weights, so 32 bits aren't enough for weights in the billions.
+- **Each row of a keyboard is taken to start half a key to the right of the one above.** So a number pad, or a German bottom row that starts with `<`, gets wrong neighbors. A Turkish I does too, because its case differs from Unicode's default. `add` can't take a neighbor away, so make those tables with `Confusions.of_pairs`.
+- **A table matches inside words.** If "St" may be "Street", then "Stanley" may become "Streetanley".
+- **A table only matches whole characters.** So it never matches a Hindi vowel sign, or a Persian half-space, that's joined to a letter.
+- **A table draws among all of a value's slips,** so a piece with more alternatives is hit more often. On a keyboard, the s of "sq" is hit three times as often as the q.
+- **A duplicate can end up equal to a record of another group, or wholly empty.** No tool could match it rightly, and it isn't listed for that.
+- **Padding takes mistakes too,** so trim your values first if your tool would.
+- **A second call can undo the first one's mistakes,** since it takes the records that you give it as clean.
+- **A table that inserts a virama or a zero-width joiner can make a value huge.** Those join characters into one, and `:repeat` then doubles all of it.
 
 ## Time and memory
 | Plan | Time | Memory, with the clean records |
