@@ -1,7 +1,13 @@
 # smudge
-Makes dirty copies of clean records, with typos, swaps, blanks and duplicates, and an exact answer sheet of what was damaged. Use it to test a cleanup or matching tool on messy data whose truth you know.
+To test a tool that cleans up or matches records, you need messy data whose truth you know. This Stet package makes it. You give it clean records, and it returns dirty copies with typos, swaps, blanks and duplicates. It also returns an exact answer sheet, which lists every edit and says which dirty records came from the same clean one.
 
-Add it to a Stet project with `stet add PATH/TO/smudge data/smudge`. Then:
+## Making dirty records
+1. Add the package to your project with `stet add PATH/TO/smudge data/smudge`.
+2. Write a `Plan`. Its rules say which mistakes may be made, and its budget says how many.
+3. Call `corrupt` with your records, the plan and some `Dice`, which supply the random numbers.
+4. Give the result's `records` to your tool, and score it against the `answers` and `groups`.
+
+This program makes four mistakes in two records and one duplicate, and then uses `undo` to show what each was before.
 
 ```stet
 import data/smudge { Confusions, Dice, Plan, Record, Rule }
@@ -35,16 +41,19 @@ fn main() {
   Console.print("groups: {dirty.groups}")
 }
 ```
+It prints:
 ```text
 ["2", "Zoë", "Burns"] was ["2", "Zoë", "Burns"]
 ["1", "Arne", "10sen"] was ["1", "Arne", "Olsen"]
 ["1", "Anre", "Olsen"] was ["1", "Arne", "Olsen"]
 groups: [[1, 2], [0]]
 ```
-demo/main.stet goes on to print the answer sheet and score a naive tool.
+The last line says that dirty records 1 and 2 came from the first clean record, and dirty record 0 from the second. The same records, with their fields in the same order, and the same plan and seed give the same result, in later versions too.
+
+For a longer example, which prints the answer sheet and scores a naive tool, run `stet run demo/main.stet`.
 
 ## What you give it
-A `Record` is a `Map<Text, Text>`. Records needn't all have the same fields.
+A `Record` is a `Map<Text, Text>` from each field's name to its value. Records needn't all have the same fields. A `Plan` needs only its rules and its budget.
 
 | `Plan` | Default | Meaning |
 |-|-|-|
@@ -52,17 +61,19 @@ A `Record` is a `Map<Text, Text>`. Records needn't all have the same fields.
 | `budget` | | How many mistakes to make, in all the records together |
 | `protected` | `[]` | Fields that never change, even if a rule names them. A duplicate has them too, so hide a protected id from the tool that you test |
 | `formats` | none | A `Format` for any field, by its name. See Formats, below |
-| `max_mistakes_per_record` | no limit | |
-| `duplicates` | `0` | How many extra copies to make of random records. Each starts clean, and may stay so unless you give a least |
-| `max_duplicates_per_record` | no limit | |
+| `max_mistakes_per_record` | no limit | The most mistakes that one dirty record gets |
+| `duplicates` | `0` | How many extra copies to make of random records. Each starts clean, and may stay so unless you set `min_mistakes_per_duplicate` |
+| `max_duplicates_per_record` | no limit | The most extra copies that one clean record gets |
 | `min_mistakes_per_duplicate` | `0` | The least number of mistakes for each duplicate. See A least for each duplicate, below |
 | `spares_originals` | `false` | Damage only the duplicates |
 | `is_shuffled` | `true` | If false, the originals come first, in order |
 
+A `Rule` allows one kind of mistake, and says how likely it is and where it may be made.
+
 | `Rule` | Default | Meaning |
 |-|-|-|
 | `name` | | What the answer sheet calls its mistakes |
-| `kind` | | See below |
+| `kind` | | What it does to a value, from the next table |
 | `weight` | `1` | How likely it is, among the rules that could make an allowed mistake in the record. 0 means never |
 | `fields` | all | The fields that it may damage. Name one more than once to weight it: with `["a", "a", "a", "b"]`, a is drawn three times as often as b |
 | `field_state` | `:either` | `:clean` keeps it off fields that are already damaged, and `:damaged` keeps it to those |
@@ -84,14 +95,14 @@ So a rule of weight 0 with a dependency only ever follows another mistake, and a
 | `:swap_day_and_month` | 03/04/2001 → 04/03/2001, in a date that fits its field's date format |
 | `:wrong_choice` | M → F. Any value, even an empty one, becomes another from its field's choice format |
 
-Make a table with `Confusions.of_groups(["1 l I"])`, `Confusions.of_keyboard(["qwertyuiop", "asdfghjkl", "zxcvbnm"])` or, for confusions that go one way, `Confusions.of_pairs([("ph", "f")])`. `add(piece, alternative)` extends one.
+The first two kinds take a table of text that's easily mistaken for other text. Make one with `Confusions.of_groups(["1 l I"])`, `Confusions.of_keyboard(["qwertyuiop", "asdfghjkl", "zxcvbnm"])` or, for confusions that go one way, `Confusions.of_pairs([("ph", "f")])`. `add(piece, alternative)` extends one.
 
 The random numbers are `Dice.seeded(seed)`, or `Dice.of_numbers(numbers)` for a list of your own. Each number is taken modulo the number of options, so make all of its 64 bits random. See Limits, below.
 
 Each mistake draws a record, then a rule by weight, then a field, and then one of the value's slips. A slip is one way for the rule to spoil the value, such as leaving out the r of "Arne". A mistake works on whatever the earlier mistakes left, and never takes a field back to a value that it has held. It can still hide an earlier mistake, as a blank does, so a record may look less damaged than its list of mistakes says. `field_state: :clean` on every rule prevents that.
 
 ## A least for each duplicate
-By chance, some duplicates get no mistake, and any matching tool finds those. With `min_mistakes_per_duplicate`, each duplicate gets that many first. They're ordinary mistakes, and come out of the budget, so make it at least `duplicates` times the least. The rest is spent as usual, and a duplicate is as likely to get more as any other record.
+By chance, some duplicates get no mistake, and any matching tool finds those. To prevent that, set `min_mistakes_per_duplicate`, which this page calls the least. Each duplicate then gets that many mistakes first. They're ordinary mistakes, and come out of the budget, so make it at least `duplicates` times the least. The rest is spent as usual, and a duplicate is as likely to get more as any other record.
 
 A duplicate can still end up with fewer. It's kept, and **the result's `duplicates_below_min` lists it**, so that you can leave it out of a score. That happens in three ways:
 - It runs out of allowed mistakes, as one whose fields are all empty does. What it couldn't use stays in the budget.
@@ -132,7 +143,7 @@ A mask's `#`, `@` or backslash, or a layout's Y, M or D, also stands for itself 
 
 Ranges include both ends. An empty value fits every format, unless it's `.required()`, and then it never does. `format.fits(value)` tests a value.
 
-A clean value that doesn't fit is no error, but **look at the result's `misfits`**, since that's how a wrong layout shows. Like a value that a rule with `ignores_formats` has spoiled, it's only edited into one that fits, unless the rule ignores formats.
+A clean value that doesn't fit is no error, but **look at the result's `misfits`**, which lists such values, since that's how a wrong layout shows. Like a value that a rule with `ignores_formats` has spoiled, it's only edited into one that fits, unless the rule ignores formats.
 
 ## What you get
 `corrupt` returns a `Dirty`, which `json.encode` can write.
@@ -161,6 +172,8 @@ A clean value that doesn't fit is no error, but **look at the result's `misfits`
 - **A table that inserts a virama or a zero-width joiner can make a value huge.** Those join characters into one, and `:repeat` then doubles all of it.
 
 ## Time and memory
+These are the times that some large plans take in an optimized build.
+
 | Plan | Time | Memory, with the clean records |
 |-|-|-|
 | A million records of six fields, half a million duplicates and three million mistakes | 7 s, or 9 with a least of 4 | 2.5 GB |
@@ -180,7 +193,7 @@ A table's size and a record's width hardly change what a mistake costs. These do
 In a record of 32 fields or more, each rule that's drawn for it keeps up to about 20 bytes for each field, until `corrupt` returns.
 
 ## What's proved
-These hold for any records, plan and random numbers. Read them with "Where the proofs stop", below.
+Stet's prover has shown that these hold for any records, plan and random numbers, and `stet prove` checks them again. Read them with "Where the proofs stop", below.
 
 `corrupt` comes to an end. It fails with a `PlanError` exactly when the plan has one of the faults above, except that field names aren't checked if there are no records. With a valid plan and seeded dice, it doesn't fail.
 
@@ -209,14 +222,13 @@ Whenever it returns:
 - **They don't rule out a panic or a long wait.** Positions in lists and text are checked at run time.
 
 ## What's only tested
-- Against a plain model: each kind lists all the slips that it should and no others. That covers every value of up to three characters from an awkward alphabet, and longer random ones with random tables. They include empty pieces, characters of several code points and several kinds of white space. The model and the package both rely on Stet's `unicode` to find where a character ends.
-- Against a model of formats, on random ones: which values fit, that each kind makes just the mistakes that do, swaps of day and month included, and the order of the misfits.
-- Against a digest from before there were formats: a plan without them gives the same records, answers and groups, in eight runs that cover the older kinds.
-- Against a digest from before there was a least: a plan whose least is 0 gives the same records, answers and groups, in 32 runs with and without formats, limits, spared originals and a shuffle.
-- Against digests from a search that listed every field and slip: a plan gives the same results, and uses up the same random numbers, in 200 random plans with narrow and wide records and every format, and in the four large plans at the end of the table above.
-- Against a count of the whole value: which slips are over a length limit, for random values and tables made of each kind of code point that Unicode joins, and for every gap in each value of up to three of those.
-- For each code point in Unicode's planes 0, 1 and 14: what it does beside a mask's or a layout's sign.
-- By the clock: those four plans each take under 10 seconds, and others of their kinds are quick too.
-- By counting: mistakes, duplicates and the shuffle are spread evenly over the data set, every rule, field and place can be drawn, and mistakes follow the weights of rules and of fields that are named more than once. Rules with no mistake that fits don't count, and each wrong choice is equally likely. A budget that's too small for the least is spread evenly over the duplicates, and what's left after the least favors neither them nor the originals.
-- On random cases: no mistake makes a value grow out of hand, a repeat adds just one character, the search for a mistake without formats takes only a few random numbers for each field, and a keyboard's keys are mistaken for just those that they touch.
-- By examples: the tables that are made from groups, the order of unshuffled records, which formats are faulty, which name a `PlanError` gives, how a list of numbers is used up, and that older JSON still reads.
+`stet test --thorough --scripts` checks these on many cases, but not on all.
+- **Each kind of mistake does what its name says, and misses nothing.** Its slips match those of a separate, plain model. That's checked for every value of up to three characters from an awkward alphabet, and for longer random values with random tables. The model and the package both rely on Stet's `unicode` to find where a character ends.
+- **Formats mean what this page says.** On random formats, a second model agrees about which values fit, which mistakes can be made and the order of the misfits. Examples cover the faulty formats, and each code point in Unicode's planes 0, 1 and 14 is tried beside a mask's or a layout's sign.
+- **A slip that fits a length limit isn't passed over.** The quick count is compared with a count of the whole value, on text that's made of each kind of code point that Unicode joins.
+- **Your seeds keep giving the same result.** The results of 240 varied plans and four large ones are pinned. They cover every kind and format, narrow and wide records, and where a list of numbers runs out.
+- **The random choices are fair.** Mistakes, duplicates and the shuffle are spread evenly over the data set, with or without a least. Every rule, field and slip can be drawn. Mistakes follow the weights of the rules that can apply, and of fields that are named more than once, and each wrong choice is equally likely.
+- **Tables hold what you gave them.** A pair works one way, a group works every way, and a keyboard's keys are mistaken for just those that they touch.
+- **Values don't grow out of hand,** apart from the limit about joiners above. A repeat adds just one character.
+- **Large plans are quick.** The last four plans under "Time and memory" each take less than 10 seconds, and others of their kinds have time limits too. Without formats, the search for a mistake takes only a few random numbers for each field.
+- **The rest of the result is as described.** Unshuffled records come in order, a `PlanError` names what's wrong, and JSON that an earlier version saved can still be read.
