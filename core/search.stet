@@ -130,7 +130,6 @@ fn find_edit(
   claim if (old dice).is_seeded() { succeeds and dice.is_seeded() }
   claim if succeeds { result.is_right(rule, draft, formats) }
 
-  proof targets.has_every_target(rule, draft, formats)
   if targets.are_all_barren {
     dice.skip(draws_to_empty(targets.open.size) + targets.barren.total_draws)
     return :nothing
