@@ -53,7 +53,7 @@ pub fn Dice.below(edit self, count: Int) -> Int fails OutOfNumbers {
 
 // Uses up this many numbers. A search that's known to find nothing skips those that it would have
 // drawn, so that later choices don't depend on what was known.
-pub fn Dice.skip(edit self, count: DrawCount) fails OutOfNumbers {
+pub fn Dice.skip(edit self, count: Size) fails OutOfNumbers {
   claim if (old self).is_seeded() { succeeds and @is_seeded() }
 
   match edit @source {
